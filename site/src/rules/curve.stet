@@ -1,0 +1,85 @@
+// A style's font size at each width of the page.
+import ./ranges { Width }
+
+pub type Pixels = Decimal(2)
+
+pub const min_size: Pixels = 4
+pub const max_size: Pixels = 240
+
+pub type FontSize = Pixels where min_size <= it <= max_size, "Enter a size from 4 to 240 px."
+
+// A handle at a layout breakpoint has a jump. The curve arrives at `jump_from`, and `size` applies
+// from the handle's own width on, as it would under a `min-width` media query.
+pub data Handle { width: Width, size: FontSize, jump_from: FontSize? = none }
+
+pub fn Handle.size_before(self) -> FontSize { @jump_from else @size }
+
+// Straight lines join the handles, and the size is level before the first and after the last.
+pub data Curve { handles: List<Handle> } where not handles.is_empty() and are_in_order(handles)
+
+pub fn are_in_order(handles: [Handle]) -> Bool {
+  every later in 0..handles.size {
+    every earlier in 0..later { handles[earlier].width < handles[later].width }
+  }
+}
+
+// A browser's zoom, as a percentage.
+pub type Zoom = Int where 100 <= it <= 500
+
+// A size in hundredths of a pixel. It's a fraction, so that no verdict depends on rounding.
+pub data ExactSize { numerator: Int, denominator: Int }
+  where 0 < numerator <= 100_000_000_000 and 0 < denominator <= 1_000_000
+
+pub fn ExactSize.is_below(self, other: ExactSize) -> Bool {
+  @numerator * other.denominator < other.numerator * @denominator
+}
+
+pub fn ExactSize.pixels(self) -> F64 { F64(@numerator) / F64(@denominator * 100) }
+
+// How large the text is on the screen. Zoom narrows the page to `window * 100 / zoom`, which
+// needn't be a whole width, and then magnifies the size that the curve has there.
+pub fn Curve.seen_size(self, window: Width, zoom: Zoom = 100) -> ExactSize {
+  spec first = @handles[0]
+  spec last = @handles[@handles.size - 1]
+  claim if not is_past(first, window, zoom) { result == magnified(first.size_before(), zoom) }
+  claim if is_past(last, window, zoom) { result == magnified(last.size, zoom) }
+  claim every i in 1..@handles.size {
+    if is_past(@handles[i - 1], window, zoom) and not is_past(@handles[i], window, zoom) {
+      is_on_line(result, @handles[i - 1], @handles[i], window, zoom)
+    }
+  }
+
+  match @handles.find_where(handle => not is_past(handle, window, zoom)) {
+    none => magnified(@handles[@handles.size - 1].size, zoom)
+    some(0) => magnified(@handles[0].size_before(), zoom)
+    some(next) => between(@handles[next - 1], @handles[next], window, zoom)
+  }
+}
+
+// Whether the zoomed page is at least as wide as the handle.
+fn is_past(handle: Handle, window: Width, zoom: Zoom) -> Bool {
+  window * 100 >= handle.width * zoom
+}
+
+fn magnified(size: FontSize, zoom: Zoom) -> ExactSize {
+  ExactSize { numerator: size.units * zoom, denominator: 100 }
+}
+
+fn between(left: Handle, right: Handle, window: Width, zoom: Zoom) -> ExactSize {
+  require is_past(left, window, zoom) and not is_past(right, window, zoom)
+
+  past_left = window * 100 - left.width * zoom
+  short_of_right = right.width * zoom - window * 100
+  ExactSize {
+    numerator: left.size.units * short_of_right + right.size_before().units * past_left,
+    denominator: (right.width - left.width) * 100,
+  }
+}
+
+// This is size = zoom × (left.size + rise / run × (window / zoom − left.width)), multiplied out.
+spec fn is_on_line(size: ExactSize, left: Handle, right: Handle, window: Int, zoom: Int) -> Bool {
+  rise = right.size_before().units - left.size.units
+  run = right.width - left.width
+  size.numerator * run * 100
+    == size.denominator * (left.size.units * run * zoom + rise * (window * 100 - left.width * zoom))
+}
