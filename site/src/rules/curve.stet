@@ -1,5 +1,5 @@
 // A style's font size at each width of the page.
-import ./ranges { Width }
+import ./ranges { Width, max_width }
 
 pub type Pixels = Decimal(2)
 
@@ -26,15 +26,16 @@ pub fn are_in_order(handles: [Handle]) -> Bool {
 // A browser's zoom, as a percentage.
 pub type Zoom = Int where 100 <= it <= 500
 
-// A size in hundredths of a pixel. It's a fraction, so that no verdict depends on rounding.
+// A size as a fraction, so that no verdict depends on rounding. It counts ten-thousandths of a
+// pixel, which is what a percentage of a FontSize comes in.
 pub data ExactSize { numerator: Int, denominator: Int }
-  where 0 < numerator <= 100_000_000_000 and 0 < denominator <= 1_000_000
+  where 0 < numerator <= 100_000_000_000 and 0 < denominator <= max_width
 
 pub fn ExactSize.is_below(self, other: ExactSize) -> Bool {
   @numerator * other.denominator < other.numerator * @denominator
 }
 
-pub fn ExactSize.pixels(self) -> F64 { F64(@numerator) / F64(@denominator * 100) }
+pub fn ExactSize.pixels(self) -> F64 { F64(@numerator) / F64(@denominator * 10_000) }
 
 // How large the text is on the screen. Zoom narrows the page to `window * 100 / zoom`, which
 // needn't be a whole width, and then magnifies the size that the curve has there.
@@ -62,7 +63,7 @@ fn is_past(handle: Handle, window: Width, zoom: Zoom) -> Bool {
 }
 
 fn magnified(size: FontSize, zoom: Zoom) -> ExactSize {
-  ExactSize { numerator: size.units * zoom, denominator: 100 }
+  ExactSize { numerator: size.units * zoom, denominator: 1 }
 }
 
 fn between(left: Handle, right: Handle, window: Width, zoom: Zoom) -> ExactSize {
@@ -72,7 +73,7 @@ fn between(left: Handle, right: Handle, window: Width, zoom: Zoom) -> ExactSize 
   short_of_right = right.width * zoom - window * 100
   ExactSize {
     numerator: left.size.units * short_of_right + right.size_before().units * past_left,
-    denominator: (right.width - left.width) * 100,
+    denominator: right.width - left.width,
   }
 }
 
@@ -80,6 +81,19 @@ fn between(left: Handle, right: Handle, window: Width, zoom: Zoom) -> ExactSize 
 spec fn is_on_line(size: ExactSize, left: Handle, right: Handle, window: Int, zoom: Int) -> Bool {
   rise = right.size_before().units - left.size.units
   run = right.width - left.width
-  size.numerator * run * 100
+  size.numerator * run
     == size.denominator * (left.size.units * run * zoom + rise * (window * 100 - left.width * zoom))
+}
+
+pub spec fn Curve.is_level(self) -> Bool {
+  every handle in @handles {
+    handle.size_before() == handle.size and handle.size == @handles[0].size
+  }
+}
+
+pub proof fn level_size(shape: Curve, window: Width, zoom: Zoom) {
+  require shape.is_level()
+
+  spec size = shape.seen_size(window, zoom)
+  claim size.numerator == shape.handles[0].size.units * zoom * size.denominator
 }

@@ -28,6 +28,18 @@ pub fn Range.parts_where(self, matches: pure fn(Width) -> Bool) -> List<Range> {
 
   var parts = List<Range>()
   for width in @from..=@to {
+    invariant are_apart(parts)
+    invariant every part in parts { @from <= part.from and part.to < width }
+    invariant every part in parts {
+      every tried: Width {
+        if part.has(tried) { matches(tried) }
+      }
+    }
+
+    invariant every tried: Width {
+      if @from <= tried < width and matches(tried) { covers(parts, tried) }
+    }
+
     if not matches(width) { continue }
     if parts.last() is some(last) and last.to + 1 == width {
       parts[parts.size - 1] = Range { from: last.from, to: width }

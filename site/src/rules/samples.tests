@@ -1,6 +1,7 @@
 // Short ways to write the curves that tests use.
-import ./curve { Curve, FontSize, Handle }
-import ./ranges { Width }
+import ./audit { Audit, Requirement, Style }
+import ./curve { Curve, FontSize, Handle, Zoom }
+import ./ranges { Range, Width }
 
 pub fn at(width: Width, size: FontSize) -> Handle { Handle { width, size } }
 
@@ -18,4 +19,17 @@ pub fn curve_of(first: Handle, others: [Handle]) -> Curve {
   }
 
   through(handles.sorted_by(handle => handle.width))
+}
+
+// WCAG's 200%, from a phone to a large monitor.
+pub fn usual_requirement(zooms: List<Zoom> = [200, 300, 500]) -> Requirement {
+  Requirement { enlargement: 200, zooms, widths: Range { from: 320, to: 2560 } }
+}
+
+pub fn heading_and_body(
+  heading: Curve,
+  body: Curve,
+  requirement: Requirement = usual_requirement(),
+) -> Audit {
+  Audit { curves: Map.of([(Style.h1, heading), (Style.body, body)], pair => pair), requirement }
 }

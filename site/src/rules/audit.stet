@@ -1,0 +1,29 @@
+// Everything that an auditor enters: the styles' curves, and what she requires of them.
+import ./curve { Curve, Zoom }
+import ./ranges { Range }
+
+pub table Style | label: Str  | selector: Str | is_heading: Bool {
+  h1            | "Heading 1" | "h1"          | true
+  h2            | "Heading 2" | "h2"          | true
+  h3            | "Heading 3" | "h3"          | true
+  h4            | "Heading 4" | "h4"          | true
+  body          | "Body"      | "body"        | false
+  caption       | "Caption"   | "figcaption"  | false
+}
+
+// A percentage of the text's size with no zoom.
+pub type Enlargement = Int where 110 <= it <= 500, "Enter a whole percentage from 110 to 500."
+
+// At each of the widths, one of the zooms has to reach the enlargement.
+pub data Requirement { enlargement: Enlargement, zooms: List<Zoom>, widths: Range }
+
+// There's always body text, since headings are compared with it.
+pub data Audit { curves: Map<Style, Curve>, requirement: Requirement } where curves.has(:body)
+
+pub fn Audit.styles(self) -> List<Style> { Style.all.filter(style => @curves.has(style)) }
+
+pub fn Audit.curve(self, style: Style) -> read Curve {
+  require @curves.has(style)
+
+  @curves.get(style) else never
+}

@@ -1,0 +1,101 @@
+// The check that decides whether a style passes.
+import ./audit { Audit, Requirement, Style }
+import ./curve { Curve, Zoom }
+import ./ranges { Range, Width, are_apart, covers }
+
+// The zoomed text is at least `percent` of its size with no zoom, in the same window.
+pub spec fn reaches(shape: Curve, window: Width, zoom: Zoom, percent: Int) -> Bool {
+  (plain, zoomed) = (shape.seen_size(window), shape.seen_size(window, zoom))
+  100 * zoomed.numerator * plain.denominator >= percent * plain.numerator * zoomed.denominator
+}
+
+pub spec fn can_be_enlarged(shape: Curve, window: Width, requirement: Requirement) -> Bool {
+  any zoom in requirement.zooms { reaches(shape, window, zoom, requirement.enlargement) }
+}
+
+// The real enlargement, as a percentage. It's rounded down, so 199.99% never counts as 200%.
+pub fn enlargement(shape: Curve, window: Width, zoom: Zoom) -> Int {
+  claim every percent: Int { (result >= percent) == reaches(shape, window, zoom, percent) }
+
+  (plain, zoomed) = (shape.seen_size(window), shape.seen_size(window, zoom))
+  100 * zoomed.numerator * plain.denominator / (plain.numerator * zoomed.denominator)
+}
+
+pub fn zoom_failures(shape: Curve, requirement: Requirement) -> List<Range> {
+  claim every width: Width {
+    covers(result, width)
+      == (requirement.widths.has(width) and not can_be_enlarged(shape, width, requirement))
+  }
+
+  claim are_apart(result)
+
+  requirement.widths.parts_where(width => {
+    requirement.zooms.all(zoom => enlargement(shape, width, zoom) < requirement.enlargement)
+  })
+}
+
+// The widths at which zoom falls short, and those at which a heading is smaller than body text.
+pub data Findings { zoom_fails: List<Range>, below_body: List<Range> }
+
+pub fn Findings.is_clear(self) -> Bool { @zoom_fails.is_empty() and @below_body.is_empty() }
+
+pub fn findings(subject: Audit, style: Style) -> Findings {
+  require subject.curves.has(style)
+  claim every width: Width {
+    covers(result.zoom_fails, width)
+      == (subject.requirement.widths.has(width)
+        and not can_be_enlarged(subject.curve(style), width, subject.requirement))
+  }
+
+  claim every width: Width {
+    covers(result.below_body, width)
+      == (subject.requirement.widths.has(width) and is_below_body(subject, style, width))
+  }
+
+  claim are_apart(result.zoom_fails) and are_apart(result.below_body)
+
+  Findings {
+    zoom_fails: zoom_failures(subject.curve(style), subject.requirement),
+    below_body: subject.requirement.widths.parts_where(
+      width => is_below_body(subject, style, width)
+    ),
+  }
+}
+
+pub fn is_below_body(subject: Audit, style: Style, window: Width) -> Bool {
+  require subject.curves.has(style)
+
+  style.is_heading
+    and subject.curve(style).seen_size(window).is_below(subject.curve(:body).seen_size(window))
+}
+
+pub spec fn passes_at(subject: Audit, style: Style, window: Width) -> Bool {
+  require subject.curves.has(style)
+
+  can_be_enlarged(subject.curve(style), window, subject.requirement)
+    and not is_below_body(subject, style, window)
+}
+
+pub fn passes(subject: Audit, style: Style) -> Bool {
+  require subject.curves.has(style)
+  claim result == every width: Width {
+    if subject.requirement.widths.has(width) { passes_at(subject, style, width) }
+  }
+
+  findings(subject, style).is_clear()
+}
+
+// Text of a fixed size is never blamed, since it grows by exactly the zoom.
+pub proof fn fixed_text_follows_zoom(shape: Curve, window: Width, zoom: Zoom) {
+  require shape.is_level()
+
+  claim enlargement(shape, window, zoom) == zoom
+
+  curve.level_size(shape, window, 100)
+  curve.level_size(shape, window, zoom)
+}
+
+// No curve is credited with an enlargement that the reader didn't zoom for.
+pub proof fn no_zoom_enlarges_nothing(shape: Curve, window: Width) {
+  claim enlargement(shape, window, 100) == 100
+}
