@@ -27,3 +27,9 @@ pub fn Audit.curve(self, style: Style) -> read Curve {
 
   @curves.get(style) else never
 }
+
+pub fn Audit.with_curve(self, style: Style, shape: Curve) -> Audit {
+  var changed = self
+  changed.curves[style] = shape
+  changed
+}

@@ -21,6 +21,17 @@ pub fn enlargement(shape: Curve, window: Width, zoom: Zoom) -> Int {
   100 * zoomed.numerator * plain.denominator / (plain.numerator * zoomed.denominator)
 }
 
+// The highest zoom comes last and usually settles it, so the search starts there.
+fn is_enlarged(shape: Curve, window: Width, requirement: Requirement) -> Bool {
+  claim result == can_be_enlarged(shape, window, requirement)
+
+  for zoom in reverse requirement.zooms {
+    if enlargement(shape, window, zoom) >= requirement.enlargement { return true }
+  }
+
+  false
+}
+
 pub fn zoom_failures(shape: Curve, requirement: Requirement) -> List<Range> {
   claim every width: Width {
     covers(result, width)
@@ -29,9 +40,7 @@ pub fn zoom_failures(shape: Curve, requirement: Requirement) -> List<Range> {
 
   claim are_apart(result)
 
-  requirement.widths.parts_where(width => {
-    requirement.zooms.all(zoom => enlargement(shape, width, zoom) < requirement.enlargement)
-  })
+  requirement.widths.parts_where(width => not is_enlarged(shape, width, requirement))
 }
 
 // The widths at which zoom falls short, and those at which a heading is smaller than body text.
@@ -53,13 +62,25 @@ pub fn findings(subject: Audit, style: Style) -> Findings {
   }
 
   claim are_apart(result.zoom_fails) and are_apart(result.below_body)
+  claim result.is_clear() == passes(subject, style)
 
-  Findings {
-    zoom_fails: zoom_failures(subject.curve(style), subject.requirement),
-    below_body: subject.requirement.widths.parts_where(
-      width => is_below_body(subject, style, width)
-    ),
+  zoom_fails = zoom_failures(subject.curve(style), subject.requirement)
+  below_body = subject.requirement.widths.parts_where(width => is_below_body(subject, style, width))
+
+  // The start of any range is a width at which the style fails.
+  prove if zoom_fails.first() is some(first) {
+    covers(zoom_fails, first.from)
+      and subject.requirement.widths.has(first.from)
+      and not passes_at(subject, style, first.from)
   }
+
+  prove if below_body.first() is some(first) {
+    covers(below_body, first.from)
+      and subject.requirement.widths.has(first.from)
+      and not passes_at(subject, style, first.from)
+  }
+
+  Findings { zoom_fails, below_body }
 }
 
 pub fn is_below_body(subject: Audit, style: Style, window: Width) -> Bool {
@@ -76,13 +97,20 @@ pub spec fn passes_at(subject: Audit, style: Style, window: Width) -> Bool {
     and not is_below_body(subject, style, window)
 }
 
+// This stops at the first failure, which suits a search that tries many curves.
 pub fn passes(subject: Audit, style: Style) -> Bool {
   require subject.curves.has(style)
   claim result == every width: Width {
     if subject.requirement.widths.has(width) { passes_at(subject, style, width) }
   }
 
-  findings(subject, style).is_clear()
+  shape = subject.curve(style)
+  for width in subject.requirement.widths.from..=subject.requirement.widths.to {
+    if not is_enlarged(shape, width, subject.requirement) { return false }
+    if is_below_body(subject, style, width) { return false }
+  }
+
+  true
 }
 
 // Text of a fixed size is never blamed, since it grows by exactly the zoom.

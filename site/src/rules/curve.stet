@@ -15,13 +15,9 @@ pub data Handle { width: Width, size: FontSize, jump_from: FontSize? = none }
 pub fn Handle.size_before(self) -> FontSize { @jump_from else @size }
 
 // Straight lines join the handles, and the size is level before the first and after the last.
-pub data Curve { handles: List<Handle> } where not handles.is_empty() and are_in_order(handles)
-
-pub fn are_in_order(handles: [Handle]) -> Bool {
-  every later in 0..handles.size {
-    every earlier in 0..later { handles[earlier].width < handles[later].width }
-  }
-}
+pub data Curve { handles: List<Handle> }
+  where not handles.is_empty(),
+    every i in 1..handles.size { handles[i - 1].width < handles[i].width }
 
 // A browser's zoom, as a percentage.
 pub type Zoom = Int where 100 <= it <= 500
@@ -48,6 +44,10 @@ pub fn Curve.seen_size(self, window: Width, zoom: Zoom = 100) -> ExactSize {
     if is_past(@handles[i - 1], window, zoom) and not is_past(@handles[i], window, zoom) {
       is_on_line(result, @handles[i - 1], @handles[i], window, zoom)
     }
+  }
+
+  prove every later in 0..@handles.size {
+    every earlier in 0..later { @handles[earlier].width < @handles[later].width }
   }
 
   match @handles.find_where(handle => not is_past(handle, window, zoom)) {

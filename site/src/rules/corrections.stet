@@ -1,0 +1,151 @@
+// Suggests new sizes for a failing style's handles. A search proposes them, and the check decides.
+import ./audit { Audit, Style }
+import ./check
+import ./curve { Curve, FontSize }
+import ./grips
+import ./ranges { Width }
+
+pub table Direction | label: Str {
+  up                | "Raise sizes"
+  down              | "Lower sizes"
+  both              | "Meet in the middle"
+}
+
+pub data Correction { key direction: Direction, shape: Curve }
+
+// Returns at most one correction for each direction, with the gentlest first.
+pub fn suggest(subject: Audit, style: Style) -> List<Correction> {
+  require subject.curves.has(style)
+  claim every offer in result { check.passes(subject.with_curve(style, offer.shape), style) }
+
+  // Taking a suggestion never makes any style fail at a width where it passed.
+  claim every offer in result {
+    breaks_nothing(subject, subject.with_curve(style, offer.shape))
+  }
+
+  if check.passes(subject, style) { return [] }
+  original = subject.curve(style)
+  proposals = targets(subject, style).filter_map(size => pull_toward(subject, style, size))
+
+  var offers = List<Correction>()
+  for shape in proposals.sorted_by(shape => largest_change(original, shape)) {
+    direction = direction_of(original, shape)
+    if offers.any(offer => offer.direction == direction) { continue }
+    if is_acceptable(subject, style, shape) { offers.push(Correction { direction, shape }) }
+  }
+
+  offers
+}
+
+// Takes the gentlest correction for each style. Body text goes first, since headings depend on it.
+pub fn correct_all(edit subject: Audit) {
+  for style in subject.styles().sorted_by(style => style != :body) {
+    if suggest(subject, style).first() is some(offer) { subject.curves[style] = offer.shape }
+  }
+}
+
+spec fn breaks_nothing(before: Audit, after: Audit) -> Bool {
+  every style: Style {
+    every width: Width {
+      if before.curves.has(style)
+          and before.requirement.widths.has(width)
+          and check.passes_at(before, style, width) {
+        after.curves.has(style) and check.passes_at(after, style, width)
+      }
+    }
+  }
+}
+
+fn is_acceptable(subject: Audit, style: Style, shape: Curve) -> Bool {
+  claim if result { check.passes(subject.with_curve(style, shape), style) }
+  claim if result { breaks_nothing(subject, subject.with_curve(style, shape)) }
+
+  changed = subject.with_curve(style, shape)
+  if not check.passes(changed, style) { return false }
+  style != :body or subject.curves.all((other, _) => not is_overtaken(subject, changed, other))
+}
+
+// Whether a style is below body size at a width where it wasn't before.
+fn is_overtaken(before: Audit, after: Audit, style: Style) -> Bool {
+  require before.curves.has(style) and after.curves.has(style)
+
+  for width in before.requirement.widths.from..=before.requirement.widths.to {
+    if check.is_below_body(after, style, width) and not check.is_below_body(before, style, width) {
+      return true
+    }
+  }
+
+  false
+}
+
+// The sizes to level a curve toward: its largest, its smallest and one between. A heading is never
+// leveled below the largest body text.
+fn targets(subject: Audit, style: Style) -> List<FontSize> {
+  (smallest, largest) = extremes(subject.curve(style))
+  middle = grips.nearest_size((F64(smallest) * F64(largest)).sqrt(), 0.5).clamp(smallest, largest)
+  floor = if style.is_heading { extremes(subject.curve(:body)).1 } else { curve.min_size }
+  [largest, smallest, middle].map(size => max(size, floor))
+}
+
+fn extremes(shape: Curve) -> (FontSize, FontSize) {
+  sizes = grips.sizes(shape).sorted()
+  (sizes[0], sizes[sizes.size - 1])
+}
+
+// A level curve grows by exactly the zoom, so the search starts from one. It then gives back all of
+// the original that the check allows, first for the whole curve and then for each grip.
+fn pull_toward(subject: Audit, style: Style, target: FontSize) -> Curve? {
+  original = subject.curve(style)
+  var best: Curve = original
+  for grip in grips.all(original) { grips.resize(edit best, grip, target) }
+  if not is_acceptable(subject, style, best) { return none }
+
+  approach(subject, style, edit best, original)
+  for grip in grips.all(original) {
+    var wanted = best
+    grips.resize(edit wanted, grip, grips.size_of(original, grip))
+    approach(subject, style, edit best, wanted)
+  }
+
+  best
+}
+
+// Moves an acceptable curve toward the wanted one, by bisection, for as long as it stays
+// acceptable.
+fn approach(subject: Audit, style: Style, edit good: Curve, take wanted: Curve) {
+  var next = wanted, limit = wanted
+  while next != good {
+    if is_acceptable(subject, style, next) { good = next } else { limit = next }
+    next = halfway(good, limit)
+  }
+}
+
+// Sizes move by half pixels, so a grip stays put if there's no such size between its two.
+fn halfway(from: Curve, to: Curve) -> Curve {
+  var shape = from
+  for grip in grips.all(from) {
+    (start, end) = (grips.size_of(from, grip), grips.size_of(to, grip))
+    middle = grips.nearest_size((F64(start) + F64(end)) / 2.0, 0.5)
+    if min(start, end) < middle < max(start, end) { grips.resize(edit shape, grip, middle) }
+  }
+
+  shape
+}
+
+// Each grip's size before and after.
+fn size_pairs(before: Curve, after: Curve) -> List<(FontSize, FontSize)> {
+  grips.all(before).map(grip => (grips.size_of(before, grip), grips.size_of(after, grip)))
+}
+
+// The largest ratio between a grip's two sizes, in thousandths.
+fn largest_change(before: Curve, after: Curve) -> Int {
+  ratios = size_pairs(before, after).map(((a, b)) => max(a, b).units * 1000 / min(a, b).units)
+  ratios.max() else panic("a curve has at least one grip")
+}
+
+fn direction_of(before: Curve, after: Curve) -> Direction {
+  pairs = size_pairs(before, after)
+  if pairs.all(((was, now)) => now >= was) { return :up }
+  if pairs.all(((was, now)) => now <= was) { return :down }
+  :both
+}
