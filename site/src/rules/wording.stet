@@ -1,0 +1,19 @@
+// How sizes, ranges and verdicts are written.
+import ./check { Findings }
+import ./curve { Pixels }
+import ./ranges { Range }
+
+pub fn plain(size: Pixels) -> Text { size.text().without_trailing_zeros() }
+
+pub fn width_count(found: [Range]) -> Text {
+  found.sum(range => range.count()).with_noun("width", "widths")
+}
+
+pub fn verdict(found: Findings) -> Text {
+  match (found.zoom_fails.is_empty(), found.below_body.is_empty()) {
+    (true, true) => "Passes"
+    (false, true) => "Zoom fails at {width_count(found.zoom_fails)}"
+    (true, false) => "Below body at {width_count(found.below_body)}"
+    (false, false) => "Fails zoom and is below body"
+  }
+}

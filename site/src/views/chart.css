@@ -1,0 +1,26 @@
+.chart {
+  height: 17rem;
+  margin-block: 0.5rem 1.5rem;
+  background: var(--muted);
+}
+
+.grid, svg { position: absolute; inset: 0; width: 100%; height: 100%; pointer-events: none; }
+
+/* An SVG counts downward, and sizes go up. */
+svg { scale: 1 -1; }
+path { fill: none; stroke: var(--ink); stroke-linejoin: round; vector-effect: non-scaling-stroke; }
+.chosen { stroke-width: 3; }
+.other { stroke-width: 1.5; opacity: 0.7; }
+
+.band { position: absolute; inset-block: 0; border-inline: 1px solid; pointer-events: none; }
+.checked { border-color: var(--border); background: var(--card); }
+
+.grid { color: var(--muted-foreground); font-size: 0.75rem; white-space: nowrap; }
+.size-tick { position: absolute; inset-inline: 0; border-top: 1px solid var(--border); }
+.size-tick span { position: absolute; right: calc(100% + 0.5rem); translate: 0 -50%; }
+.width-tick { position: absolute; top: 100%; height: 0.25rem; border-left: 1px solid; }
+.width-tick span { position: absolute; top: 100%; translate: -50%; }
+
+@media (max-width: 36rem) {
+  .width-tick:nth-child(even of .width-tick) span { display: none; }
+}

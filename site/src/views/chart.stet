@@ -1,0 +1,57 @@
+// The curves of font size against page width, over the widths where the chosen style fails.
+import ../rules/plot { Axes }
+import ../rules/ranges { Range }
+import ../state/workspace
+
+pub view Chart() {
+  live axes = Axes.fitting(workspace.subject, workspace.style)
+
+  <header>
+    <h2>"Font size at each width"</h2>
+  </header>
+  <div class="chart track style-{workspace.style.name}">
+    <Grid axes={@axes}/>
+    for range in workspace.findings.zoom_fails key range.from {
+      <Band axes={@axes} range={range} class="hatched fails"/>
+    }
+    for range in workspace.findings.below_body key range.from {
+      <Band axes={@axes} range={range} class="hatched too-small"/>
+    }
+    <Curves axes={@axes}/>
+  </div>
+}
+
+view Band(axes: Axes, range: Range, ...div) {
+  <div
+    class="band"
+    style.left="{axes.across(range.from)}%"
+    style.width="{axes.span(range)}%"
+    ...
+  ></div>
+}
+
+view Grid(axes: Axes) {
+  <div class="grid" aria-hidden="true">
+    <Band axes={axes} range={workspace.requirement.widths} class="checked"/>
+    for size in axes.size_ticks() {
+      <div class="size-tick" style.bottom="{axes.up(F64(size))}%"><span>"{size} px"</span></div>
+    }
+    for width in axes.width_ticks() {
+      <div class="width-tick" style.left="{axes.across(width)}%"><span>"{width}"</span></div>
+    }
+  </div>
+}
+
+view Curves(axes: Axes) {
+  <svg
+    viewBox="0 0 {axes.right} {axes.top}"
+    preserveAspectRatio="none"
+    role="img"
+    aria-label="Each style's font size against the page's width"
+  >
+    for style, shape in workspace.subject.curves if style != workspace.style {
+      <path class="other style-{style.name}" d={plot.path_of(shape)}/>
+    }
+    <path class="chosen" d={plot.path_of(workspace.shape)}/>
+  </svg>
+}

@@ -1,0 +1,31 @@
+// A tab for each style, with its verdict.
+import icons { Icon }
+import widgets/tabs
+import ../rules/wording
+import ../state/workspace
+
+pub view StyleTabs() {
+  <div class="styles">
+    <tabs.Tabs
+      id="styles"
+      aria-label="Text styles"
+      items={workspace.subject.styles()}
+      selected={workspace.style}
+      on.select={workspace.choose(value)}
+    >
+      view label(style) {
+        found = workspace.all_findings.get(style) else return
+        <span class="name style-{style.name}">{style.label}</span>
+        <span
+          class="verdict"
+          class.passes={found.is_clear()}
+          class.fails={not found.zoom_fails.is_empty()}
+          class.too-small={found.zoom_fails.is_empty() and not found.is_clear()}
+        >
+          <Icon name={if found.is_clear() { icons.circle_check } else { icons.circle_x }}/>
+          {wording.verdict(found)}
+        </span>
+      }
+    </tabs.Tabs>
+  </div>
+}
