@@ -10,9 +10,9 @@
   --below: light-dark(#8a5a00, #f0bd55);
 }
 
-body { background: var(--paper); }
+html, body { background: var(--paper); }
 h1, h2, h3, p { margin: 0; }
-h2 { font-size: 1.25rem; }
+h2 { font-family: var(--font-heading); font-size: 1.25rem; }
 
 .style-h1 { --ink: light-dark(#2f3fb5, #9fabff); }
 .style-h2 { --ink: light-dark(#9a2c8c, #f09be4); }
@@ -63,3 +63,5 @@ h2 { font-size: 1.25rem; }
 
 /* The chart and the map share these margins, so that a width is at the same place in both. */
 .track { position: relative; margin-inline: 3rem 0.75rem; user-select: none; }
+
+.hint { color: var(--muted-foreground); font-size: 0.8125rem; }

@@ -1,13 +1,41 @@
+import widgets/shortcuts { Command }
 import widgets/tabs
+import widgets/tooltips
+import ./rules/plot { Axes }
+import ./state/workspace
 import ./views/chart { Chart }
 import ./views/style_tabs { StyleTabs }
+import ./views/top_bar { TopBar }
+
+type Shortcut = undo | redo | cancel_drag
+
+const commands = [
+  Command { id: Shortcut.undo, label: "Undo", keys: "mod+z" },
+  Command { id: Shortcut.redo, label: "Redo", keys: "mod+shift+z" },
+  Command { id: Shortcut.cancel_drag, label: "Cancel a drag", keys: "escape" },
+]
 
 view Page() {
-  <main class="app">
-    <h1>"Fluid Text Zoom Check"</h1>
+  var listener = shortcuts.Listener()
+
+  // The axes don't follow a draft, so they hold still during a drag.
+  live axes = Axes.fitting(workspace.kept, workspace.style)
+
+  fn press_key(event: KeyEvent) {
+    shortcut = @listener.press(event, commands) else return
+    match shortcut {
+      :undo => workspace.step_back()
+      :redo => workspace.step_forward()
+      :cancel_drag => workspace.drop_draft()
+    }
+  }
+
+  <main class="app" on.keydown={press_key(event)}>
+    <TopBar/>
     <StyleTabs/>
     <tabs.Panel id="styles">
-      <section class="panel"><Chart/></section>
+      <section class="panel"><Chart axes={@axes}/></section>
     </tabs.Panel>
+    <tooltips.Tooltips/>
   </main>
 }

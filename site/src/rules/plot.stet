@@ -47,6 +47,11 @@ pub fn Axes.up(self, pixels: F64) -> F64 { pixels * 100.0 / F64(@top) }
 
 pub fn Axes.span(self, range: Range) -> F64 { @across(range.to - range.from) }
 
+// `share` goes from 0 at the chart's left edge to 1 at its right.
+pub fn Axes.width_at(self, share: F64) -> Width {
+  (share * F64(@right)).round().to_int_clamped(1, @right)
+}
+
 // An SVG path, which is vertical at each jump.
 pub fn path_of(shape: Curve) -> Text {
   var path = "M0 {plain(shape.handles[0].size_before())}"

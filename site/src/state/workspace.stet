@@ -1,15 +1,62 @@
 // The audit that's open, the style that's being worked on, and what the check finds.
-import ../rules/audit { Style }
+import extra/undo { History }
+import ../rules/audit { Audit, Style }
 import ../rules/check
+import ../rules/curve { Curve }
 import ../rules/examples { Example }
 
-pub var subject = Example.magazine.audit()
+pub var kept = Example.magazine.audit()
+var history = History<Audit>.new()
 var chosen_style = Style.h1
 
-pub live style = if @subject.curves.has(@chosen_style) { @chosen_style } else { Style.body }
-pub live shape = @subject.curve(@style)
-pub live requirement = @subject.requirement
+// The chosen style's curve during a drag. It becomes one step of the history when it's let go, and
+// any other change drops it.
+var draft: Curve? = none
+
+pub live style = if @kept.curves.has(@chosen_style) { @chosen_style } else { Style.body }
+pub live subject = if @draft is some(draft) { @kept.with_curve(@style, draft) } else { @kept }
+pub live shape: Curve = @subject.curve(@style)
+pub live requirement = @kept.requirement
 pub live all_findings = Map.of(@subject.styles(), each => (each, check.findings(@subject, each)))
 pub live findings = @all_findings.get(@style) else panic("every style is checked")
+pub live has_draft = @draft is not none
+pub live can_undo = @history.can_undo()
+pub live can_redo = @history.can_redo()
 
-pub fn choose(next: Style) { @chosen_style = next }
+pub fn choose(next: Style) {
+  drop_draft()
+  @chosen_style = next
+}
+
+pub fn set_audit(next: Audit) {
+  drop_draft()
+  if next == @kept { return }
+  @history.record(@kept)
+  @kept = next
+}
+
+pub fn set_shape(next: Curve) { set_audit(@kept.with_curve(@style, next)) }
+
+pub fn change_shape(change: fn(edit Curve)) {
+  var next: Curve = copy @kept.curve(@style)
+  change(edit next)
+  set_shape(next)
+}
+
+pub fn set_draft(next: Curve) { @draft = next }
+
+pub fn keep_draft() {
+  if @draft.take() is some(dragged) { set_shape(dragged) }
+}
+
+pub fn drop_draft() { @draft = none }
+
+// During a drag, it's only the drag that's undone.
+pub fn step_back() {
+  if @draft.take() is none { @history.undo(edit @kept) }
+}
+
+pub fn step_forward() {
+  drop_draft()
+  @history.redo(edit @kept)
+}

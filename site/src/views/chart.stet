@@ -1,23 +1,37 @@
 // The curves of font size against page width, over the widths where the chosen style fails.
+import ../rules/grips
 import ../rules/plot { Axes }
 import ../rules/ranges { Range }
 import ../state/workspace
+import ./grip_buttons { GripButtons }
 
-pub view Chart() {
-  live axes = Axes.fitting(workspace.subject, workspace.style)
+pub view Chart(axes: Axes) {
+  fn add_handle(event: PointerEvent) {
+    width = axes.width_at(event.x / event.width)
+    workspace.change_shape(shape => _ = grips.add_handle(edit shape, width))
+  }
 
   <header>
     <h2>"Font size at each width"</h2>
+    <p id="chart-help" class="hint">
+      "Drag a handle, or use the arrow keys. Double-click the chart for a new one, or a handle for a jump."
+    </p>
   </header>
-  <div class="chart track style-{workspace.style.name}">
-    <Grid axes={@axes}/>
+  <div
+    id="chart"
+    class="chart track style-{workspace.style.name}"
+    tabindex="-1"
+    on.dblclick={add_handle(event)}
+  >
+    <Grid axes={axes}/>
     for range in workspace.findings.zoom_fails key range.from {
-      <Band axes={@axes} range={range} class="hatched fails"/>
+      <Band axes={axes} range={range} class="hatched fails"/>
     }
     for range in workspace.findings.below_body key range.from {
-      <Band axes={@axes} range={range} class="hatched too-small"/>
+      <Band axes={axes} range={range} class="hatched too-small"/>
     }
-    <Curves axes={@axes}/>
+    <Curves axes={axes}/>
+    <GripButtons axes={axes}/>
   </div>
 }
 

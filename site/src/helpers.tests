@@ -1,0 +1,19 @@
+// What the page tests share.
+import test_tabs { BrowserTab, css }
+
+pub const first_curve = "M0 28 L360 28 L768 40 V54 L1440 96 H3840"
+
+pub fn drawn_curve(tab: BrowserTab) -> Text? { tab.attribute(css("path.chosen"), "d") }
+
+pub fn verdicts(tab: BrowserTab) -> List<Text> { tab.texts(css(".verdict")) }
+
+// Where a width and a size are on the first screen's chart, which goes to 2560 and 120.
+pub fn chart_point(tab: BrowserTab, width: F64, size: F64) -> (F64, F64) {
+  chart = tab.bounding_box(css("#chart"))
+  (chart.width * width / 2560.0, chart.height * (1.0 - size / 120.0))
+}
+
+pub fn point_at(tab: BrowserTab, width: F64, size: F64) {
+  (x, y) = chart_point(tab, width, size)
+  tab.point_at(css("#chart"), x, y)
+}
