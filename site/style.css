@@ -65,3 +65,5 @@ h2 { font-family: var(--font-heading); font-size: 1.25rem; }
 .track { position: relative; margin-inline: 3rem 0.75rem; user-select: none; }
 
 .hint { color: var(--muted-foreground); font-size: 0.8125rem; }
+
+.probe { position: absolute; inset-block: 0; border-left: 1.5px solid var(--foreground); pointer-events: none; }

@@ -6,6 +6,7 @@ import ./state/workspace
 import ./views/chart { Chart }
 import ./views/style_tabs { StyleTabs }
 import ./views/top_bar { TopBar }
+import ./views/zoom_map { ZoomMap }
 
 type Shortcut = undo | redo | cancel_drag
 
@@ -34,7 +35,7 @@ view Page() {
     <TopBar/>
     <StyleTabs/>
     <tabs.Panel id="styles">
-      <section class="panel"><Chart axes={@axes}/></section>
+      <section class="panel"><Chart axes={@axes}/><ZoomMap axes={@axes}/></section>
     </tabs.Panel>
     <tooltips.Tooltips/>
   </main>

@@ -62,3 +62,8 @@ pub fn path_of(shape: Curve) -> Text {
 
   path + " H{ranges.max_width}"
 }
+
+// An SVG path with a box, one unit high, for each range.
+pub fn boxes_of(found: [Range]) -> Text {
+  found.map(range => "M{range.from} 0 H{range.to + 1} V1 H{range.from} Z").join(" ")
+}

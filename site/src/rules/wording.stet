@@ -5,6 +5,8 @@ import ./ranges { Range }
 
 pub fn plain(size: Pixels) -> Text { size.text().without_trailing_zeros() }
 
+pub fn rounded(pixels: F64) -> Text { pixels.to_fixed(2).without_trailing_zeros() }
+
 pub fn width_count(found: [Range]) -> Text {
   found.sum(range => range.count()).with_noun("width", "widths")
 }

@@ -1,6 +1,9 @@
 .chart {
-  height: 17rem;
-  margin-block: 0.5rem 1.5rem;
+  height: 16rem;
+  margin-block: 1.25rem 1.5rem;
+  cursor: crosshair;
+  touch-action: pan-y;
+  outline: none;
   background: var(--muted);
 }
 
@@ -24,3 +27,18 @@ path { fill: none; stroke: var(--ink); stroke-linejoin: round; vector-effect: no
 @media (max-width: 36rem) {
   .width-tick:nth-child(even of .width-tick) span { display: none; }
 }
+
+.narrowing {
+  position: absolute;
+  inset-block: -0.375rem 0;
+  display: flex;
+  justify-content: safe center;
+  border: 1.5px var(--foreground);
+  border-style: solid solid none dashed;
+  border-radius: 0.375rem 0.375rem 0 0;
+  pointer-events: none;
+}
+
+.narrowing.flipped { justify-content: end; }
+.narrowing span { margin-top: -1.25rem; font-size: 0.75rem; font-weight: 600; white-space: nowrap; }
+.spot { position: absolute; width: 0.5rem; height: 0.5rem; background: var(--foreground); translate: -50% 50%; rotate: 45deg; }

@@ -2,10 +2,14 @@
 import ../rules/grips
 import ../rules/plot { Axes }
 import ../rules/ranges { Range }
+import ../rules/wording
+import ../state/probe
 import ../state/workspace
 import ./grip_buttons { GripButtons }
 
 pub view Chart(axes: Axes) {
+  fn look(event: PointerEvent) { probe.look_at(axes.width_at(event.x / event.width)) }
+
   fn add_handle(event: PointerEvent) {
     width = axes.width_at(event.x / event.width)
     workspace.change_shape(shape => _ = grips.add_handle(edit shape, width))
@@ -21,6 +25,8 @@ pub view Chart(axes: Axes) {
     id="chart"
     class="chart track style-{workspace.style.name}"
     tabindex="-1"
+    on.pointerdown={look(event)}
+    on.pointermove={if event.target_is_self and event.pressure > 0.0 { look(event) }}
     on.dblclick={add_handle(event)}
   >
     <Grid axes={axes}/>
@@ -31,6 +37,7 @@ pub view Chart(axes: Axes) {
       <Band axes={axes} range={range} class="hatched too-small"/>
     }
     <Curves axes={axes}/>
+    <ProbeMarks axes={axes}/>
     <GripButtons axes={axes}/>
   </div>
 }
@@ -68,4 +75,32 @@ view Curves(axes: Axes) {
     }
     <path class="chosen" d={plot.path_of(workspace.shape)}/>
   </svg>
+}
+
+// Marks the probe's window, and the narrower page that zoom turns it into.
+view ProbeMarks(axes: Axes) {
+  right = axes.across(probe.window)
+  left = right * 100.0 / F64(probe.zoom)
+  zoomed = workspace.shape.seen_size(probe.window, probe.zoom).pixels()
+
+  <div
+    class="narrowing"
+    class.flipped={left > 50.0}
+    style.left="{left}%"
+    style.width="{right - left}%"
+  >
+    <span>
+      "At {probe.zoom}%, {probe.window} px acts as {wording.rounded(probe.page_width)} px"
+    </span>
+    <div
+      class="spot"
+      style.left="0%"
+      style.bottom="{axes.up(zoomed * 100.0 / F64(probe.zoom))}%"
+    ></div>
+    <div
+      class="spot"
+      style.left="100%"
+      style.bottom="{axes.up(workspace.shape.seen_size(probe.window).pixels())}%"
+    ></div>
+  </div>
 }
