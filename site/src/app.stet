@@ -1,9 +1,11 @@
 import widgets/shortcuts { Command }
 import widgets/tabs
+import widgets/toasts
 import widgets/tooltips
 import ./rules/plot { Axes }
 import ./state/workspace
 import ./views/chart { Chart }
+import ./views/requirement_bar { RequirementBar }
 import ./views/style_tabs { StyleTabs }
 import ./views/top_bar { TopBar }
 import ./views/zoom_map { ZoomMap }
@@ -33,10 +35,12 @@ view Page() {
 
   <main class="app" on.keydown={press_key(event)}>
     <TopBar/>
+    <RequirementBar/>
     <StyleTabs/>
     <tabs.Panel id="styles">
       <section class="panel"><Chart axes={@axes}/><ZoomMap axes={@axes}/></section>
     </tabs.Panel>
     <tooltips.Tooltips/>
+    <toasts.ToastList/>
   </main>
 }

@@ -17,3 +17,10 @@ pub fn point_at(tab: BrowserTab, width: F64, size: F64) {
   (x, y) = chart_point(tab, width, size)
   tab.point_at(css("#chart"), x, y)
 }
+
+pub fn enter(tab: BrowserTab, field: Str, text: Str) {
+  tab.type(field, text)
+  tab.press("enter")
+}
+
+pub fn toggle_zoom(tab: BrowserTab, zoom: Int) { tab.click(css(".zooms button", text: "{zoom}%")) }

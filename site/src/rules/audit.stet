@@ -1,4 +1,5 @@
 // Everything that an auditor enters: the styles' curves, and what she requires of them.
+import ./browsers { Browser }
 import ./curve { Curve, Zoom }
 import ./ranges { Range }
 
@@ -18,7 +19,8 @@ pub type Enlargement = Int where 110 <= it <= 500, "Enter a whole percentage fro
 pub data Requirement { enlargement: Enlargement, zooms: List<Zoom>, widths: Range }
 
 // There's always body text, since headings are compared with it.
-pub data Audit { curves: Map<Style, Curve>, requirement: Requirement } where curves.has(:body)
+pub data Audit { curves: Map<Style, Curve>, requirement: Requirement, browser: Browser = :chrome }
+  where curves.has(:body)
 
 pub fn Audit.styles(self) -> List<Style> { Style.all.filter(style => @curves.has(style)) }
 
@@ -32,4 +34,10 @@ pub fn Audit.with_curve(self, style: Style, shape: Curve) -> Audit {
   var changed = self
   changed.curves[style] = shape
   changed
+}
+
+// The browser's zooms, and any others that are allowed, so that none counts without being shown.
+pub fn Audit.zoom_choices(self) -> List<Zoom> {
+  offered = @browser.zooms()
+  (offered + @requirement.zooms.filter(zoom => not offered.has(zoom))).sorted()
 }

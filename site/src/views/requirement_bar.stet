@@ -1,0 +1,79 @@
+// The requirement, written as a sentence whose numbers can be changed.
+import widgets/toasts
+import ../rules/audit { Audit, Requirement }
+import ../rules/browsers { Browser }
+import ../rules/curve { Zoom }
+import ../rules/ranges { Range, Width }
+import ../state/workspace
+
+pub view RequirementBar() {
+  requirement = workspace.requirement
+  widths = requirement.widths
+
+  <section aria-label="Requirement">
+    <p>
+      "Text must reach"
+      <input
+        aria-label="Required enlargement"
+        inputmode="numeric"
+        value={requirement.enlargement}
+        on.change={set_requirement(Requirement { ..workspace.requirement, enlargement: value })}
+      />
+      "%"
+    </p>
+    <p>
+      "in windows of"
+      <input
+        aria-label="Narrowest window"
+        inputmode="numeric"
+        value={widths.from}
+        on.change={set_widths(value, widths.to)}
+      />
+      "to"
+      <input
+        aria-label="Widest window"
+        inputmode="numeric"
+        value={widths.to}
+        on.change={set_widths(widths.from, value)}
+      />
+      "px,"
+    </p>
+    <p>
+      "by a zoom in"
+      <select aria-label="Browser" value={workspace.kept.browser} on.change={set_browser(value)}>
+        for choice in Browser.all { <option value={choice.name}>{choice.label}</option> }
+      </select>
+    </p>
+    <div class="zooms" role="group" aria-label="Allowed zooms">
+      for zoom in workspace.kept.zoom_choices() {
+        <button class="small" aria-pressed={requirement.zooms.has(zoom)} on.click={toggle(zoom)}>
+          "{zoom}%"
+        </button>
+      }
+    </div>
+  </section>
+}
+
+fn set_requirement(requirement: Requirement) {
+  workspace.set_audit(Audit { ..workspace.kept, requirement })
+}
+
+fn set_widths(from: Width, to: Width) {
+  if from > to {
+    toasts.show("The narrowest window can't be wider than the widest.", kind: :warning)
+    return
+  }
+
+  set_requirement(Requirement { ..workspace.requirement, widths: Range { from, to } })
+}
+
+fn set_browser(browser: Browser) {
+  requirement = Requirement { ..workspace.requirement, zooms: browser.zooms() }
+  workspace.set_audit(Audit { ..workspace.kept, browser, requirement })
+}
+
+fn toggle(toggled: Zoom) {
+  allowed = workspace.requirement.zooms
+  zooms = workspace.kept.zoom_choices().filter(zoom => allowed.has(zoom) != (zoom == toggled))
+  set_requirement(Requirement { ..workspace.requirement, zooms })
+}
