@@ -67,3 +67,9 @@ h2 { font-family: var(--font-heading); font-size: 1.25rem; }
 .hint { color: var(--muted-foreground); font-size: 0.8125rem; }
 
 .probe { position: absolute; inset-block: 0; border-left: 1.5px solid var(--foreground); pointer-events: none; }
+
+.bench { display: grid; grid-template-columns: minmax(0, 1fr) 22rem; gap: 0.875rem; margin: 0; padding: 0; }
+
+@media (max-width: 62rem) {
+  .bench { grid-template-columns: minmax(0, 1fr); }
+}

@@ -7,6 +7,7 @@ import ./state/workspace
 import ./views/chart { Chart }
 import ./views/requirement_bar { RequirementBar }
 import ./views/style_tabs { StyleTabs }
+import ./views/style_verdict { StyleVerdict }
 import ./views/top_bar { TopBar }
 import ./views/zoom_map { ZoomMap }
 
@@ -37,8 +38,9 @@ view Page() {
     <TopBar/>
     <RequirementBar/>
     <StyleTabs/>
-    <tabs.Panel id="styles">
+    <tabs.Panel id="styles" class="bench">
       <section class="panel"><Chart axes={@axes}/><ZoomMap axes={@axes}/></section>
+      <section class="panel"><StyleVerdict/></section>
     </tabs.Panel>
     <tooltips.Tooltips/>
     <toasts.ToastList/>

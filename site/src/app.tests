@@ -1,4 +1,5 @@
 import test_tabs { css, open_tab }
+import ./helpers { choose }
 
 with test_tabs
 
@@ -17,8 +18,23 @@ test "the chart draws the chosen style's curve, and a band over each of its fail
   expect tab.attribute(css(".chart > svg"), "viewBox") == "0 0 2560 120"
   expect tab.count(css(".band.fails")) == 1 and tab.count(css(".band.too-small")) == 0
 
-  tab.click(css(".name", text: "Heading 2"))
+  choose(tab, "Heading 2")
   expect tab.attribute(css("path.chosen"), "d") == "M0 15 L360 15 L1080 21 L1440 36 H3840"
   expect tab.attribute(css(".chart > svg"), "viewBox") == "0 0 2560 48"
   expect tab.count(css(".band.fails")) == 0 and tab.count(css(".band.too-small")) == 2
+}
+
+test "each failing range is listed with its worst width, which a click goes to" {
+  tab = open_tab("/")
+  expect tab.is_visible("Heading 1 fails")
+  expect tab.texts(css(".failure > *"))
+    == ["Zoom falls short", "1025–2560 px", "At 1439 px, the text reaches 145% at best."]
+
+  choose(tab, "Heading 2")
+  expect tab.texts(css(".failure strong")) == ["320–479 px", "768–959 px"]
+  tab.click(css(".failure .detail", text: "At 768 px, it's 1.6 px smaller than body text."))
+  expect tab.is_visible("At 500%, 768 px acts as 153.6 px")
+
+  choose(tab, "Body")
+  expect tab.is_visible("Body passes") and tab.count(css(".failure")) == 0
 }

@@ -24,3 +24,5 @@ pub fn enter(tab: BrowserTab, field: Str, text: Str) {
 }
 
 pub fn toggle_zoom(tab: BrowserTab, zoom: Int) { tab.click(css(".zooms button", text: "{zoom}%")) }
+
+pub fn choose(tab: BrowserTab, style: Str) { tab.click(css(".name", text: style)) }

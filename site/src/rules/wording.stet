@@ -7,6 +7,10 @@ pub fn plain(size: Pixels) -> Text { size.text().without_trailing_zeros() }
 
 pub fn rounded(pixels: F64) -> Text { pixels.to_fixed(2).without_trailing_zeros() }
 
+pub fn widths(range: Range) -> Text {
+  if range.from == range.to { "{range.from} px" } else { "{range.from}–{range.to} px" }
+}
+
 pub fn width_count(found: [Range]) -> Text {
   found.sum(range => range.count()).with_noun("width", "widths")
 }

@@ -4,6 +4,7 @@ import ../rules/audit { Audit, Style }
 import ../rules/check
 import ../rules/curve { Curve }
 import ../rules/examples { Example }
+import ../rules/failures
 
 pub var kept = Example.magazine.audit()
 var history = History<Audit>.new()
@@ -19,6 +20,7 @@ pub live shape: Curve = @subject.curve(@style)
 pub live requirement = @kept.requirement
 pub live all_findings = Map.of(@subject.styles(), each => (each, check.findings(@subject, each)))
 pub live findings = @all_findings.get(@style) else panic("every style is checked")
+pub live style_failures = failures.list(@subject, @style, @findings)
 pub live has_draft = @draft is not none
 pub live can_undo = @history.can_undo()
 pub live can_redo = @history.can_redo()

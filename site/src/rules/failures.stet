@@ -1,0 +1,47 @@
+// Each failing range, with the width where it's worst and what happens there.
+import ./audit { Audit, Style }
+import ./check { Findings }
+import ./ranges { Range, Width }
+import ./readings
+import ./wording { rounded }
+
+pub table Problem | label: Str {
+  zoom_fails      | "Zoom falls short"
+  below_body      | "Below body size"
+}
+
+pub data Failure { style: Style, problem: Problem, widths: Range, worst: Width, detail: Text }
+
+pub fn Failure.id(self) -> Text { "{@style.name} {@problem.name} {@widths.from}" }
+
+pub fn list(subject: Audit, style: Style, found: Findings) -> List<Failure> {
+  found.zoom_fails.map(widths => zoom_failure(subject, style, widths))
+    + found.below_body.map(widths => heading_failure(subject, style, widths))
+}
+
+fn zoom_failure(subject: Audit, style: Style, widths: Range) -> Failure {
+  (shape, zooms) = (subject.curve(style), subject.requirement.zooms)
+  weakest = each_width(widths)
+    .filter_map(width => readings.best(shape, width, zooms))
+    .min_by(reading => reading.enlargement)
+  detail = match weakest {
+    some(reading) => "At {reading.window} px, the text reaches {reading.enlargement}% at best."
+    none => "No zoom is allowed."
+  }
+
+  Failure { style, problem: :zoom_fails, widths, worst: weakest?.window else widths.from, detail }
+}
+
+fn heading_failure(subject: Audit, style: Style, widths: Range) -> Failure {
+  (heading, body) = (subject.curve(style), subject.curve(:body))
+  gaps = each_width(widths)
+    .map(width => (width, body.seen_size(width).pixels() - heading.seen_size(width).pixels()))
+  (worst, gap) = gaps.max_by(
+    ((_, pixels)) => (pixels * 1_000_000.0).round().to_int_clamped(0, Int.max_value())
+  ) else panic("a range has a width")
+  amount = if gap < 0.005 { "under 0.01" } else { rounded(gap) }
+  detail = "At {worst} px, it's {amount} px smaller than body text."
+  Failure { style, problem: :below_body, widths, worst, detail }
+}
+
+fn each_width(range: Range) -> List<Width> { List.filled_by(range.count(), i => range.from + i) }

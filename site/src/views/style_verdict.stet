@@ -1,0 +1,34 @@
+// Whether the chosen style passes, and each range where it doesn't.
+import ../rules/wording
+import ../state/probe
+import ../state/workspace
+
+pub view StyleVerdict() {
+  requirement = workspace.requirement
+  is_clear = workspace.findings.is_clear()
+
+  <h2 id="outcome" class={if is_clear { "passes" } else { "fails" }} aria-live="polite">
+    "{workspace.style.label} " if is_clear { "passes" } else { "fails" }
+  </h2>
+  if is_clear {
+    <p>
+      "In every window of {wording.widths(requirement.widths)}, an allowed zoom takes it to {requirement.enlargement}% or more."
+      if workspace.style.is_heading {
+        " With no zoom, it's at least as large as body text in all of them."
+      }
+    </p>
+  }
+  for failure in workspace.style_failures key failure.id() {
+    <button
+      class="plain failure"
+      class.fails={failure.problem is :zoom_fails}
+      class.too-small={failure.problem is :below_body}
+      data-tip="Look at the worst width"
+      on.click={probe.look_at(failure.worst)}
+    >
+      <span class="problem">{failure.problem.label}</span>
+      <strong>{wording.widths(failure.widths)}</strong>
+      <span class="detail">{failure.detail}</span>
+    </button>
+  }
+}
