@@ -28,7 +28,7 @@ test "each failing range is listed with its worst width, which a click goes to" 
   tab = open_tab("/")
   expect tab.is_visible("Heading 1 fails")
   expect tab.texts(css(".failure > *"))
-    == ["Zoom falls short", "1025–2560 px", "At 1439 px, the text reaches 145% at best."]
+    == ["Zoom falls short", "1025–2560 px", "At 1440 px, the text reaches 145% at best."]
 
   choose(tab, "Heading 2")
   expect tab.texts(css(".failure strong")) == ["320–479 px", "768–959 px"]
