@@ -5,6 +5,7 @@ import widgets/tooltips
 import ./rules/plot { Axes }
 import ./state/workspace
 import ./views/chart { Chart }
+import ./views/offers { Offers }
 import ./views/requirement_bar { RequirementBar }
 import ./views/style_tabs { StyleTabs }
 import ./views/style_verdict { StyleVerdict }
@@ -40,7 +41,7 @@ view Page() {
     <StyleTabs/>
     <tabs.Panel id="styles" class="bench">
       <section class="panel"><Chart axes={@axes}/><ZoomMap axes={@axes}/></section>
-      <section class="panel"><StyleVerdict/></section>
+      <section class="panel"><StyleVerdict/><Offers/></section>
     </tabs.Panel>
     <tooltips.Tooltips/>
     <toasts.ToastList/>

@@ -1,6 +1,7 @@
 // How sizes, ranges and verdicts are written.
 import ./check { Findings }
-import ./curve { Pixels }
+import ./curve { Curve, Pixels }
+import ./grips
 import ./ranges { Range }
 
 pub fn plain(size: Pixels) -> Text { size.text().without_trailing_zeros() }
@@ -22,4 +23,14 @@ pub fn verdict(found: Findings) -> Text {
     (true, false) => "Below body at {width_count(found.below_body)}"
     (false, false) => "Fails zoom and is below body"
   }
+}
+
+// A line for each grip that a correction moves.
+pub fn changes(before: Curve, after: Curve) -> List<Text> {
+  grips.all(before).filter_map(grip => {
+    (was, now) = (grips.size_of(before, grip), grips.size_of(after, grip))
+    if was == now { return none }
+    place = if grip.is_before_jump { "Below" } else { "At" }
+    "{place} {before.handles[grip.index].width}: {plain(was)} → {plain(now)} px"
+  })
 }

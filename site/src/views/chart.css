@@ -13,6 +13,7 @@
 svg { scale: 1 -1; }
 path { fill: none; stroke: var(--ink); stroke-linejoin: round; vector-effect: non-scaling-stroke; }
 .chosen { stroke-width: 3; }
+.suggested { stroke: var(--pass); stroke-width: 2; stroke-dasharray: 6 4; }
 .other { stroke-width: 1.5; opacity: 0.7; }
 
 .band { position: absolute; inset-block: 0; border-inline: 1px solid; pointer-events: none; }

@@ -4,6 +4,7 @@ import ../rules/plot { Axes }
 import ../rules/ranges { Range }
 import ../rules/wording
 import ../state/probe
+import ../state/suggestions
 import ../state/workspace
 import ./grip_buttons { GripButtons }
 
@@ -72,6 +73,9 @@ view Curves(axes: Axes) {
   >
     for style, shape in workspace.subject.curves if style != workspace.style {
       <path class="other style-{style.name}" d={plot.path_of(shape)}/>
+    }
+    if suggestions.previewed is some(offer) {
+      <path class="suggested" d={plot.path_of(offer.shape)}/>
     }
     <path class="chosen" d={plot.path_of(workspace.shape)}/>
   </svg>

@@ -1,4 +1,4 @@
-h2 { font-size: 1.5rem; }
+h2 { font-size: 1.5rem; outline: none; }
 
 .failure {
   display: grid;

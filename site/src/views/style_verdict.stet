@@ -7,7 +7,12 @@ pub view StyleVerdict() {
   requirement = workspace.requirement
   is_clear = workspace.findings.is_clear()
 
-  <h2 id="outcome" class={if is_clear { "passes" } else { "fails" }} aria-live="polite">
+  <h2
+    id="outcome"
+    tabindex="-1"
+    class={if is_clear { "passes" } else { "fails" }}
+    aria-live="polite"
+  >
     "{workspace.style.label} " if is_clear { "passes" } else { "fails" }
   </h2>
   if is_clear {

@@ -1,0 +1,54 @@
+// The corrections for a failing style, each with the handles that it would move.
+import ../rules/corrections { Correction }
+import ../rules/wording
+import ../state/suggestions
+import ../state/workspace
+
+pub view Offers() {
+  if workspace.findings.is_clear() { return }
+
+  <h3>"Suggested corrections"</h3>
+  match suggestions.offers {
+    none => <p class="hint">"Looking for sizes that pass…"</p>
+    some([]) => <p>
+      "There's nothing to suggest, since even text of a fixed size needs a zoom of {workspace.requirement.enlargement}%. Allow a higher zoom, or require less."
+    </p>
+    some(offers) => {
+      for offer in offers { <Offer offer={offer}/> }
+      <p class="hint">
+        "Each has passed this same check at every width, and makes no other style fail. The dashed curve shows the outlined one."
+      </p>
+    }
+  }
+}
+
+view Offer(offer: Correction) {
+  fn apply() {
+    workspace.set_shape(offer.shape)
+    Window.focus("outcome")
+  }
+
+  is_previewed = suggestions.previewed?.direction == offer.direction
+
+  <div
+    class="offer"
+    class.previewed={is_previewed}
+    on.pointerenter={suggestions.preview(offer.direction)}
+    on.focusin={suggestions.preview(offer.direction)}
+  >
+    <div>
+      <h4>{offer.direction.label}</h4>
+      <ul>
+        for change in wording.changes(workspace.shape, offer.shape) { <li>{change}</li> }
+      </ul>
+    </div>
+    <button
+      class="small"
+      class.primary={is_previewed}
+      aria-label="Apply: {offer.direction.label}"
+      on.click={apply()}
+    >
+      "Apply"
+    </button>
+  </div>
+}
