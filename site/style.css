@@ -69,6 +69,7 @@ h2 { font-family: var(--font-heading); font-size: 1.25rem; }
 .probe { position: absolute; inset-block: 0; border-left: 1.5px solid var(--foreground); pointer-events: none; }
 
 .bench { display: grid; grid-template-columns: minmax(0, 1fr) 22rem; gap: 0.875rem; margin: 0; padding: 0; }
+.across { grid-column: 1 / -1; }
 
 @media (max-width: 62rem) {
   .bench { grid-template-columns: minmax(0, 1fr); }

@@ -6,6 +6,7 @@ import ./rules/plot { Axes }
 import ./state/workspace
 import ./views/chart { Chart }
 import ./views/offers { Offers }
+import ./views/reader { Reader }
 import ./views/requirement_bar { RequirementBar }
 import ./views/style_tabs { StyleTabs }
 import ./views/style_verdict { StyleVerdict }
@@ -42,6 +43,7 @@ view Page() {
     <tabs.Panel id="styles" class="bench">
       <section class="panel"><Chart axes={@axes}/><ZoomMap axes={@axes}/></section>
       <section class="panel"><StyleVerdict/><Offers/></section>
+      <section class="panel across"><Reader/></section>
     </tabs.Panel>
     <tooltips.Tooltips/>
     <toasts.ToastList/>

@@ -1,5 +1,5 @@
 import test_tabs { BrowserTab, css, open_tab }
-import ./helpers { chart_point, point_at }
+import ./helpers { chart_point, enter, point_at, toggle_zoom }
 
 with test_tabs
 
@@ -42,4 +42,26 @@ test "pressing the map picks a window and a zoom, and the chart goes back to the
   expect tab.is_visible("At 200%, 2560 px acts as 1280 px")
   tab.pointer_down()
   expect tab.is_visible("At 500%, 320 px acts as 64 px")
+}
+
+test "the reader's view has every style's size before and after the zoom" {
+  tab = open_tab("/")
+  enter(tab, "Window width", "960")
+  tab.type("Zoom", "400%")
+  expect tab.texts(css(".growth > span"))
+    == ["Heading 1 66 → 112 px", "Heading 2 20 → 60 px", "Body 20 → 64 px", "Caption 13.11 → 48 px"]
+  expect tab.texts(css(".growth strong")) == ["only 169%", "300%", "320%", "366%"]
+
+  // The sample page's sizes are shares of its window.
+  tab.type("Slide the window's width", "1600")
+  expect tab.attribute(css("figure:first-child .style-h1"), "style") == "font-size: 6cqw;"
+  expect tab.attribute(css("figure + figure .style-body"), "style") == "font-size: 4cqw;"
+}
+
+test "the reader's view keeps to the checked widths and the allowed zooms" {
+  tab = open_tab("/")
+  tab.type("Zoom", "200%")
+  toggle_zoom(tab, 200)
+  enter(tab, "Widest window", "1000")
+  expect tab.value("Window width") == "1000" and tab.is_visible("Zoomed to 500%")
 }

@@ -10,11 +10,11 @@ var chosen_zoom: Zoom? = none
 pub live window: Width =
   @chosen_window.clamp(workspace.requirement.widths.from, workspace.requirement.widths.to)
 
-// Until an allowed zoom is chosen, it's whichever does most for the chosen style.
-pub live zoom: Zoom = match @chosen_zoom {
-  some(chosen) if workspace.requirement.zooms.has(chosen) => chosen
-  else => readings.best(workspace.shape, @window, workspace.requirement.zooms)?.zoom else 100
-}
+pub live picked_zoom: Zoom? = workspace.requirement.zooms.first_where(zoom => zoom == @chosen_zoom)
+
+// Until an allowed zoom is picked, it's whichever does most for the chosen style.
+pub live zoom: Zoom = @picked_zoom
+  else (readings.best(workspace.shape, @window, workspace.requirement.zooms)?.zoom else 100)
 
 // The width that the zoomed page is laid out at.
 pub live page_width = F64(@window * 100) / F64(@zoom)
