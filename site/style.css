@@ -70,7 +70,11 @@ h2 { font-family: var(--font-heading); font-size: 1.25rem; }
 
 .bench { display: grid; grid-template-columns: minmax(0, 1fr) 22rem; gap: 0.875rem; margin: 0; padding: 0; }
 .across { grid-column: 1 / -1; }
+.pair { display: grid; grid-template-columns: minmax(0, 2fr) minmax(0, 3fr); gap: inherit; }
+
+.inline-form { display: grid; grid-template-columns: minmax(0, 1fr) auto; align-items: end; gap: 0.375rem 0.5rem; max-width: none; }
+.inline-form > p { grid-column: 1 / -1; }
 
 @media (max-width: 62rem) {
-  .bench { grid-template-columns: minmax(0, 1fr); }
+  .bench, .pair { grid-template-columns: minmax(0, 1fr); }
 }

@@ -5,6 +5,7 @@ import widgets/tooltips
 import ./rules/plot { Axes }
 import ./state/workspace
 import ./views/chart { Chart }
+import ./views/handle_table { HandleTable }
 import ./views/offers { Offers }
 import ./views/reader { Reader }
 import ./views/requirement_bar { RequirementBar }
@@ -44,6 +45,9 @@ view Page() {
       <section class="panel"><Chart axes={@axes}/><ZoomMap axes={@axes}/></section>
       <section class="panel"><StyleVerdict/><Offers/></section>
       <section class="panel across"><Reader/></section>
+      <div class="pair across">
+        <section class="panel"><HandleTable/></section>
+      </div>
     </tabs.Panel>
     <tooltips.Tooltips/>
     <toasts.ToastList/>

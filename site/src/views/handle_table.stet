@@ -1,0 +1,107 @@
+// The chosen curve's handles as exact numbers. Whatever a drag can do can be typed here.
+import fields
+import icons { Icon }
+import extra/data_table
+import widgets/toasts
+import ../rules/curve { Handle }
+import ../rules/grips
+import ../rules/ranges { Width }
+import ../rules/wording
+import ../state/workspace
+
+data HandleRow { index: Size }
+HandleRow is fields.Fields
+
+pub view HandleTable() {
+  live columns = [
+    data_table.column("width", "Width, px", has_data: false),
+    data_table.column("jump", "Jumps from, px", has_data: false),
+    data_table.column("size", "Size, px", has_data: false),
+    data_table.actions_column("Remove"),
+  ]
+  live count = workspace.shape.handles.size
+  live rows = List.filled_by(@count, index => HandleRow { index })
+  live table = data_table.table(@rows, row => "{row.index}", @columns, is_paged: false)
+
+  <h2>"Handles of {workspace.style.label}"</h2>
+  <data_table.Table
+    table={@table}
+    label="Handles"
+    cards={false}
+    style.max-height="24rem"
+    key={workspace.style}
+  >
+    view cell(row, field) {
+      if workspace.shape.handles.get(row.index) is some(handle) {
+        <Cell index={row.index} handle={handle} field={field}/>
+      }
+    }
+  </data_table.Table>
+  <AddHandle/>
+}
+
+view Cell(index: Size, handle: Handle, field: Str) {
+  name = "handle {index + 1}"
+
+  match field {
+    "width" => <input
+      aria-label="Width of {name}"
+      inputmode="numeric"
+      value={handle.width}
+      on.change={set_width(index, value)}
+    />
+    "jump" => <input
+      aria-label="Jump of {name}"
+      inputmode="decimal"
+      placeholder="No jump"
+      value={handle.jump_from}
+      on.change={workspace.change_shape(shape => shape.handles[index].jump_from = value)}
+    />
+    "size" => <input
+      aria-label="Size of {name}"
+      inputmode="decimal"
+      value={handle.size}
+      on.change={workspace.change_shape(shape => shape.handles[index].size = value)}
+    />
+    else => <button
+      class="ghost icon"
+      aria-label="Remove {name}"
+      disabled={workspace.shape.handles.size == 1}
+      on.click={workspace.change_shape(shape => grips.remove_handle(edit shape, index))}
+    >
+      <Icon name={icons.x}/>
+    </button>
+  }
+}
+
+fn set_width(index: Size, width: Width) {
+  room = grips.room(workspace.shape, index)
+  if room.has(width) {
+    workspace.change_shape(shape => grips.slide(edit shape, index, width))
+  } else {
+    toasts.show(
+      "A handle can't pass its neighbors. This one has {wording.widths(room)}.",
+      kind: :warning,
+    )
+  }
+}
+
+view AddHandle() {
+  var typed: Width? = none
+
+  fn add() {
+    width = @typed else return
+    if workspace.shape.handles.any(handle => handle.width == width) {
+      toasts.show("There's already a handle at {width} px.")
+      return
+    }
+
+    workspace.change_shape(shape => _ = grips.add_handle(edit shape, width))
+    @typed = none
+  }
+
+  <form class="inline-form" on.submit={add()}>
+    <label>"New handle's width" <input inputmode="numeric" required value={edit @typed}/></label>
+    <button>"Add handle"</button>
+  </form>
+}
