@@ -1,3 +1,4 @@
+import widgets/dialog
 import widgets/shortcuts { Command }
 import widgets/tabs
 import widgets/toasts
@@ -50,6 +51,7 @@ view Page() {
       </div>
     </tabs.Panel>
     <tooltips.Tooltips/>
+    <dialog.ConfirmDialog/>
     <toasts.ToastList/>
   </main>
 }

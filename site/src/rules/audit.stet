@@ -1,4 +1,5 @@
 // Everything that an auditor enters: the styles' curves, and what she requires of them.
+import json { Json }
 import ./browsers { Browser }
 import ./curve { Curve, Zoom }
 import ./ranges { Range }
@@ -12,15 +13,22 @@ pub table Style | label: Str  | selector: Str | is_heading: Bool {
   caption       | "Caption"   | "figcaption"  | false
 }
 
+Style is Json
+
 // A percentage of the text's size with no zoom.
 pub type Enlargement = Int where 110 <= it <= 500, "Enter a whole percentage from 110 to 500."
 
 // At each of the widths, one of the zooms has to reach the enlargement.
 pub data Requirement { enlargement: Enlargement, zooms: List<Zoom>, widths: Range }
+  where every i in 1..zooms.size { zooms[i - 1] < zooms[i] }
+
+Requirement is Json
 
 // There's always body text, since headings are compared with it.
 pub data Audit { curves: Map<Style, Curve>, requirement: Requirement, browser: Browser = :chrome }
   where curves.has(:body)
+
+Audit is Json
 
 pub fn Audit.styles(self) -> List<Style> { Style.all.filter(style => @curves.has(style)) }
 

@@ -1,4 +1,5 @@
 // The steps above 100% that each desktop browser's zoom has.
+import json { Json }
 import ./curve { Zoom }
 
 pub table Browser | label: Str {
@@ -6,6 +7,8 @@ pub table Browser | label: Str {
   firefox         | "Firefox"
   safari          | "Safari"
 }
+
+Browser is Json
 
 pub fn Browser.zooms(self) -> List<Zoom> {
   match self {

@@ -25,7 +25,7 @@ test "each jump fails for as long as zoom carries the page back across it" {
 test "a lower zoom can pass where the highest fails" {
   cliff = through([jump(500, 10, 40)])
   expect enlargement(cliff, 1000, 500) == 125
-  expect ends(zoom_failures(cliff, usual_requirement([500, 200]))) == [(500, 999)]
+  expect ends(zoom_failures(cliff, usual_requirement([200, 500]))) == [(500, 999)]
 }
 
 test "a failure at a single width is found" {

@@ -1,4 +1,5 @@
 // A style's font size at each width of the page.
+import json { Json }
 import ./ranges { Width, max_width }
 
 pub type Pixels = Decimal(2)
@@ -11,6 +12,7 @@ pub type FontSize = Pixels where min_size <= it <= max_size, "Enter a size from 
 // A handle at a layout breakpoint has a jump. The curve arrives at `jump_from`, and `size` applies
 // from the handle's own width on, as it would under a `min-width` media query.
 pub data Handle { width: Width, size: FontSize, jump_from: FontSize? = none }
+Handle is Json
 
 pub fn Handle.size_before(self) -> FontSize { @jump_from else @size }
 
@@ -18,6 +20,8 @@ pub fn Handle.size_before(self) -> FontSize { @jump_from else @size }
 pub data Curve { handles: List<Handle> }
   where not handles.is_empty(),
     every i in 1..handles.size { handles[i - 1].width < handles[i].width }
+
+Curve is Json
 
 // A browser's zoom, as a percentage.
 pub type Zoom = Int where 100 <= it <= 500

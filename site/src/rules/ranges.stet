@@ -1,4 +1,5 @@
 // Window widths, and the exact ranges in which something is true of them.
+import json { Json }
 
 // The width of a 4K screen.
 pub const max_width = 3840
@@ -7,6 +8,7 @@ pub type Width = Int where 1 <= it <= max_width, "Enter a whole width from 1 to 
 
 // Both ends are included.
 pub data Range { from: Width, to: Width } where from <= to
+Range is Json
 
 pub fn Range.has(self, width: Int) -> Bool { @from <= width <= @to }
 

@@ -1,4 +1,5 @@
 // The audit that's open, the style that's being worked on, and what the check finds.
+import storage
 import extra/undo { History }
 import ../rules/audit { Audit, Style }
 import ../rules/check
@@ -6,7 +7,6 @@ import ../rules/curve { Curve }
 import ../rules/examples { Example }
 import ../rules/failures
 
-pub var kept = Example.magazine.audit()
 var history = History<Audit>.new()
 var chosen_style = Style.h1
 
@@ -14,6 +14,10 @@ var chosen_style = Style.h1
 // any other change drops it.
 var draft: Curve? = none
 
+live saved = storage.slot("audit", Example.magazine.audit(), on.outside_change: forget_steps())
+
+// `kept` is the audit without the draft, and `subject` is with it.
+pub live kept = @saved.value
 pub live style = if @kept.curves.has(@chosen_style) { @chosen_style } else { Style.body }
 pub live subject = if @draft is some(draft) { @kept.with_curve(@style, draft) } else { @kept }
 pub live shape: Curve = @subject.curve(@style)
@@ -34,7 +38,7 @@ pub fn set_audit(next: Audit) {
   drop_draft()
   if next == @kept { return }
   @history.record(@kept)
-  @kept = next
+  @saved.set(next)
 }
 
 pub fn set_shape(next: Curve) { set_audit(@kept.with_curve(@style, next)) }
@@ -55,10 +59,19 @@ pub fn drop_draft() { @draft = none }
 
 // During a drag, it's only the drag that's undone.
 pub fn step_back() {
-  if @draft.take() is none { @history.undo(edit @kept) }
+  if @draft.take() is not none { return }
+  var restored = copy @kept
+  if @history.undo(edit restored) { @saved.set(restored) }
 }
 
 pub fn step_forward() {
   drop_draft()
-  @history.redo(edit @kept)
+  var restored = copy @kept
+  if @history.redo(edit restored) { @saved.set(restored) }
+}
+
+// Once another tab has changed the audit, Undo here would erase its work.
+fn forget_steps() {
+  drop_draft()
+  @history.clear()
 }

@@ -1,5 +1,8 @@
 // The page's title, and the buttons that act on the whole audit.
 import icons { Icon }
+import widgets/menus
+import ../rules/examples { Example }
+import ../state/sharing
 import ../state/workspace
 
 pub view TopBar() {
@@ -28,6 +31,15 @@ pub view TopBar() {
         on.click={workspace.step_forward()}
       >
         <Icon name={icons.redo_2}/>
+      </button>
+      <menus.Menu class="ghost">
+        view label() { "Examples" <Icon name={icons.chevron_down}/> }
+        for example in Example.all {
+          <menus.MenuItem on.click={sharing.open_example(example)}>{example.label}</menus.MenuItem>
+        }
+      </menus.Menu>
+      <button class="ghost" on.click={await sharing.copy_link()}>
+        <Icon name={icons.link}/>"Copy link"
       </button>
     </div>
   </header>

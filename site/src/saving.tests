@@ -1,0 +1,66 @@
+import test_tabs { css, open_tab }
+import ./helpers { drawn_curve, enter, first_curve, verdicts }
+
+with test_tabs
+
+const edited = "M0 28 L360 28 L768 40 V54 L1440 70 H3840"
+
+test "the audit outlasts a reload" {
+  tab = open_tab("/")
+  enter(tab, "Size of handle 3", "70")
+  tab.type("Browser", "Firefox")
+  tab.reload()
+  expect drawn_curve(tab) == edited and tab.is_visible("133%")
+}
+
+test "two tabs share one audit, and neither can undo the other's work" {
+  (first, second) = (open_tab("/"), open_tab("/"))
+  enter(first, "Size of handle 3", "70")
+  enter(second, "Required enlargement", "150")
+  expect drawn_curve(second) == edited and first.value("Required enlargement") == "150"
+  expect first.is_disabled("Undo")
+}
+
+test "the page goes on working when nothing can be saved" {
+  tab = open_tab("/")
+  tab.set_storage_full(true)
+  enter(tab, "Size of handle 3", "70")
+  expect drawn_curve(tab) == edited
+}
+
+test "a link opens the same audit in another browser, and only once" {
+  tab = open_tab("/")
+  enter(tab, "Size of handle 3", "70")
+  tab.click("Copy link")
+  link = tab.copied() else panic("nothing was copied")
+
+  other = open_tab("/#{link.cut('#').1 else ""}", browser: "colleague")
+  expect drawn_curve(other) == edited
+  enter(other, "Size of handle 3", "96")
+  other.reload()
+  expect drawn_curve(other) == first_curve
+}
+
+test "a damaged link changes nothing" {
+  tab = open_tab("/#audit=e30=")
+  expect tab.is_visible("That link is damaged, so it wasn't opened.")
+  expect drawn_curve(tab) == first_curve
+}
+
+test "an example replaces another at once, but asks before it replaces someone's work" {
+  tab = open_tab("/")
+  enter(tab, "Size of handle 3", "70")
+  for answer in ["Cancel", "Replace"] {
+    expect drawn_curve(tab) == edited
+    tab.click("Examples")
+    tab.click("A careful scale that passes")
+    tab.click(answer)
+  }
+
+  expect verdicts(tab) == ["Passes", "Passes", "Passes", "Passes"]
+  tab.click("Examples")
+  tab.click("A headline sized only in vw")
+
+  // 5vw never grows with zoom, and is under 18 px until 360.
+  expect tab.texts(css(".failure strong")) == ["320–2560 px", "320–359 px"]
+}

@@ -1,0 +1,60 @@
+// Opens another audit, from the examples or from a link, and makes such links.
+import browser
+import codec
+import json
+import router
+import widgets/dialog
+import widgets/toasts
+import ../rules/audit { Audit }
+import ../rules/examples { Example }
+import ./workspace
+
+// The audit goes after the #, which a browser never sends to the site's host.
+const link_prefix = "audit="
+
+pub fn copy_link() {
+  page_address = (window.origin + router.url).cut('#').0
+  link = "{page_address}#{link_prefix}{codec.base64(json.encode(workspace.kept))}"
+  if await Clipboard.write(link) {
+    toasts.show("Copied a link that holds this whole audit.", kind: :success)
+  } else {
+    toasts.show("This browser wouldn't copy the link.", kind: :error)
+  }
+}
+
+task open_link {
+  restart on router.fragment()
+
+  fragment = router.fragment()
+  encoded = fragment.strip_prefix(link_prefix) else return
+  match decode(encoded) {
+    some(shared) => await open(shared)
+    none => toasts.show("That link is damaged, so it wasn't opened.", kind: :error)
+  }
+
+  // Otherwise a reload would offer the link again, in place of the work done since.
+  router.replace("#")
+}
+
+fn decode(encoded: Str) -> Audit? {
+  bytes = try codec.from_base64(encoded)
+  json.try_decode<Audit>(try bytes.utf8())
+}
+
+pub action open_example(example: Example) {
+  skip if running
+
+  await open(example.audit())
+}
+
+fn open(other: Audit) {
+  is_own_work =
+    workspace.kept != other and Example.all.all(example => example.audit() != workspace.kept)
+  if is_own_work {
+    detail = "Undo can bring it back, until you close or reload this page."
+    if not await dialog.confirm("Replace your audit?", detail: detail, accept: "Replace") { return }
+  }
+
+  workspace.set_audit(other)
+  workspace.choose(other.styles()[0])
+}
