@@ -1,5 +1,5 @@
-import test_tabs { css, open_tab }
-import ./helpers { choose }
+import test_tabs { css, open_tab, role }
+import ./helpers { choose, drawn_curve }
 
 with test_tabs
 
@@ -37,4 +37,15 @@ test "each failing range is listed with its worst width, which a click goes to" 
 
   choose(tab, "Body")
   expect tab.is_visible("Body passes") and tab.count(css(".failure")) == 0
+}
+
+test "a style is added in its place, and removing the chosen one shows body text" {
+  tab = open_tab("/")
+  tab.click("Styles")
+  tab.click(role(:menuitemcheckbox, "Heading 3"))
+  tab.click(role(:menuitemcheckbox, "Heading 1"))
+  expect tab.texts(css(".name")) == ["Heading 2", "Heading 3", "Body", "Caption"]
+  expect drawn_curve(tab) == "M0 24 L320 24 H3840"
+  tab.click(role(:menuitemcheckbox, "Heading 3"))
+  expect tab.is_visible("Body passes")
 }

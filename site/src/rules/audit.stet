@@ -1,16 +1,16 @@
 // Everything that an auditor enters: the styles' curves, and what she requires of them.
 import json { Json }
 import ./browsers { Browser }
-import ./curve { Curve, Zoom }
+import ./curve { Curve, FontSize, Handle, Zoom }
 import ./ranges { Range }
 
-pub table Style | label: Str  | selector: Str | is_heading: Bool {
-  h1            | "Heading 1" | "h1"          | true
-  h2            | "Heading 2" | "h2"          | true
-  h3            | "Heading 3" | "h3"          | true
-  h4            | "Heading 4" | "h4"          | true
-  body          | "Body"      | "body"        | false
-  caption       | "Caption"   | "figcaption"  | false
+pub table Style | label: Str  | selector: Str | is_heading: Bool | first_size: FontSize {
+  h1            | "Heading 1" | "h1"          | true             | 40
+  h2            | "Heading 2" | "h2"          | true             | 32
+  h3            | "Heading 3" | "h3"          | true             | 24
+  h4            | "Heading 4" | "h4"          | true             | 20
+  body          | "Body"      | "body"        | false            | 16
+  caption       | "Caption"   | "figcaption"  | false            | 14
 }
 
 Style is Json
@@ -48,4 +48,17 @@ pub fn Audit.with_curve(self, style: Style, shape: Curve) -> Audit {
 pub fn Audit.zoom_choices(self) -> List<Zoom> {
   offered = @browser.zooms()
   (offered + @requirement.zooms.filter(zoom => not offered.has(zoom))).sorted()
+}
+
+// Removes a style, or adds it at a fixed size.
+pub fn Audit.with_style_toggled(self, style: Style) -> Audit {
+  require style != :body
+
+  var changed = self
+  if changed.curves.swap_remove(style) is none {
+    handle = Handle { width: @requirement.widths.from, size: style.first_size }
+    changed.curves[style] = Curve { handles: [handle] }
+  }
+
+  changed
 }

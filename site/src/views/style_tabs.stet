@@ -1,6 +1,8 @@
 // A tab for each style, with its verdict.
 import icons { Icon }
+import widgets/menus
 import widgets/tabs
+import ../rules/audit { Style }
 import ../rules/wording
 import ../state/workspace
 
@@ -27,5 +29,18 @@ pub view StyleTabs() {
         </span>
       }
     </tabs.Tabs>
+    <menus.Menu class="ghost">
+      view label() { "Styles" <Icon name={icons.chevron_down}/> }
+      for style in Style.all if style != :body {
+        <menus.CheckboxItem checked={workspace.kept.curves.has(style)} on.click={toggle(style)}>
+          {style.label}
+        </menus.CheckboxItem>
+      }
+    </menus.Menu>
   </div>
+}
+
+fn toggle(style: Style) {
+  workspace.set_audit(workspace.kept.with_style_toggled(style))
+  if workspace.kept.curves.has(style) { workspace.choose(style) }
 }
