@@ -6,6 +6,7 @@ import widgets/tooltips
 import ./rules/plot { Axes }
 import ./state/workspace
 import ./views/chart { Chart }
+import ./views/css_panel { CssPanel }
 import ./views/handle_table { HandleTable }
 import ./views/offers { Offers }
 import ./views/reader { Reader }
@@ -48,6 +49,7 @@ view Page() {
       <section class="panel across"><Reader/></section>
       <div class="pair across">
         <section class="panel"><HandleTable/></section>
+        <section class="panel"><CssPanel/></section>
       </div>
     </tabs.Panel>
     <tooltips.Tooltips/>

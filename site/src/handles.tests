@@ -1,4 +1,4 @@
-import test_tabs { open_tab }
+import test_tabs { css, open_tab }
 import ./helpers { choose, drawn_curve, enter, first_curve }
 
 with test_tabs
@@ -48,4 +48,14 @@ test "a handle is added on the curve, only once, and the last one stays" {
   expect tab.is_visible("There's already a handle at 1024 px.")
   for _ in 0..3 { tab.click("Remove handle 1") }
   expect drawn_curve(tab) == "M0 96 L1440 96 H3840" and tab.is_disabled("Remove handle 1")
+}
+
+test "the CSS follows the chosen style's handles" {
+  tab = open_tab("/")
+  choose(tab, "Caption")
+  enter(tab, "Size of handle 2", "15")
+  expect tab.has_text(
+    css(".pair"),
+    `figcaption { font-size: calc(0.75rem + (100vw - 22.5rem) * 3 / 1080); }`,
+  )
 }
