@@ -59,3 +59,18 @@ test "the CSS follows the chosen style's handles" {
     `figcaption { font-size: calc(0.75rem + (100vw - 22.5rem) * 3 / 1080); }`,
   )
 }
+
+test "a pasted font-size replaces the curve, unless it can't be read" {
+  tab = open_tab("/")
+  enter(tab, "Paste a site's font-size", "clamp(1em, 2vw)")
+  expect drawn_curve(tab) == first_curve and tab.screen().contains("That couldn't be read.")
+
+  enter(tab, "Paste a site's font-size", "clamp(20px, 5vw, 60px)")
+  expect tab.texts(css(".failure strong")) == ["1001–2399 px"]
+  expect tab.is_visible("The curve now follows that CSS.")
+  tab.click("Undo")
+  expect not tab.is_visible("The curve now follows that CSS.")
+
+  enter(tab, "Paste a site's font-size", "4vw")
+  expect tab.screen().contains("That CSS goes below 4 px")
+}

@@ -1,5 +1,6 @@
-// The chosen curve as CSS.
+// The chosen curve as CSS, and a field that reads a curve from CSS.
 import extra/code_view
+import ../rules/font_size { Fit, Imported }
 import ../rules/stylesheet
 import ../state/workspace
 
@@ -14,4 +15,46 @@ pub view CssPanel() {
     line_numbers={false}
     wrap={true}
   />
+  <ImportForm key={workspace.style}/>
+}
+
+table describe(fit: Fit) -> Str {
+  :exact   => "The curve now follows that CSS."
+  :rounded => "The curve follows that CSS, with its corners rounded to whole widths. A failing range may differ a little from the site's."
+  :cut_off => "That CSS goes below 4 px or above 240 px, where the curve levels off instead. Results that rely on those sizes won't match the site's."
+}
+
+view ImportForm() {
+  var typed = ""
+  var refused: Text? = none
+  var latest: Imported? = none
+
+  fn read_typed() {
+    @latest = font_size.read(@typed)
+    match @latest {
+      some(imported) => workspace.set_shape(imported.shape)
+      none => @refused = @typed
+    }
+  }
+
+  <form class="inline-form" on.submit={read_typed()}>
+    <label>
+      "Paste a site's font-size"
+      <input
+        placeholder="clamp(1.5rem, 0.5rem + 4vw, 5rem)"
+        spellcheck="false"
+        value={edit @typed}
+      />
+    </label>
+    <button>"Replace the curve"</button>
+    <p class="hint" role="status">
+      if @refused == @typed {
+        <span class="fails">
+          "That couldn't be read. Use a sum of px, rem and vw, alone or in one clamp(), min() or max()."
+        </span>
+      } else if @latest is some(imported) and imported.shape == workspace.shape {
+        {describe(imported.fit)}
+      }
+    </p>
+  </form>
 }
