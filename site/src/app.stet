@@ -13,6 +13,7 @@ import ./views/reader { Reader }
 import ./views/requirement_bar { RequirementBar }
 import ./views/style_tabs { StyleTabs }
 import ./views/style_verdict { StyleVerdict }
+import ./views/summary { Summary }
 import ./views/top_bar { TopBar }
 import ./views/zoom_map { ZoomMap }
 
@@ -52,6 +53,7 @@ view Page() {
         <section class="panel"><CssPanel/></section>
       </div>
     </tabs.Panel>
+    <section class="panel"><Summary/></section>
     <tooltips.Tooltips/>
     <dialog.ConfirmDialog/>
     <toasts.ToastList/>

@@ -52,3 +52,48 @@ test "the page says why when no allowed zoom could be enough" {
   expect tab.count(css(".offer")) == 0
   expect tab.screen().contains("even text of a fixed size needs a zoom of 301%")
 }
+
+test "the summary has every style's failures, and one step corrects them all" {
+  tab = open_tab("/")
+  expect tab.texts(css("#failures td:not(:empty)")).chunks(5).list().map(row => row.join(" | "))
+    == [
+      "Heading 1 | Zoom falls short | 1025–2560 px | 1,536 | At 1440 px, the text reaches 145% at best.",
+      "Heading 2 | Below body size | 320–479 px | 160 | At 320 px, it's 1 px smaller than body text.",
+      "Heading 2 | Below body size | 768–959 px | 192 | At 768 px, it's 1.6 px smaller than body text.",
+    ]
+
+  tab.click("Correct all")
+  expect verdicts(tab) == ["Passes", "Passes", "Passes", "Passes"]
+  expect tab.is_visible("There are none. Every style passes at every checked width.")
+  tab.click("Undo")
+  expect drawn_curve(tab) == first_curve and tab.is_disabled("Undo")
+}
+
+test "Correct all doesn't report a success that it didn't have" {
+  tab = open_tab("/")
+  tab.type("Browser", "Safari")
+  enter(tab, "Required enlargement", "301")
+  tab.click("Correct all")
+  expect tab.is_visible("No allowed zoom is as high as the required enlargement.")
+  expect drawn_curve(tab) == first_curve
+}
+
+test "the report has the requirement, each verdict and range, and the corrected CSS" {
+  tab = open_tab("/")
+  tab.click("Download report")
+  text = tab.downloads()[0].text()
+  lines = text.lines()
+  expect lines[2] == "Text must reach 200% in every window of 320–2560 px."
+  expect lines.filter(line => line.starts_with("## ") or line.starts_with("- ")) == [
+    "## Heading 1 fails",
+    "- Zoom falls short: 1025–2560 px. At 1440 px, the text reaches 145% at best.",
+    "## Heading 2 fails",
+    "- Below body size: 320–479 px. At 320 px, it's 1 px smaller than body text.",
+    "- Below body size: 768–959 px. At 768 px, it's 1.6 px smaller than body text.",
+    "## Body passes",
+    "## Caption passes",
+  ]
+
+  // Heading 1 is corrected to run from 34 px to 85 px.
+  expect lines.has(`h1 { font-size: 2.125rem; }`) and lines.has(`  h1 { font-size: 5.3125rem; }`)
+}

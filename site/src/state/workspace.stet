@@ -24,7 +24,11 @@ pub live shape: Curve = @subject.curve(@style)
 pub live requirement = @kept.requirement
 pub live all_findings = Map.of(@subject.styles(), each => (each, check.findings(@subject, each)))
 pub live findings = @all_findings.get(@style) else panic("every style is checked")
-pub live style_failures = failures.list(@subject, @style, @findings)
+
+pub live all_failures = @all_findings
+  .map((each, found) => failures.list(@subject, each, found))
+  .flat_map(listed => listed)
+
 pub live has_draft = @draft is not none
 pub live can_undo = @history.can_undo()
 pub live can_redo = @history.can_redo()

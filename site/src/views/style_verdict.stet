@@ -23,7 +23,7 @@ pub view StyleVerdict() {
       }
     </p>
   }
-  for failure in workspace.style_failures key failure.id() {
+  for failure in workspace.all_failures if failure.style == workspace.style key failure.id() {
     <button
       class="plain failure"
       class.fails={failure.problem is :zoom_fails}
