@@ -13,6 +13,7 @@
 html, body { background: var(--paper); }
 h1, h2, h3, p { margin: 0; }
 h2 { font-family: var(--font-heading); font-size: 1.25rem; }
+h3 { font-family: var(--font-heading); font-size: 1.125rem; }
 
 .style-h1 { --ink: light-dark(#2f3fb5, #9fabff); }
 .style-h2 { --ink: light-dark(#9a2c8c, #f09be4); }
@@ -52,6 +53,8 @@ h2 { font-family: var(--font-heading); font-size: 1.25rem; }
   border-radius: 0.75rem;
   background: var(--card);
 }
+
+.side-panel { display: flex; flex-direction: column; gap: 0.625rem; }
 
 .panel > header {
   display: flex;

@@ -15,6 +15,7 @@ import ./views/style_tabs { StyleTabs }
 import ./views/style_verdict { StyleVerdict }
 import ./views/summary { Summary }
 import ./views/top_bar { TopBar }
+import ./views/working { Working }
 import ./views/zoom_map { ZoomMap }
 
 type Shortcut = undo | redo | cancel_drag
@@ -46,7 +47,7 @@ view Page() {
     <StyleTabs/>
     <tabs.Panel id="styles" class="bench">
       <section class="panel"><Chart axes={@axes}/><ZoomMap axes={@axes}/></section>
-      <section class="panel"><StyleVerdict/><Offers/></section>
+      <section class="panel side-panel"><StyleVerdict/><Offers/><Working/></section>
       <section class="panel across"><Reader/></section>
       <div class="pair across">
         <section class="panel"><HandleTable/></section>

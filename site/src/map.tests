@@ -14,6 +14,8 @@ test "the map gives each zoom's real enlargement in a 1440 px window" {
     == "Any 500% 400% 300% 250% 200% 175% 150% 125% 110%"
   expect tab.texts(css(".reading")).join(" ") == "fails 145% 116% 98% 89% 80% 104% 103% 101% 100%"
   expect tab.is_visible("At 500%, 1440 px acts as 288 px")
+  expect tab.texts(css(".working :is(h3, b)"))
+    == ["How 500% zoom gives 145%", "96 px", "28 px", "140 px"]
 }
 
 test "the map's colors change at the widths that its legend says" {

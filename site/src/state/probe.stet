@@ -16,8 +16,9 @@ pub live picked_zoom: Zoom? = workspace.requirement.zooms.first_where(zoom => zo
 pub live zoom: Zoom = @picked_zoom
   else (readings.best(workspace.shape, @window, workspace.requirement.zooms)?.zoom else 100)
 
-// The width that the zoomed page is laid out at.
+// The width that the zoomed page is laid out at, and the chosen curve's size there.
 pub live page_width = F64(@window * 100) / F64(@zoom)
+pub live page_size = workspace.shape.seen_size(@window, @zoom).pixels() * 100.0 / F64(@zoom)
 
 pub fn look_at(width: Width, with_zoom: Zoom? = none) {
   @chosen_window = width

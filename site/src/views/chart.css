@@ -16,6 +16,8 @@ path { fill: none; stroke: var(--ink); stroke-linejoin: round; vector-effect: no
 .suggested { stroke: var(--pass); stroke-width: 2; stroke-dasharray: 6 4; }
 .other { stroke-width: 1.5; opacity: 0.7; }
 
+.body-label { position: absolute; right: 0.5rem; font-size: 0.75rem; font-weight: 600; pointer-events: none; }
+
 .band { position: absolute; inset-block: 0; border-inline: 1px solid; pointer-events: none; }
 .checked { border-color: var(--border); background: var(--card); }
 

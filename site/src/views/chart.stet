@@ -79,13 +79,16 @@ view Curves(axes: Axes) {
     }
     <path class="chosen" d={plot.path_of(workspace.shape)}/>
   </svg>
+
+  body_size = workspace.subject.curve(:body).seen_size(axes.right).pixels()
+
+  <span class="body-label" style.bottom="{axes.up(body_size)}%" aria-hidden="true">"Body"</span>
 }
 
 // Marks the probe's window, and the narrower page that zoom turns it into.
 view ProbeMarks(axes: Axes) {
   right = axes.across(probe.window)
   left = right * 100.0 / F64(probe.zoom)
-  zoomed = workspace.shape.seen_size(probe.window, probe.zoom).pixels()
 
   <div
     class="narrowing"
@@ -96,11 +99,7 @@ view ProbeMarks(axes: Axes) {
     <span>
       "At {probe.zoom}%, {probe.window} px acts as {wording.rounded(probe.page_width)} px"
     </span>
-    <div
-      class="spot"
-      style.left="0%"
-      style.bottom="{axes.up(zoomed * 100.0 / F64(probe.zoom))}%"
-    ></div>
+    <div class="spot" style.left="0%" style.bottom="{axes.up(probe.page_size)}%"></div>
     <div
       class="spot"
       style.left="100%"

@@ -1,4 +1,3 @@
-h3 { margin-top: 0.25rem; font-family: var(--font-heading); font-size: 1.125rem; }
 h4 { margin: 0; font-size: 0.9375rem; }
 ul { margin: 0; padding: 0; list-style: none; }
 li { margin: 0; color: var(--muted-foreground); font-size: 0.8125rem; font-variant-numeric: tabular-nums; }
@@ -8,7 +7,7 @@ li { margin: 0; color: var(--muted-foreground); font-size: 0.8125rem; font-varia
   align-items: center;
   justify-content: space-between;
   gap: 0.5rem;
-  padding: 0.5rem 0.75rem;
+  padding: 0.375rem 0.75rem;
   border: 2px solid var(--border);
   border-radius: 0.5rem;
 }

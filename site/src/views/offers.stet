@@ -16,7 +16,7 @@ pub view Offers() {
     some(offers) => {
       for offer in offers { <Offer offer={offer}/> }
       <p class="hint">
-        "Each has passed this same check at every width, and makes no other style fail. The dashed curve shows the outlined one."
+        "Each passes this same check, and makes no other style fail. The dashed one is drawn on the chart."
       </p>
     }
   }
