@@ -44,6 +44,7 @@ h3 { font-family: var(--font-heading); font-size: 1.125rem; }
 }
 
 .panel {
+  --background: var(--card);
   display: grid;
   grid-template-columns: minmax(0, 1fr);
   align-content: start;
@@ -76,6 +77,7 @@ h3 { font-family: var(--font-heading); font-size: 1.125rem; }
 .pair { display: grid; grid-template-columns: minmax(0, 2fr) minmax(0, 3fr); gap: inherit; }
 
 .inline-form { display: grid; grid-template-columns: minmax(0, 1fr) auto; align-items: end; gap: 0.375rem 0.5rem; max-width: none; }
+.inline-form > button { align-self: end; }
 .inline-form > p { grid-column: 1 / -1; }
 
 @media (max-width: 62rem) {

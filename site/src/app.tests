@@ -49,3 +49,16 @@ test "a style is added in its place, and removing the chosen one shows body text
   tab.click(role(:menuitemcheckbox, "Heading 3"))
   expect tab.is_visible("Body passes")
 }
+
+test "the page fits a phone, with each handle's Remove button in view" {
+  tab = open_tab("/")
+  tab.resize(360, 800)
+  expect not tab.overflows_horizontally(css("html"))
+  button = tab.bounding_box("Remove handle 1")
+  expect button.x + button.width <= 360.0
+}
+
+test "random use doesn't break the page" {
+  set_time_limit(120s)
+  open_tab("/").run_random_steps(60)
+}

@@ -15,7 +15,7 @@ HandleRow is fields.Fields
 pub view HandleTable() {
   live columns = [
     data_table.column("width", "Width, px", has_data: false),
-    data_table.column("jump", "Jumps from, px", has_data: false),
+    data_table.column("jump", "Jumps from", has_data: false),
     data_table.column("size", "Size, px", has_data: false),
     data_table.actions_column("Remove"),
   ]
@@ -26,6 +26,7 @@ pub view HandleTable() {
   <h2>"Handles of {workspace.style.label}"</h2>
   <data_table.Table
     table={@table}
+    class="handles"
     label="Handles"
     cards={false}
     style.max-height="24rem"

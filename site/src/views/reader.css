@@ -17,9 +17,10 @@ figure {
 figcaption { margin: 0; padding: 0.25rem 0.75rem; border-bottom: 1px solid var(--border); color: var(--foreground); font-size: 0.8125rem; }
 figcaption::before { content: "● ● ●" / ""; margin-right: 0.75rem; font-size: 0.625rem; opacity: 0.3; }
 
-.sheet { height: 18rem; margin-inline: auto; padding: 2cqw; background: var(--card); font-family: var(--font-heading); overflow: hidden; }
+.sheet { height: 16rem; margin-inline: auto; padding: 2cqw; background: var(--card); font-family: var(--font-heading); overflow: hidden; }
 .sheet p { margin-bottom: 0.25em; color: var(--ink); line-height: 1.2; overflow-wrap: anywhere; }
 .sheet .heading { font-weight: 700; line-height: 1; }
+.more-text { height: 100%; background: linear-gradient(transparent 60%, var(--border) 0) 0 0 / 100% 1.2em; opacity: 0.6; }
 
 ul { display: grid; align-content: center; gap: 1.125rem; margin: 0; padding: 0; }
 .growth { display: grid; grid-template-columns: 1fr auto; gap: 0.375rem; margin: 0; font-variant-numeric: tabular-nums; }
@@ -29,7 +30,7 @@ ul { display: grid; align-content: center; gap: 1.125rem; margin: 0; padding: 0;
 
 @media (max-width: 62rem) {
   .comparison { grid-template-columns: 1fr 1fr; column-gap: 0.5rem; }
-  .sheet { height: min(18rem, 110cqw); }
+  .sheet { height: min(16rem, 110cqw); }
   figcaption::before { content: none; }
   ul { grid-column: 1 / -1; }
 }

@@ -82,6 +82,8 @@ view Frame(zoom: Zoom) {
           {sample(style)}
         </p>
       }
+      body_size = workspace.subject.curve(:body).seen_size(probe.window, zoom).pixels()
+      <div class="more-text" style.font-size="{body_size * scale}cqw"></div>
     </div>
   </figure>
 }

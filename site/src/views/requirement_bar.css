@@ -4,7 +4,7 @@ input { width: 3.75rem; font-weight: 600; text-align: center; }
 select { width: auto; font-weight: 600; }
 
 .zooms { gap: 0.25rem; }
-.zooms button { border-style: dashed; border-radius: 1rem; background: none; box-shadow: none; color: var(--muted-foreground); text-decoration: line-through; }
+.zooms button { padding-block: 0;  border-style: dashed; border-radius: 1rem; background: none; box-shadow: none; color: var(--muted-foreground); text-decoration: line-through; }
 .zooms button[aria-pressed=true] {
   border: 1px solid var(--pass);
   background: color-mix(in srgb, var(--pass) 8%, var(--card));
