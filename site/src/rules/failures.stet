@@ -1,6 +1,6 @@
 // Each failing range, with the width where it's worst and what happens there.
 import ./audit { Audit, Style }
-import ./check { Findings }
+import ./check
 import ./ranges { Range, Width }
 import ./readings
 import ./wording { rounded }
@@ -14,7 +14,8 @@ pub data Failure { style: Style, problem: Problem, widths: Range, worst: Width, 
 
 pub fn Failure.id(self) -> Text { "{@style.name} {@problem.name} {@widths.from}" }
 
-pub fn list(subject: Audit, style: Style, found: Findings) -> List<Failure> {
+pub fn list(subject: Audit, style: Style) -> List<Failure> {
+  found = check.findings(subject, style)
   found.zoom_fails.map(widths => zoom_failure(subject, style, widths))
     + found.below_body.map(widths => heading_failure(subject, style, widths))
 }

@@ -1,6 +1,5 @@
 // The whole audit as Markdown, for a ticket or a client.
 import ./audit { Audit, Style }
-import ./check
 import ./corrections
 import ./curve { Curve }
 import ./failures
@@ -25,13 +24,13 @@ pub fn write(subject: Audit) -> Text {
 }
 
 fn paragraphs(subject: Audit, style: Style, corrected: Curve) -> List<Text> {
-  found = check.findings(subject, style)
+  found = failures.list(subject, style)
   var written: List<Text> = [
-    "## {style.label} {if found.is_clear() { "passes" } else { "fails" }}",
+    "## {style.label} {if found.is_empty() { "passes" } else { "fails" }}",
     code_block(style, subject.curve(style)),
   ]
 
-  for failure in failures.list(subject, style, found) {
+  for failure in found {
     written.push("- {failure.problem.label}: {wording.widths(failure.widths)}. {failure.detail}")
   }
 

@@ -5,7 +5,6 @@ import ../rules/audit { Audit, Style }
 import ../rules/check
 import ../rules/curve { Curve }
 import ../rules/examples { Example }
-import ../rules/failures
 
 var history = History<Audit>.new()
 var chosen_style = Style.h1
@@ -16,19 +15,16 @@ var draft: Curve? = none
 
 live saved = storage.slot("audit", Example.magazine.audit(), on.outside_change: forget_steps())
 
-// `kept` is the audit without the draft, and `subject` is with it.
+// `kept` is the audit without the draft, and `subject` is with it. The tables and the CSS follow
+// `kept`, since laying them out at each move would slow a drag.
 pub live kept = @saved.value
 pub live style = if @kept.curves.has(@chosen_style) { @chosen_style } else { Style.body }
 pub live subject = if @draft is some(draft) { @kept.with_curve(@style, draft) } else { @kept }
 pub live shape: Curve = @subject.curve(@style)
+pub live kept_shape: Curve = @kept.curve(@style)
 pub live requirement = @kept.requirement
 pub live all_findings = Map.of(@subject.styles(), each => (each, check.findings(@subject, each)))
 pub live findings = @all_findings.get(@style) else panic("every style is checked")
-
-pub live all_failures = @all_findings
-  .map((each, found) => failures.list(@subject, each, found))
-  .flat_map(listed => listed)
-
 pub live has_draft = @draft is not none
 pub live can_undo = @history.can_undo()
 pub live can_redo = @history.can_redo()
@@ -48,7 +44,7 @@ pub fn set_audit(next: Audit) {
 pub fn set_shape(next: Curve) { set_audit(@kept.with_curve(@style, next)) }
 
 pub fn change_shape(change: fn(edit Curve)) {
-  var next: Curve = copy @kept.curve(@style)
+  var next: Curve = copy @kept_shape
   change(edit next)
   set_shape(next)
 }

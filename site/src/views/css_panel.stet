@@ -10,7 +10,7 @@ pub view CssPanel() {
     <p class="hint">"These are exactly the sizes that were checked, where 1rem is 16 px."</p>
   </header>
   <code_view.Code
-    text={stylesheet.write(workspace.style.selector, workspace.shape)}
+    text={stylesheet.write(workspace.style.selector, workspace.kept_shape)}
     title="{workspace.style.name}.css"
     line_numbers={false}
     wrap={true}
@@ -52,7 +52,7 @@ view ImportForm() {
         <span class="fails">
           "That couldn't be read. Use a sum of px, rem and vw, alone or in one clamp(), min() or max()."
         </span>
-      } else if @latest is some(imported) and imported.shape == workspace.shape {
+      } else if @latest is some(imported) and imported.shape == workspace.kept_shape {
         {describe(imported.fit)}
       }
     </p>

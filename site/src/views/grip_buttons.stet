@@ -31,7 +31,7 @@ pub view GripButtons(axes: Axes) {
     chart = page.rect("#chart") else return
     (right, up) = (event.client_x - start.client_x, start.client_y - event.client_y)
 
-    var shape: Curve = copy workspace.kept.curve(workspace.style)
+    var shape: Curve = copy workspace.kept_shape
     if right.abs() > slack {
       width = F64(shape.handles[grip.index].width) + right * F64(axes.right) / chart.width
       snapped = (width / width_step).round() * width_step

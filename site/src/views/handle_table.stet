@@ -19,7 +19,7 @@ pub view HandleTable() {
     data_table.column("size", "Size, px", has_data: false),
     data_table.actions_column("Remove"),
   ]
-  live count = workspace.shape.handles.size
+  live count = workspace.kept_shape.handles.size
   live rows = List.filled_by(@count, index => HandleRow { index })
   live table = data_table.table(@rows, row => "{row.index}", @columns, is_paged: false)
 
@@ -33,7 +33,7 @@ pub view HandleTable() {
     key={workspace.style}
   >
     view cell(row, field) {
-      if workspace.shape.handles.get(row.index) is some(handle) {
+      if workspace.kept_shape.handles.get(row.index) is some(handle) {
         <Cell index={row.index} handle={handle} field={field}/>
       }
     }
@@ -67,7 +67,7 @@ view Cell(index: Size, handle: Handle, field: Str) {
     else => <button
       class="ghost icon"
       aria-label="Remove {name}"
-      disabled={workspace.shape.handles.size == 1}
+      disabled={workspace.kept_shape.handles.size == 1}
       on.click={workspace.change_shape(shape => grips.remove_handle(edit shape, index))}
     >
       <Icon name={icons.x}/>
@@ -76,7 +76,7 @@ view Cell(index: Size, handle: Handle, field: Str) {
 }
 
 fn set_width(index: Size, width: Width) {
-  room = grips.room(workspace.shape, index)
+  room = grips.room(workspace.kept_shape, index)
   if room.has(width) {
     workspace.change_shape(shape => grips.slide(edit shape, index, width))
   } else {
@@ -92,7 +92,7 @@ view AddHandle() {
 
   fn add() {
     width = @typed else return
-    if workspace.shape.handles.any(handle => handle.width == width) {
+    if workspace.kept_shape.handles.any(handle => handle.width == width) {
       toasts.show("There's already a handle at {width} px.")
       return
     }

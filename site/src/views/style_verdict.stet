@@ -1,9 +1,12 @@
 // Whether the chosen style passes, and each range where it doesn't.
+import ../rules/failures
 import ../rules/wording
 import ../state/probe
 import ../state/workspace
 
 pub view StyleVerdict() {
+  live listed = failures.list(workspace.subject, workspace.style)
+
   requirement = workspace.requirement
   is_clear = workspace.findings.is_clear()
 
@@ -23,7 +26,7 @@ pub view StyleVerdict() {
       }
     </p>
   }
-  for failure in workspace.all_failures if failure.style == workspace.style key failure.id() {
+  for failure in @listed key failure.id() {
     <button
       class="plain failure"
       class.fails={failure.problem is :zoom_fails}

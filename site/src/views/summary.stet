@@ -4,6 +4,7 @@ import fields
 import icons { Icon }
 import extra/data_table
 import widgets/toasts
+import ../rules/check
 import ../rules/corrections
 import ../rules/failures
 import ../rules/ranges { Range, Width }
@@ -43,7 +44,8 @@ pub view Summary() {
     data_table.column("count", "Widths", width: 120),
     data_table.column("detail", "At its worst", sortable: false, cell_class: "wrap"),
   ]
-  live rows = workspace.all_failures.map(row_of)
+  live rows =
+    workspace.kept.styles().flat_map(style => failures.list(workspace.kept, style).map(row_of))
   live table = data_table.table(@rows, row => row.id, @columns, is_paged: false)
 
   <header>
@@ -78,7 +80,7 @@ fn correct_all() {
   var corrected = copy workspace.kept
   corrections.correct_all(edit corrected)
   workspace.set_audit(corrected)
-  if workspace.all_failures.is_empty() {
+  if corrected.styles().all(style => check.passes(corrected, style)) {
     toasts.show("Every style passes now. Undo puts the handles back.", kind: :success)
   } else {
     toasts.show("No allowed zoom is as high as the required enlargement.", kind: :warning)
