@@ -7,10 +7,9 @@ import ../state/probe
 import ../state/suggestions
 import ../state/workspace
 import ./grip_buttons { GripButtons }
+import ./probe_area { ProbeArea }
 
 pub view Chart(axes: Axes) {
-  fn look(event: PointerEvent) { probe.look_at(axes.width_at(event.x / event.width)) }
-
   fn add_handle(event: PointerEvent) {
     width = axes.width_at(event.x / event.width)
     workspace.change_shape(shape => _ = grips.add_handle(edit shape, width))
@@ -19,15 +18,14 @@ pub view Chart(axes: Axes) {
   <header>
     <h2>"Font size at each width"</h2>
     <p id="chart-help" class="hint">
-      "Drag a handle, or use the arrow keys. Double-click the chart for a new one, or a handle for a jump."
+      "Drag a handle, or use the arrow keys. J toggles its jump, and Delete removes it. Double-click to add one."
     </p>
   </header>
-  <div
+  <ProbeArea
+    axes={axes}
     id="chart"
     class="chart track style-{workspace.style.name}"
     tabindex="-1"
-    on.pointerdown={look(event)}
-    on.pointermove={if event.target_is_self and event.pressure > 0.0 { look(event) }}
     on.dblclick={add_handle(event)}
   >
     <Grid axes={axes}/>
@@ -40,7 +38,7 @@ pub view Chart(axes: Axes) {
     <Curves axes={axes}/>
     <ProbeMarks axes={axes}/>
     <GripButtons axes={axes}/>
-  </div>
+  </ProbeArea>
 }
 
 view Band(axes: Axes, range: Range, ...div) {

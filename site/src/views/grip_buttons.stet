@@ -60,7 +60,7 @@ pub view GripButtons(axes: Axes) {
       on.pointerdown={hold(event)}
       on.pointermove={drag(grip, event)}
       on.pointerup={if is_held_by(event) { workspace.keep_draft() }}
-      on.pointercancel={if is_held_by(event) { workspace.drop_draft() }}
+      on.lostpointercapture={if is_held_by(event) { workspace.drop_draft() }}
       on.dblclick={
         event.stop_propagation()
         toggle_jump(grip)

@@ -6,6 +6,7 @@ import ../rules/plot { Axes }
 import ../rules/ranges { covers }
 import ../state/probe
 import ../state/workspace
+import ./probe_area { ProbeArea }
 
 pub view ZoomMap(axes: Axes) {
   <header>
@@ -33,17 +34,15 @@ view Patches(zoom: Zoom) {
 
 // A lane with no zoom is the verdict of them all.
 view Lane(axes: Axes, label: Str, zoom: Zoom?, children: view()) {
-  fn look(event: PointerEvent) { probe.look_at(axes.width_at(event.x / event.width), zoom) }
-
   left = axes.across(probe.window)
 
-  <div
+  <ProbeArea
+    axes={axes}
+    zoom={zoom}
     class="lane"
     class.overall={zoom is none}
     class.current={zoom == probe.zoom}
     data-zoom={zoom}
-    on.pointerdown={look(event)}
-    on.pointermove={if event.pressure > 0.0 { look(event) }}
   >
     <span class="zoom">{label}</span>
     <svg viewBox="0 0 {axes.right} 1" preserveAspectRatio="none" aria-hidden="true">children()</svg>
@@ -56,7 +55,7 @@ view Lane(axes: Axes, label: Str, zoom: Zoom?, children: view()) {
         }
       </span>
     </div>
-  </div>
+  </ProbeArea>
 }
 
 view Legend() {
