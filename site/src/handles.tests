@@ -74,3 +74,10 @@ test "a pasted font-size replaces the curve, unless it can't be read" {
   enter(tab, "Paste a site's font-size", "4vw")
   expect tab.screen().contains("That CSS goes below 4 px")
 }
+
+test "a curve stops at 16 handles" {
+  tab = open_tab("/")
+  for width in 1..=14 { enter(tab, "New handle's width", "{width}") }
+  expect tab.count(css(".grip:not(.before-jump)")) == 16
+  expect tab.is_visible("A curve can have up to 16 handles.")
+}

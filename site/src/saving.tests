@@ -1,3 +1,4 @@
+import codec
 import test_tabs { css, open_tab }
 import ./helpers { drawn_curve, enter, first_curve, verdicts }
 
@@ -63,4 +64,13 @@ test "an example replaces another at once, but asks before it replaces someone's
 
   // 5vw never grows with zoom, and is under 18 px until 360.
   expect tab.texts(css(".failure strong")) == ["320–2560 px", "320–359 px"]
+}
+
+test "a link can't bring in more handles than a curve may have" {
+  count = each(16, 17)
+  handles = List.filled_by(count, i => `{"size":16,"width":` + "{i + 1}}").join(",")
+  requirement = `{"enlargement":200,"zooms":[200],"widths":{"from":320,"to":640}}`
+  shared = `{"curves":[["body",{"handles":[` + handles + `]}]],"requirement":` + requirement + "}"
+  tab = open_tab("/#audit={codec.base64(shared)}")
+  expect tab.count(css(".grip")) == if count == 16 { 16 } else { 4 }
 }

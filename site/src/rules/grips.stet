@@ -46,15 +46,18 @@ pub fn slide(edit shape: Curve, index: Size, width: Int) {
   shape.handles[index].width = width.clamp(allowed.from, allowed.to)
 }
 
-// Puts a handle on the curve, unless there's one at that width already. Returns its index.
-pub fn add_handle(edit shape: Curve, width: Width) -> Size {
-  index = shape.handles.find_where(handle => handle.width >= width) else shape.handles.size
-  if shape.handles.get(index)?.width != width {
-    size = nearest_size(shape.seen_size(width).pixels(), 0.01)
-    shape.handles.insert(index, Handle { width, size })
-  }
+// The search for corrections slows with the square of this, and mustn't freeze the page.
+pub const max_handles = 16
 
-  index
+pub type Refusal = taken | full
+
+// Puts a handle on the curve.
+pub fn add_handle(edit shape: Curve, width: Width) {
+  if shape.handles.any(handle => handle.width == width) { fail Refusal.taken }
+  if shape.handles.size >= max_handles { fail Refusal.full }
+  index = shape.handles.find_where(handle => handle.width > width) else shape.handles.size
+  size = nearest_size(shape.seen_size(width).pixels(), 0.01)
+  shape.handles.insert(index, Handle { width, size })
 }
 
 // A curve keeps its last handle.

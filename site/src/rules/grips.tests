@@ -20,9 +20,9 @@ test "a handle stops a pixel short of its neighbor, and at the ends of the scale
 
 test "a new handle lies on the curve, and is added only once" {
   var shape = through([at(400, 20), jump(800, 30, 40)])
-  expect add_handle(edit shape, 500) == 1
-  expect add_handle(edit shape, 500) == 1
-  expect add_handle(edit shape, 900) == 3
+  add_handle(edit shape, 500)
+  expect add_handle(edit shape, 500) fails Refusal.taken
+  add_handle(edit shape, 900)
   expect shape == through([at(400, 20), at(500, 22.5), jump(800, 30, 40), at(900, 40)])
 }
 

@@ -7,6 +7,7 @@ import widgets/dialog
 import widgets/toasts
 import ../rules/audit { Audit }
 import ../rules/examples { Example }
+import ../rules/grips
 import ./workspace
 
 // The audit goes after the #, which a browser never sends to the site's host.
@@ -38,7 +39,12 @@ task open_link {
 
 fn decode(encoded: Str) -> Audit? {
   bytes = try codec.from_base64(encoded)
-  json.try_decode<Audit>(try bytes.utf8())
+  shared = try json.try_decode<Audit>(try bytes.utf8())
+  if shared.curves.all((_, shape) => shape.handles.size <= grips.max_handles) {
+    shared
+  } else {
+    none
+  }
 }
 
 pub action open_example(example: Example) {

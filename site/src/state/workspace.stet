@@ -1,10 +1,13 @@
 // The audit that's open, the style that's being worked on, and what the check finds.
 import storage
 import extra/undo { History }
+import widgets/toasts
 import ../rules/audit { Audit, Style }
 import ../rules/check
 import ../rules/curve { Curve }
 import ../rules/examples { Example }
+import ../rules/grips
+import ../rules/ranges { Width }
 
 var history = History<Audit>.new()
 var chosen_style = Style.h1
@@ -46,6 +49,18 @@ pub fn set_shape(next: Curve) { set_audit(@kept.with_curve(@style, next)) }
 pub fn change_shape(change: fn(edit Curve)) {
   var next: Curve = copy @kept_shape
   change(edit next)
+  set_shape(next)
+}
+
+pub fn add_handle(width: Width) {
+  var next: Curve = copy @kept_shape
+  grips.add_handle(edit next, width) catch refusal {
+    match refusal {
+      :taken => toasts.show("There's already a handle at {width} px.")
+      :full => toasts.show("A curve can have up to {grips.max_handles} handles.")
+    }
+  }
+
   set_shape(next)
 }
 

@@ -1,5 +1,4 @@
 // The curves of font size against page width, over the widths where the chosen style fails.
-import ../rules/grips
 import ../rules/plot { Axes }
 import ../rules/ranges { Range }
 import ../rules/wording
@@ -10,11 +9,6 @@ import ./grip_buttons { GripButtons }
 import ./probe_area { ProbeArea }
 
 pub view Chart(axes: Axes) {
-  fn add_handle(event: PointerEvent) {
-    width = axes.width_at(event.x / event.width)
-    workspace.change_shape(shape => _ = grips.add_handle(edit shape, width))
-  }
-
   <header>
     <h2>"Font size at each width"</h2>
     <p id="chart-help" class="hint">
@@ -26,7 +20,7 @@ pub view Chart(axes: Axes) {
     id="chart"
     class="chart track style-{workspace.style.name}"
     tabindex="-1"
-    on.dblclick={add_handle(event)}
+    on.dblclick={workspace.add_handle(axes.width_at(event.x / event.width))}
   >
     <Grid axes={axes}/>
     for range in workspace.findings.zoom_fails key range.from {

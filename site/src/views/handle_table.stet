@@ -91,14 +91,7 @@ view AddHandle() {
   var typed: Width? = none
 
   fn add() {
-    width = @typed else return
-    if workspace.kept_shape.handles.any(handle => handle.width == width) {
-      toasts.show("There's already a handle at {width} px.")
-      return
-    }
-
-    workspace.change_shape(shape => _ = grips.add_handle(edit shape, width))
-    @typed = none
+    if @typed.take() is some(width) { workspace.add_handle(width) }
   }
 
   <form class="inline-form" on.submit={add()}>
