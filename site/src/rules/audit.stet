@@ -39,6 +39,11 @@ pub fn Audit.curve(self, style: Style) -> read Curve {
 }
 
 pub fn Audit.with_curve(self, style: Style, shape: Curve) -> Audit {
+  claim result.curves.get(style) == shape and result.requirement == @requirement
+  claim every other: Style {
+    other == style or result.curves.get(other) == @curves.get(other)
+  }
+
   var changed = self
   changed.curves[style] = shape
   changed

@@ -85,6 +85,11 @@ pub fn findings(subject: Audit, style: Style) -> Findings {
 
 pub fn is_below_body(subject: Audit, style: Style, window: Width) -> Bool {
   require subject.curves.has(style)
+  spec own = subject.curve(style).seen_size(window)
+  spec body = subject.curve(:body).seen_size(window)
+  claim result
+    == (style is not :body | :caption
+      and own.numerator * body.denominator < body.numerator * own.denominator)
 
   style.is_heading
     and subject.curve(style).seen_size(window).is_below(subject.curve(:body).seen_size(window))

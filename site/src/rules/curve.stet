@@ -40,12 +40,13 @@ pub fn ExactSize.pixels(self) -> F64 { F64(@numerator) / F64(@denominator * 10_0
 // How large the text is on the screen. Zoom narrows the page to `window * 100 / zoom`, which
 // needn't be a whole width, and then magnifies the size that the curve has there.
 pub fn Curve.seen_size(self, window: Width, zoom: Zoom = 100) -> ExactSize {
+  spec page = window * 100 / zoom  // Handles are at whole widths, so this can round down.
   spec first = @handles[0]
   spec last = @handles[@handles.size - 1]
-  claim if not is_past(first, window, zoom) { result == magnified(first.size_before(), zoom) }
-  claim if is_past(last, window, zoom) { result == magnified(last.size, zoom) }
+  claim if page < first.width { is_magnified(result, first.size_before(), zoom) }
+  claim if page >= last.width { is_magnified(result, last.size, zoom) }
   claim every i in 1..@handles.size {
-    if is_past(@handles[i - 1], window, zoom) and not is_past(@handles[i], window, zoom) {
+    if @handles[i - 1].width <= page < @handles[i].width {
       is_on_line(result, @handles[i - 1], @handles[i], window, zoom)
     }
   }
@@ -53,6 +54,8 @@ pub fn Curve.seen_size(self, window: Width, zoom: Zoom = 100) -> ExactSize {
   prove every later in 0..@handles.size {
     every earlier in 0..later { @handles[earlier].width < @handles[later].width }
   }
+
+  prove every handle in @handles { is_past(handle, window, zoom) == (page >= handle.width) }
 
   match @handles.find_where(handle => not is_past(handle, window, zoom)) {
     none => magnified(@handles[@handles.size - 1].size, zoom)
@@ -79,6 +82,10 @@ fn between(left: Handle, right: Handle, window: Width, zoom: Zoom) -> ExactSize 
     numerator: left.size.units * short_of_right + right.size_before().units * past_left,
     denominator: right.width - left.width,
   }
+}
+
+spec fn is_magnified(size: ExactSize, original: FontSize, zoom: Int) -> Bool {
+  size.numerator == size.denominator * original.units * zoom
 }
 
 // This is size = zoom × (left.size + rise / run × (window / zoom − left.width)), multiplied out.
