@@ -30,6 +30,7 @@ pub fn Range.parts_where(self, matches: pure fn(Width) -> Bool) -> List<Range> {
 
   var parts = List<Range>()
   for width in @from..=@to {
+    // The parts so far are separate, and hold just the matches among the widths that were tried.
     invariant are_apart(parts)
     invariant every part in parts { @from <= part.from and part.to < width }
     invariant every part in parts {
