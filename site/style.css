@@ -44,7 +44,6 @@ h3 { font-family: var(--font-heading); font-size: 1.125rem; }
 }
 
 .panel {
-  --background: var(--card);
   display: grid;
   grid-template-columns: minmax(0, 1fr);
   align-content: start;
@@ -55,6 +54,7 @@ h3 { font-family: var(--font-heading); font-size: 1.125rem; }
   background: var(--card);
 }
 
+.panel tr { --row-background: var(--card); }
 .side-panel { display: flex; flex-direction: column; gap: 0.625rem; }
 
 .panel > header {

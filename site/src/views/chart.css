@@ -33,15 +33,21 @@ path { fill: none; stroke: var(--ink); stroke-linejoin: round; vector-effect: no
 
 .narrowing {
   position: absolute;
-  inset-block: -0.375rem 0;
+  inset-block: 0;
   display: flex;
   justify-content: safe center;
-  border: 1.5px var(--foreground);
-  border-style: solid solid none dashed;
-  border-radius: 0.375rem 0.375rem 0 0;
   pointer-events: none;
 }
 
+.narrowing::before {
+  content: "";
+  position: absolute;
+  inset: -0.375rem -1px 0 0;
+  border: 1.5px var(--foreground);
+  border-style: solid solid none dashed;
+  border-radius: 0.375rem 0.375rem 0 0;
+}
+
 .narrowing.flipped { justify-content: end; }
-.narrowing span { margin-top: -1.25rem; font-size: 0.75rem; font-weight: 600; white-space: nowrap; }
+.narrowing span { margin-top: -1.625rem; font-size: 0.75rem; font-weight: 600; white-space: nowrap; }
 .spot { position: absolute; width: 0.5rem; height: 0.5rem; background: var(--foreground); translate: -50% 50%; rotate: 45deg; }
