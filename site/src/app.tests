@@ -37,6 +37,8 @@ test "each failing range is listed with its worst width, which a click goes to" 
 
   choose(tab, "Body")
   expect tab.is_visible("Body passes") and tab.count(css(".failure")) == 0
+  expect tab.texts(css(".closest > *"))
+    == ["Closest call", "768 px", "There the text reaches 400%, by 500% zoom."]
 }
 
 test "a style is added in its place, and removing the chosen one shows body text" {

@@ -1,6 +1,6 @@
 h2 { font-size: 1.5rem; outline: none; }
 
-.failure {
+button {
   display: grid;
   grid-template-columns: 1fr auto;
   align-items: baseline;
@@ -11,7 +11,7 @@ h2 { font-size: 1.5rem; outline: none; }
   text-align: start;
 }
 
-.failure:hover { box-shadow: inset 0 0 0 1px; }
+button:hover { box-shadow: inset 0 0 0 1px; }
 .problem { font-weight: 600; }
 strong { font-size: 1.125rem; font-variant-numeric: tabular-nums; }
 .detail { grid-column: 1 / -1; color: var(--foreground); font-size: 0.8125rem; }

@@ -1,5 +1,6 @@
 // Whether the chosen style passes, and each range where it doesn't.
 import ../rules/failures
+import ../rules/readings
 import ../rules/wording
 import ../state/probe
 import ../state/workspace
@@ -25,6 +26,19 @@ pub view StyleVerdict() {
         " With no zoom, it's at least as large as body text in all of them."
       }
     </p>
+    if readings.weakest(workspace.shape, requirement.widths, requirement.zooms) is some(closest) {
+      <button
+        class="plain closest passes"
+        data-tip="Look at this width"
+        on.click={probe.look_at(closest.window)}
+      >
+        <span class="problem">"Closest call"</span>
+        <strong>"{closest.window} px"</strong>
+        <span class="detail">
+          "There the text reaches {closest.enlargement}%, by {closest.zoom}% zoom."
+        </span>
+      </button>
+    }
   }
   for failure in @listed key failure.id() {
     <button
