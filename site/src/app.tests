@@ -1,5 +1,5 @@
 import test_tabs { css, open_tab, role }
-import ./helpers { choose, drawn_curve }
+import ./helpers { choose, drawn_curve, enter }
 
 with test_tabs
 
@@ -22,6 +22,30 @@ test "the chart draws the chosen style's curve, and a band over each of its fail
   expect tab.attribute(css("path.chosen"), "d") == "M0 15 L360 15 L1080 21 L1440 36 H3840"
   expect tab.attribute(css(".chart > svg"), "viewBox") == "0 0 2560 48"
   expect tab.count(css(".band.fails")) == 0 and tab.count(css(".band.too-small")) == 2
+}
+
+// A style's declarations can come in any order.
+fn declarations(style: Str) -> List<Text> {
+  style.split(';').list().map(part => Text(part.trim())).sorted()
+}
+
+test "bands, grips, the probe and the bars are placed by their numbers" {
+  tab = open_tab("/")
+  enter(tab, "Widest window", "2000")
+  enter(tab, "Size of handle 1", "30")
+  for (selector, style) in [
+    (".band.fails", "left: 55.25%; width: 44.75%;"),
+    (".grip:last-of-type", "left: 72%; bottom: 80%;"),
+    (".narrowing", "left: 14.4%; width: 57.6%;"),
+    (".spot:first-of-type", "left: 0%; bottom: 25%;"),
+    (".spot:last-of-type", "left: 100%; bottom: 80%;"),
+    (".overall .probe", "left: 72%;"),
+    (".growth:first-child .bar div", "width: 39%;"),
+  ] {
+    expect declarations(tab.attribute(css(selector), "style") else "") == declarations(style)
+  }
+
+  expect tab.attribute(css("path.style-body"), "d") == "M0 16 L360 16 L768 16 V20 H3840"
 }
 
 test "each failing range is listed with its worst width, which a click goes to" {

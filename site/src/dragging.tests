@@ -78,4 +78,7 @@ test "a double click adds a handle to the chart, or takes a handle's jump away" 
   expect drawn_curve(tab) == "M0 28 L360 28 L768 54 L1440 96 H3840"
   tab.double_click(css("#chart"))
   expect tab.count(css(".grip")) == 4
+
+  // The click is at the chart's middle, give or take a pixel of the screen.
+  expect 1276 <= (tab.value("Width of handle 3").to_int() else 0) <= 1284
 }

@@ -28,6 +28,13 @@ test "body text isn't raised over a heading" {
   expect offered(subject, :body) == [(:down, [16, 16])]
 }
 
+test "a heading is left alone if correcting body text is enough for it" {
+  heading = through([at(1, 18)])
+  var subject = heading_and_body(heading, through([jump(800, 16, 20)]), usual_requirement([200]))
+  correct_all(edit subject)
+  expect subject.curve(:h1) == heading and check.passes(subject, :h1)
+}
+
 test "nothing is suggested for a style that passes, or when no zoom is high enough" {
   level = through([at(1, 16)])
   expect suggest(heading_and_body(level, level), :h1).is_empty()
