@@ -70,13 +70,32 @@ h3 { font-family: var(--font-heading); font-size: 1.125rem; }
 
 .hint { color: var(--muted-foreground); font-size: 0.8125rem; }
 
-.probe { position: absolute; inset-block: 0; border-left: 1.5px solid var(--foreground); pointer-events: none; }
+.probe {
+  position: absolute;
+  inset-block: 0;
+  border-left: 1.5px solid var(--foreground);
+  pointer-events: none;
+}
 
-.bench { display: grid; grid-template-columns: minmax(0, 1fr) 22rem; gap: 0.875rem; margin: 0; padding: 0; }
+.bench {
+  display: grid;
+  grid-template-columns: minmax(0, 1fr) 22rem;
+  gap: 0.875rem;
+  margin: 0;
+  padding: 0;
+}
+
 .across { grid-column: 1 / -1; }
 .pair { display: grid; grid-template-columns: minmax(0, 2fr) minmax(0, 3fr); gap: inherit; }
 
-.inline-form { display: grid; grid-template-columns: minmax(0, 1fr) auto; align-items: end; gap: 0.375rem 0.5rem; max-width: none; }
+.inline-form {
+  display: grid;
+  grid-template-columns: minmax(0, 1fr) auto;
+  align-items: end;
+  gap: 0.375rem 0.5rem;
+  max-width: none;
+}
+
 .inline-form > button { align-self: end; }
 .inline-form > p { grid-column: 1 / -1; }
 

@@ -16,7 +16,13 @@ path { fill: none; stroke: var(--ink); stroke-linejoin: round; vector-effect: no
 .suggested { stroke: var(--pass); stroke-width: 2; stroke-dasharray: 6 4; }
 .other { stroke-width: 1.5; opacity: 0.7; }
 
-.body-label { position: absolute; right: 0.5rem; font-size: 0.75rem; font-weight: 600; pointer-events: none; }
+.body-label {
+  position: absolute;
+  right: 0.5rem;
+  font-size: 0.75rem;
+  font-weight: 600;
+  pointer-events: none;
+}
 
 .band { position: absolute; inset-block: 0; border-inline: 1px solid; pointer-events: none; }
 .checked { border-color: var(--border); background: var(--card); }
@@ -49,5 +55,19 @@ path { fill: none; stroke: var(--ink); stroke-linejoin: round; vector-effect: no
 }
 
 .narrowing.flipped { justify-content: end; }
-.narrowing span { margin-top: -1.625rem; font-size: 0.75rem; font-weight: 600; white-space: nowrap; }
-.spot { position: absolute; width: 0.5rem; height: 0.5rem; background: var(--foreground); translate: -50% 50%; rotate: 45deg; }
+
+.narrowing span {
+  margin-top: -1.625rem;
+  font-size: 0.75rem;
+  font-weight: 600;
+  white-space: nowrap;
+}
+
+.spot {
+  position: absolute;
+  width: 0.5rem;
+  height: 0.5rem;
+  background: var(--foreground);
+  translate: -50% 50%;
+  rotate: 45deg;
+}

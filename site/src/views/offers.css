@@ -1,6 +1,12 @@
 h4 { margin: 0; font-size: 0.9375rem; }
 ul { margin: 0; padding: 0; list-style: none; }
-li { margin: 0; color: var(--muted-foreground); font-size: 0.8125rem; font-variant-numeric: tabular-nums; }
+
+li {
+  margin: 0;
+  color: var(--muted-foreground);
+  font-size: 0.8125rem;
+  font-variant-numeric: tabular-nums;
+}
 
 .offer {
   display: flex;

@@ -31,9 +31,23 @@
   box-shadow: inset 0 0 0 1px var(--foreground);
 }
 
-.name { display: flex; align-items: center; gap: 0.375rem; color: var(--foreground); font-weight: 600; }
+.name {
+  display: flex;
+  align-items: center;
+  gap: 0.375rem;
+  color: var(--foreground);
+  font-weight: 600;
+}
+
 .name::before { content: ""; width: 1rem; border-top: 3px solid var(--ink); border-radius: 2px; }
-.verdict { display: flex; align-items: center; gap: 0.375rem; font-size: 0.8125rem; font-weight: 400; }
+
+.verdict {
+  display: flex;
+  align-items: center;
+  gap: 0.375rem;
+  font-size: 0.8125rem;
+  font-weight: 400;
+}
 
 /* A verdict that began to wrap during a drag would push the chart out from under the pointer. */
 @media (max-width: 62rem) {

@@ -11,11 +11,25 @@ path { fill: var(--level); shape-rendering: crispEdges; }
 path.all-fail { stroke: var(--level); stroke-width: 1.5; vector-effect: non-scaling-stroke; }
 
 .map { display: grid; gap: 1px; font-size: 0.75rem; line-height: 1.25rem; }
-.lane { position: relative; height: 1.25rem; background: var(--muted); cursor: crosshair; touch-action: pan-y; }
+
+.lane {
+  position: relative;
+  height: 1.25rem;
+  background: var(--muted);
+  cursor: crosshair;
+  touch-action: pan-y;
+}
+
 .overall { margin-bottom: 0.375rem; }
 svg { display: block; width: 100%; height: 100%; }
 
-.zoom { position: absolute; right: calc(100% + 0.5rem); color: var(--muted-foreground); pointer-events: none; }
+.zoom {
+  position: absolute;
+  right: calc(100% + 0.5rem);
+  color: var(--muted-foreground);
+  pointer-events: none;
+}
+
 .current .zoom, .overall .zoom { color: var(--foreground); font-weight: 700; }
 
 .reading {
@@ -35,4 +49,11 @@ svg { display: block; width: 100%; height: 100%; }
 
 .legend { display: flex; flex-wrap: wrap; gap: 0 0.75rem; margin: 0; padding: 0; list-style: none; }
 .legend li { display: flex; align-items: center; gap: 0.25rem; margin: 0; }
-.legend li::before { content: ""; width: 0.75rem; height: 0.75rem; border-radius: 3px; background: var(--level); }
+
+.legend li::before {
+  content: "";
+  width: 0.75rem;
+  height: 0.75rem;
+  border-radius: 3px;
+  background: var(--level);
+}
