@@ -66,11 +66,22 @@ test "an example replaces another at once, but asks before it replaces someone's
   expect tab.texts(css(".failure strong")) == ["320–2560 px", "320–359 px"]
 }
 
-test "a link can't bring in more handles than a curve may have" {
-  count = each(16, 17)
+fn audit_with_handles(count: Int) -> Text {
   handles = List.filled_by(count, i => `{"size":16,"width":` + "{i + 1}}").join(",")
   requirement = `{"enlargement":200,"zooms":[200],"widths":{"from":320,"to":640}}`
-  shared = `{"curves":[["body",{"handles":[` + handles + `]}]],"requirement":` + requirement + "}"
-  tab = open_tab("/#audit={codec.base64(shared)}")
+  `{"curves":[["body",{"handles":[` + handles + `]}]],"requirement":` + requirement + "}"
+}
+
+test "a link can't bring in more handles than a curve may have" {
+  count = each(16, 17)
+  tab = open_tab("/#audit={codec.base64(audit_with_handles(count))}")
+  expect tab.count(css(".grip")) == if count == 16 { 16 } else { 4 }
+}
+
+test "nor can the browser's storage" {
+  count = each(16, 17)
+  tab = open_tab("/")
+  tab.store(:local, "audit", audit_with_handles(count))
+  tab.reload()
   expect tab.count(css(".grip")) == if count == 16 { 16 } else { 4 }
 }

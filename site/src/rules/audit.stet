@@ -62,7 +62,7 @@ pub fn Audit.with_style_toggled(self, style: Style) -> Audit {
   var changed = self
   if changed.curves.swap_remove(style) is none {
     handle = Handle { width: @requirement.widths.from, size: style.first_size }
-    changed.curves[style] = Curve { handles: [handle] }
+    changed.curves[style] = Curve([handle])
   }
 
   changed

@@ -16,12 +16,33 @@ Handle is Json
 
 pub fn Handle.size_before(self) -> FontSize { @jump_from else @size }
 
+// The search for corrections slows with the square of this, and mustn't freeze the page.
+pub const max_handles = 16
+
 // Straight lines join the handles, and the size is level before the first and after the last.
-pub data Curve { handles: List<Handle> }
+pub type Curve { pub readonly handles: List<Handle> }
   where not handles.is_empty(),
     every i in 1..handles.size { handles[i - 1].width < handles[i].width }
+  // This is also tested of a curve that's read from a link, or from the browser's storage.
+  claim @handles.size <= max_handles
 
-Curve is Json
+pub Curve is Json
+
+pub fn Curve.new(handles: [Handle]) -> Curve {
+  proved require handles.size <= max_handles
+
+  Curve { handles }
+}
+
+pub fn Curve.set(edit self, index: Size, take handle: Handle) { @handles[index] = handle }
+
+pub fn Curve.insert(edit self, index: Size, handle: Handle) {
+  proved require @handles.size < max_handles
+
+  @handles.insert(index, handle)
+}
+
+pub fn Curve.remove(edit self, index: Size) { _ = @handles.remove(index) }
 
 // A browser's zoom, as a percentage.
 pub type Zoom = Int where 100 <= it <= 500

@@ -14,7 +14,7 @@ pub table Example | label: Str {
 pub fn Example.audit(self) -> Audit {
   highest_zoom = if self is :stepped { 200 } else { 500 }
   Audit {
-    curves: Map.of(handles_of(self), ((style, handles)) => (style, Curve { handles })),
+    curves: Map.of(handles_of(self), ((style, handles)) => (style, Curve(handles))),
     requirement: Requirement {
       enlargement: 200,
       zooms: Browser.chrome.zooms().filter(zoom => zoom <= highest_zoom),

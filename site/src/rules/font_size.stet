@@ -136,5 +136,5 @@ fn Formula.to_curve(self) -> Imported {
 
   ends = [@size_at(1.0), @size_at(F64(max_width))]
   if ends.any(size => size < F64(curve.min_size) or size > F64(curve.max_size)) { fit = :cut_off }
-  Imported { shape: Curve { handles }, fit }
+  Imported { shape: Curve(handles), fit }
 }

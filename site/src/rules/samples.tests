@@ -9,12 +9,13 @@ pub fn jump(width: Width, from: FontSize, to: FontSize) -> Handle {
   Handle { width, size: to, jump_from: from }
 }
 
-pub fn through(handles: List<Handle>) -> Curve { Curve { handles } }
+pub fn through(handles: List<Handle>) -> Curve { Curve(handles) }
 
 // Makes a curve of generated handles, which come in any order and may share a width.
 pub fn curve_of(first: Handle, others: [Handle]) -> Curve {
   var handles: List<Handle> = [first]
   for other in others {
+    if handles.size == curve.max_handles { break }
     if handles.all(handle => handle.width != other.width) { handles.push(other) }
   }
 

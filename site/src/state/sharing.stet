@@ -7,7 +7,6 @@ import widgets/dialog
 import widgets/toasts
 import ../rules/audit { Audit }
 import ../rules/examples { Example }
-import ../rules/grips
 import ./workspace
 
 // The audit goes after the #, which a browser never sends to the site's host.
@@ -39,12 +38,7 @@ task open_link {
 
 fn decode(encoded: Str) -> Audit? {
   bytes = try codec.from_base64(encoded)
-  shared = try json.try_decode<Audit>(try bytes.utf8())
-  if shared.curves.all((_, shape) => shape.handles.size <= grips.max_handles) {
-    shared
-  } else {
-    none
-  }
+  json.try_decode<Audit>(try bytes.utf8())
 }
 
 pub action open_example(example: Example) {

@@ -57,7 +57,7 @@ pub fn add_handle(width: Width) {
   grips.add_handle(edit next, width) catch refusal {
     match refusal {
       :taken => toasts.show("There's already a handle at {width} px.")
-      :full => toasts.show("A curve can have up to {grips.max_handles} handles.")
+      :full => toasts.show("A curve can have up to {curve.max_handles} handles.")
     }
   }
 

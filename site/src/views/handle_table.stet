@@ -56,13 +56,13 @@ view Cell(index: Size, handle: Handle, field: Str) {
       inputmode="decimal"
       placeholder="No jump"
       value={handle.jump_from}
-      on.change={workspace.change_shape(shape => shape.handles[index].jump_from = value)}
+      on.change={change_handle(index, it => it.jump_from = value)}
     />
     "size" => <input
       aria-label="Size of {name}"
       inputmode="decimal"
       value={handle.size}
-      on.change={workspace.change_shape(shape => shape.handles[index].size = value)}
+      on.change={change_handle(index, it => it.size = value)}
     />
     else => <button
       class="ghost icon"
@@ -73,6 +73,12 @@ view Cell(index: Size, handle: Handle, field: Str) {
       <Icon name={icons.x}/>
     </button>
   }
+}
+
+fn change_handle(index: Size, change: fn(edit Handle)) {
+  var handle = workspace.kept_shape.handles[index]
+  change(edit handle)
+  workspace.change_shape(shape => shape.set(index, handle))
 }
 
 fn set_width(index: Size, width: Width) {
