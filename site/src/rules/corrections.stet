@@ -1,9 +1,11 @@
 // Suggests new sizes for a failing style's handles. A search proposes them, and the check decides.
-import ./audit { Audit, Style }
+import ./audit { Audit, Requirement, Style }
 import ./check
-import ./curve { Curve, FontSize }
+import ./curve { Curve, ExactSize, FontSize, Handle }
 import ./grips
 import ./ranges { Width }
+
+part proofs/corrections
 
 pub table Direction | label: Str {
   up                | "Raise sizes"
@@ -23,9 +25,15 @@ pub fn suggest(subject: Audit, style: Style) -> List<Correction> {
     breaks_nothing(subject, subject.with_curve(style, offer.shape))
   }
 
+  // The page blames the zooms when a failing style gets no suggestion.
+  claim if has_high_zoom(subject.requirement) { result.is_empty() == check.passes(subject, style) }
+
   if check.passes(subject, style) { return [] }
   original = subject.curve(style)
   proposals = targets(subject, style).filter_map(size => pull_toward(subject, style, size))
+
+  prove if has_high_zoom(subject.requirement) { not proposals.is_empty() }
+  prove every shape in proposals { is_acceptable(subject, style, shape) }
 
   var offers = List<Correction>()
   for shape in proposals.sorted_by(shape => largest_change(original, shape)) {
@@ -44,6 +52,11 @@ pub fn correct_all(edit subject: Audit) {
   }
 }
 
+// Some allowed zoom is enough for text of a fixed size.
+spec fn has_high_zoom(requirement: Requirement) -> Bool {
+  any zoom in requirement.zooms { zoom >= requirement.enlargement }
+}
+
 spec fn breaks_nothing(before: Audit, after: Audit) -> Bool {
   every style: Style {
     every width: Width {
@@ -57,8 +70,9 @@ spec fn breaks_nothing(before: Audit, after: Audit) -> Bool {
 }
 
 fn is_acceptable(subject: Audit, style: Style, shape: Curve) -> Bool {
-  claim if result { check.passes(subject.with_curve(style, shape), style) }
-  claim if result { breaks_nothing(subject, subject.with_curve(style, shape)) }
+  spec after = subject.with_curve(style, shape)
+  claim if result { check.passes(after, style) }
+  claim if result { breaks_nothing(subject, after) }
 
   changed = subject.with_curve(style, shape)
   if not check.passes(changed, style) { return false }
@@ -68,6 +82,11 @@ fn is_acceptable(subject: Audit, style: Style, shape: Curve) -> Bool {
 // Whether a style is below body size at a width where it wasn't before.
 fn is_overtaken(before: Audit, after: Audit, style: Style) -> Bool {
   require before.curves.has(style) and after.curves.has(style)
+  claim result == any width: Width {
+    before.requirement.widths.has(width)
+      and check.is_below_body(after, style, width)
+      and not check.is_below_body(before, style, width)
+  }
 
   for width in before.requirement.widths.from..=before.requirement.widths.to {
     if check.is_below_body(after, style, width) and not check.is_below_body(before, style, width) {
@@ -81,23 +100,55 @@ fn is_overtaken(before: Audit, after: Audit, style: Style) -> Bool {
 // The sizes to level a curve toward: its largest, its smallest and one between. A heading is never
 // leveled below the largest body text.
 fn targets(subject: Audit, style: Style) -> List<FontSize> {
+  require subject.curves.has(style)
+  claim any size in result { is_safe_level(subject, style, size) }
+
   (smallest, largest) = extremes(subject.curve(style))
   middle = grips.nearest_size((F64(smallest) * F64(largest)).sqrt(), 0.5).clamp(smallest, largest)
   floor = if style.is_heading { extremes(subject.curve(:body)).1 } else { curve.min_size }
   [largest, smallest, middle].map(size => max(size, floor))
 }
 
+// At this size, a heading is never below body text, and body text is never raised.
+spec fn is_safe_level(subject: Audit, style: Style, size: FontSize) -> Bool {
+  body = subject.curve(:body)
+  match style {
+    :body => body.stays_within(size, curve.max_size)
+    :caption => true
+    else => body.stays_within(curve.min_size, size)
+  }
+}
+
 fn extremes(shape: Curve) -> (FontSize, FontSize) {
-  sizes = grips.sizes(shape).sorted()
-  (sizes[0], sizes[sizes.size - 1])
+  claim shape.stays_within(result.0, result.1)
+
+  smallest = shape.handles.map(handle => min(handle.size_before(), handle.size)).min() else never
+  largest = shape.handles.map(handle => max(handle.size_before(), handle.size)).max() else never
+  (smallest, largest)
+}
+
+fn leveled(shape: Curve, size: FontSize) -> Curve {
+  claim result.stays_within(size, size)
+
+  Curve(shape.handles.map(handle => Handle {
+    width: handle.width,
+    size,
+    jump_from: handle.jump_from.map(_ => size),
+  }))
 }
 
 // A level curve grows by exactly the zoom, so the search starts from one. It then gives back all of
 // the original that the check allows, first for the whole curve and then for each grip.
 fn pull_toward(subject: Audit, style: Style, target: FontSize) -> Curve? {
+  require subject.curves.has(style)
+  claim if result is some(shape) { is_acceptable(subject, style, shape) }
+  claim if has_high_zoom(subject.requirement) and is_safe_level(subject, style, target) {
+    result is not none
+  }
+
   original = subject.curve(style)
-  var best: Curve = original
-  for grip in grips.all(original) { grips.resize(edit best, grip, target) }
+  var best = leveled(original, target)
+  proof safe_level_is_acceptable(subject, style, best, target)
   if not is_acceptable(subject, style, best) { return none }
 
   approach(subject, style, edit best, original)
@@ -113,6 +164,9 @@ fn pull_toward(subject: Audit, style: Style, target: FontSize) -> Curve? {
 // Moves an acceptable curve toward the wanted one, by bisection, for as long as it stays
 // acceptable.
 fn approach(subject: Audit, style: Style, edit good: Curve, take wanted: Curve) {
+  proved require is_acceptable(subject, style, good)
+  claim is_acceptable(subject, style, good)
+
   var next = wanted, limit = wanted
   while next != good {
     if is_acceptable(subject, style, next) { good = next } else { limit = next }

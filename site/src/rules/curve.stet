@@ -129,3 +129,18 @@ pub proof fn level_size(shape: Curve, window: Width, zoom: Zoom) {
   spec size = shape.seen_size(window, zoom)
   claim size.numerator == shape.handles[0].size.units * zoom * size.denominator
 }
+
+pub spec fn Curve.stays_within(self, low: FontSize, high: FontSize) -> Bool {
+  every handle in @handles {
+    low <= handle.size_before() <= high and low <= handle.size <= high
+  }
+}
+
+// A curve never goes beyond the sizes of its handles.
+pub proof fn size_is_within(shape: Curve, window: Width, low: FontSize, high: FontSize) {
+  require shape.stays_within(low, high)
+
+  spec size = shape.seen_size(window)
+  claim low.units * 100 * size.denominator <= size.numerator
+  claim size.numerator <= high.units * 100 * size.denominator
+}
