@@ -44,7 +44,7 @@ pub fn Audit.with_curve(self, style: Style, shape: Curve) -> Audit {
     other == style or result.curves.get(other) == @curves.get(other)
   }
 
-  var changed = self
+  var changed = copy self
   changed.curves[style] = shape
   changed
 }

@@ -25,6 +25,8 @@ pub fn suggest(subject: Audit, style: Style) -> List<Correction> {
     breaks_nothing(subject, subject.with_curve(style, offer.shape))
   }
 
+  claim every offer in result { differs_only_in_sizes(subject.curve(style), offer.shape) }
+
   // The page blames the zooms when a failing style gets no suggestion.
   claim if has_high_zoom(subject.requirement) { result.is_empty() == check.passes(subject, style) }
 
@@ -47,14 +49,73 @@ pub fn suggest(subject: Audit, style: Style) -> List<Correction> {
 
 // Takes the gentlest correction for each style. Body text goes first, since headings depend on it.
 pub fn correct_all(edit subject: Audit) {
-  for style in subject.styles().sorted_by(style => style != :body) {
-    if suggest(subject, style).first() is some(offer) { subject.curves[style] = offer.shape }
+  spec before = old subject
+
+  // Nothing passes because it was dropped, or because less is required.
+  claim subject.requirement == before.requirement
+  claim every style: Style { subject.curves.has(style) == before.curves.has(style) }
+
+  // The corrections pass when they're taken together, and only a failing style gets one.
+  claim every style: Style {
+    if before.curves.has(style) and subject.curve(style) != before.curve(style) {
+      check.passes(subject, style) and not check.passes(before, style)
+    }
+  }
+
+  claim breaks_nothing(before, subject)
+  claim every style: Style {
+    if has_high_zoom(before.requirement) and before.curves.has(style) {
+      check.passes(subject, style)
+    }
+  }
+
+  correct(edit subject, :body)
+  for at, style in Style.all {
+    invariant is_improved(before, subject)
+    invariant if has_high_zoom(before.requirement) {
+      check.passes(subject, :body) and every done in Style.all[..at] {
+        if subject.curves.has(done) { check.passes(subject, done) }
+      }
+    }
+
+    if style != :body and subject.curves.has(style) { correct(edit subject, style) }
+  }
+}
+
+fn correct(edit subject: Audit, style: Style) {
+  require subject.curves.has(style)
+  claim is_improved(old subject, subject)
+  claim if has_high_zoom(subject.requirement) { check.passes(subject, style) }
+
+  if suggest(subject, style).first() is some(offer) {
+    subject = subject.with_curve(style, offer.shape)
+  }
+}
+
+// What holds after any number of corrections.
+spec fn is_improved(before: Audit, after: Audit) -> Bool {
+  after.requirement == before.requirement and breaks_nothing(before, after) and every style: Style {
+    after.curves.has(style) == before.curves.has(style)
+      and if before.curves.has(style) {
+        if check.passes(before, style) {
+          check.passes(after, style) and after.curve(style) == before.curve(style)
+        } else {
+          check.passes(after, style) or after.curve(style) == before.curve(style)
+        }
+      }
   }
 }
 
 // Some allowed zoom is enough for text of a fixed size.
 spec fn has_high_zoom(requirement: Requirement) -> Bool {
   any zoom in requirement.zooms { zoom >= requirement.enlargement }
+}
+
+spec fn differs_only_in_sizes(before: Curve, after: Curve) -> Bool {
+  before.handles.size == after.handles.size and every i, handle in before.handles {
+    after.handles[i].width == handle.width
+      and (after.handles[i].jump_from is none) == (handle.jump_from is none)
+  }
 }
 
 spec fn breaks_nothing(before: Audit, after: Audit) -> Bool {
@@ -128,7 +189,7 @@ fn extremes(shape: Curve) -> (FontSize, FontSize) {
 }
 
 fn leveled(shape: Curve, size: FontSize) -> Curve {
-  claim result.stays_within(size, size)
+  claim result.stays_within(size, size) and differs_only_in_sizes(shape, result)
 
   Curve(shape.handles.map(handle => Handle {
     width: handle.width,
@@ -142,6 +203,7 @@ fn leveled(shape: Curve, size: FontSize) -> Curve {
 fn pull_toward(subject: Audit, style: Style, target: FontSize) -> Curve? {
   require subject.curves.has(style)
   claim if result is some(shape) { is_acceptable(subject, style, shape) }
+  claim if result is some(shape) { differs_only_in_sizes(subject.curve(style), shape) }
   claim if has_high_zoom(subject.requirement) and is_safe_level(subject, style, target) {
     result is not none
   }
@@ -164,8 +226,8 @@ fn pull_toward(subject: Audit, style: Style, target: FontSize) -> Curve? {
 // Moves an acceptable curve toward the wanted one, by bisection, for as long as it stays
 // acceptable.
 fn approach(subject: Audit, style: Style, edit good: Curve, take wanted: Curve) {
-  proved require is_acceptable(subject, style, good)
-  claim is_acceptable(subject, style, good)
+  proved require is_acceptable(subject, style, good) and differs_only_in_sizes(good, wanted)
+  claim is_acceptable(subject, style, good) and differs_only_in_sizes(old good, good)
 
   var next = wanted, limit = wanted
   while next != good {
@@ -176,6 +238,8 @@ fn approach(subject: Audit, style: Style, edit good: Curve, take wanted: Curve) 
 
 // Sizes move by half pixels, so a grip stays put if there's no such size between its two.
 fn halfway(from: Curve, to: Curve) -> Curve {
+  claim differs_only_in_sizes(from, result)
+
   var shape = from
   for grip in grips.all(from) {
     (start, end) = (grips.size_of(from, grip), grips.size_of(to, grip))

@@ -1,7 +1,7 @@
 import ./audit { Enlargement, Requirement }
 import ./curve { Handle }
 import ./ranges { Range }
-import ./samples { at, curve_of, heading_and_body, jump, through, usual_requirement }
+import ./samples { at, curve_of, heading_and_body, jump, random_audit, through, usual_requirement }
 
 fn offered(subject: Audit, style: Style) -> List<(Direction, List<FontSize>)> {
   suggest(subject, style).map(offer => (offer.direction, grips.sizes(offer.shape)))
@@ -58,4 +58,17 @@ test "every style can be corrected if some zoom is as high as the enlargement" (
 
   correct_all(edit subject)
   expect check.passes(subject, :h1) and check.passes(subject, :body)
+}
+
+// The claims are only about calls that return, so this also shows that the search ends.
+test "with any styles and zooms, all are corrected, or else no zoom is high enough" (seed: u64) {
+  set_time_limit(120s)
+  before = random_audit(seed)
+  var after = copy before
+  correct_all(edit after)
+  if before.requirement.zooms.any(zoom => zoom >= before.requirement.enlargement) {
+    expect before.styles().all(style => check.findings(after, style).is_clear())
+  } else {
+    expect after == before
+  }
 }

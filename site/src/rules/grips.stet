@@ -5,6 +5,11 @@ import ./ranges { Range, Width, max_width }
 pub data Grip { index: Size, is_before_jump: Bool = false }
 
 pub fn all(shape: Curve) -> List<Grip> {
+  claim every grip in result {
+    shape.handles.get(grip.index) is some(handle)
+      and if grip.is_before_jump { handle.jump_from is not none }
+  }
+
   var found = List<Grip>()
   for index, handle in shape.handles {
     if handle.jump_from is not none { found.push(Grip { index, is_before_jump: true }) }

@@ -1,6 +1,8 @@
 // Short ways to write the curves that tests use.
+import random
 import ./audit { Audit, Requirement, Style }
-import ./curve { Curve, FontSize, Handle, Zoom }
+import ./browsers { Browser }
+import ./curve { Curve, FontSize, Handle, Pixels, Zoom }
 import ./ranges { Range, Width }
 
 pub fn at(width: Width, size: FontSize) -> Handle { Handle { width, size } }
@@ -33,4 +35,33 @@ pub fn heading_and_body(
   requirement: Requirement = usual_requirement(),
 ) -> Audit {
   Audit { curves: Map.of([(Style.h1, heading), (Style.body, body)], pair => pair), requirement }
+}
+
+// Generated values lean toward their limits. These two spread theirs as a real site's would be.
+pub fn random_curve(seed: u64) -> Curve {
+  var rng = random.new(seed), handles = List<Handle>()
+  spread = [300, 3000, 22_800][rng.below(3)]
+  for _ in 0..=rng.below(5) {
+    size = Pixels.units(1200 + rng.below(spread))
+    jump_from: FontSize? = if rng.below(3) == 0 { Pixels.units(1200 + rng.below(spread)) } else { none }
+    handles.push(Handle { width: 1 + rng.below(1600), size, jump_from })
+  }
+
+  curve_of(handles[0], handles[1..])
+}
+
+pub fn random_audit(seed: u64) -> Audit {
+  var rng = random.new(seed), curves = Map<Style, Curve>()
+  for style in Style.all {
+    if style == :body or rng.below(3) > 0 { curves[style] = random_curve(u64(rng.below(1_000_000))) }
+  }
+
+  from = 1 + rng.below(1200)
+  requirement = Requirement {
+    enlargement: 110 + rng.below(200),
+    zooms: Browser.firefox.zooms().filter(_ => rng.below(3) == 0),
+    widths: Range { from, to: from + rng.below(600) },
+  }
+
+  Audit { curves, requirement }
 }
