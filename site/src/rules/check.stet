@@ -132,3 +132,13 @@ pub proof fn fixed_text_follows_zoom(shape: Curve, window: Width, zoom: Zoom) {
 pub proof fn no_zoom_enlarges_nothing(shape: Curve, window: Width) {
   claim enlargement(shape, window, 100) == 100
 }
+
+pub proof fn larger_text_is_enlarged_more(shape: Curve, window: Width, zoom: Zoom, other: Zoom) {
+  require not shape.seen_size(window, zoom).is_below(shape.seen_size(window, other))
+
+  claim enlargement(shape, window, other) <= enlargement(shape, window, zoom)
+
+  percent = enlargement(shape, window, other)
+  prove reaches(shape, window, other, percent)
+  prove reaches(shape, window, zoom, percent)
+}

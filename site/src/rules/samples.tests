@@ -43,7 +43,12 @@ pub fn random_curve(seed: u64) -> Curve {
   spread = [300, 3000, 22_800][rng.below(3)]
   for _ in 0..=rng.below(5) {
     size = Pixels.units(1200 + rng.below(spread))
-    jump_from: FontSize? = if rng.below(3) == 0 { Pixels.units(1200 + rng.below(spread)) } else { none }
+    jump_from: FontSize? = if rng.below(3) == 0 {
+      Pixels.units(1200 + rng.below(spread))
+    } else {
+      none
+    }
+
     handles.push(Handle { width: 1 + rng.below(1600), size, jump_from })
   }
 
@@ -53,7 +58,9 @@ pub fn random_curve(seed: u64) -> Curve {
 pub fn random_audit(seed: u64) -> Audit {
   var rng = random.new(seed), curves = Map<Style, Curve>()
   for style in Style.all {
-    if style == :body or rng.below(3) > 0 { curves[style] = random_curve(u64(rng.below(1_000_000))) }
+    if style == :body or rng.below(3) > 0 {
+      curves[style] = random_curve(u64(rng.below(1_000_000)))
+    }
   }
 
   from = 1 + rng.below(1200)
