@@ -30,7 +30,11 @@ pub data Audit { curves: Map<Style, Curve>, requirement: Requirement, browser: B
 
 Audit is Json
 
-pub fn Audit.styles(self) -> List<Style> { Style.all.filter(style => @curves.has(style)) }
+pub fn Audit.styles(self) -> List<Style> {
+  claim every style: Style { result.has(style) == @curves.has(style) }
+
+  Style.all.filter(style => @curves.has(style))
+}
 
 pub fn Audit.curve(self, style: Style) -> read Curve {
   require @curves.has(style)

@@ -7,7 +7,7 @@ import ./ranges { Range, Width }
 pub data Reading { window: Width, zoom: Zoom, enlargement: Int }
 
 // The reading is what one of the zooms really gives, and no other makes the text larger.
-pub spec fn is_best(found: Reading, shape: Curve, zooms: [Zoom]) -> Bool {
+spec fn is_best(found: Reading, shape: Curve, zooms: [Zoom]) -> Bool {
   zooms.has(found.zoom)
     and found.enlargement == check.enlargement(shape, found.window, found.zoom)
     and every zoom in zooms {
@@ -55,7 +55,7 @@ fn best_zoom(shape: Curve, window: Width, zooms: [Zoom]) -> Zoom {
 }
 
 // It's the best reading at one of the widths, and at each of the others some zoom does as well.
-pub spec fn is_weakest(found: Reading, shape: Curve, widths: Range, zooms: [Zoom]) -> Bool {
+spec fn is_weakest(found: Reading, shape: Curve, widths: Range, zooms: [Zoom]) -> Bool {
   widths.has(found.window) and is_best(found, shape, zooms) and every width: Width {
     if widths.has(width) {
       any zoom in zooms {

@@ -17,6 +17,8 @@ pub fn width_count(found: [Range]) -> Text {
 }
 
 pub fn verdict(found: Findings) -> Text {
+  claim (result == "Passes") == found.is_clear()
+
   match (found.zoom_fails.is_empty(), found.below_body.is_empty()) {
     (true, true) => "Passes"
     (false, true) => "Zoom fails at {width_count(found.zoom_fails)}"

@@ -44,8 +44,7 @@ pub view Summary() {
     data_table.column("count", "Widths", width: 120),
     data_table.column("detail", "At its worst", sortable: false, cell_class: "wrap"),
   ]
-  live rows =
-    workspace.kept.styles().flat_map(style => failures.list(workspace.kept, style).map(row_of))
+  live rows = failures.list_all(workspace.kept).map(row_of)
   live table = data_table.table(@rows, row => row.id, @columns, is_paged: false)
 
   <header>
