@@ -110,7 +110,13 @@ spec fn is_magnified(size: ExactSize, original: FontSize, zoom: Int) -> Bool {
 }
 
 // This is size = zoom × (left.size + rise / run × (window / zoom − left.width)), multiplied out.
-spec fn is_on_line(size: ExactSize, left: Handle, right: Handle, window: Int, zoom: Int) -> Bool {
+pub spec fn is_on_line(
+  size: ExactSize,
+  left: Handle,
+  right: Handle,
+  window: Int,
+  zoom: Int,
+) -> Bool {
   rise = right.size_before().units - left.size.units
   run = right.width - left.width
   size.numerator * run

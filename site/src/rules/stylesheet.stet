@@ -1,36 +1,160 @@
 // Writes a curve as CSS. The browser does the division, so nothing is rounded on the way, and the
 // stylesheet has just the sizes that were checked.
-import ./curve { Curve, Handle, Pixels }
+import ./curve { Curve, ExactSize, FontSize, Handle, Pixels, Zoom }
+import ./ranges { Width, max_width }
 import ./wording { plain }
 
+part proofs/stylesheet
+
 type Rems = Decimal(6)
+type Length = Pixels where -max_width * 100 <= it.units <= max_width * 100
+
+// A font-size. A fluid one is `start` at the width `from`, and gains `rise` in each `run` pixels.
+type Value = fixed(FontSize) | fluid(start: FontSize, from: Width, rise: Length, run: Width)
+
+data Query { min_width: Width, value: Value }
+data Sheet { base: FontSize, queries: List<Query> }
 
 pub fn write(selector: Str, shape: Curve) -> Text {
-  var current = rem(shape.handles[0].size_before())
-  var sheet = "{selector} \{ font-size: {current}; }"
-  for i, handle in shape.handles {
-    size = size_from(handle, shape.handles.get(i + 1))
-    if size == current { continue }
-    sheet.add("\n@media (min-width: {width_in_rem(handle)}) \{\n")
-    sheet.add("  {selector} \{ font-size: {size}; }\n}")
-    current = size
+  claim any meant: Sheet {
+    result.bytes == spelled(selector, meant) and has_sizes_of(meant, shape)
   }
 
-  sheet
+  write_sheet(selector, sheet_of(shape))
 }
 
-fn size_from(handle: Handle, next: Handle?) -> Text {
-  end = next else return rem(handle.size)
+// In every window and at every zoom, a browser gets the size that the check uses.
+spec fn has_sizes_of(sheet: Sheet, shape: Curve) -> Bool {
+  every window: Width {
+    every zoom: Zoom {
+      computes_to(
+        cascade(sheet.base, sheet.queries, window, zoom),
+        window,
+        zoom,
+        shape.seen_size(window, zoom),
+      )
+    }
+  }
+}
+
+// The page is `window * 100 / zoom` wide, and the last query that it meets wins.
+spec fn cascade(base: FontSize, queries: [Query], window: Width, zoom: Zoom) -> Value {
+  last = queries.last() else return :fixed(base)
+  if window * 100 >= last.min_width * zoom { return last.value }
+  cascade(base, queries[..queries.size - 1], window, zoom)
+}
+
+// A fluid size is zoom × (start + (100vw − from) × rise / run), which is multiplied out here.
+spec fn computes_to(value: Value, window: Width, zoom: Zoom, size: ExactSize) -> Bool {
+  match value {
+    :fixed(start) => size.numerator == size.denominator * start.units * zoom
+    :fluid(start, from, rise, run) => size.numerator * run
+      == size.denominator * (start.units * run * zoom + rise.units * (window * 100 - from * zoom))
+  }
+}
+
+// This shares the code's way of writing a number, so a test reads back every one that can occur.
+spec fn spelled(selector: Str, sheet: Sheet) -> [u8] {
+  "{selector} \{ font-size: {rem(sheet.base)}; }".bytes
+    + sheet.queries.flat_map(query => spelled_query(selector, query))
+}
+
+spec fn spelled_query(selector: Str, query: Query) -> [u8] {
+  opaque
+
+  "\n@media (min-width: {width_in_rem(query.min_width)}) \{\n  {selector} \{ font-size: ".bytes
+    + spelled_value(query.value)
+    + "; }\n}".bytes
+}
+
+spec fn spelled_value(value: Value) -> [u8] {
+  match value {
+    :fixed(size) => rem(size).bytes
+    :fluid(start, from, rise, run) if rise > 0 =>
+      "calc({rem(start)} + (100vw - {width_in_rem(from)}) * {plain(rise.abs())} / {run})".bytes
+    :fluid(start, from, rise, run) =>
+      "calc({rem(start)} - (100vw - {width_in_rem(from)}) * {plain(rise.abs())} / {run})".bytes
+  }
+}
+
+fn sheet_of(shape: Curve) -> Sheet {
+  claim has_sizes_of(result, shape)
+
+  base = shape.handles[0].size_before()
+  var queries = List<Query>(), current = Value.fixed(base)
+  for i, handle in shape.handles {
+    // Pages narrower than this handle are done, and all wider ones have the current value.
+    invariant every window: Width {
+      every zoom: Zoom {
+        if i < shape.handles.size and window * 100 >= shape.handles[i].width * zoom {
+          cascade(base, queries, window, zoom) == current
+        } else {
+          computes_to(
+            cascade(base, queries, window, zoom),
+            window,
+            zoom,
+            shape.seen_size(window, zoom),
+          )
+        }
+      }
+    }
+
+    value = value_from(handle, shape.handles.get(i + 1))
+    prove every window: Width {
+      every zoom: Zoom { is_right_in_stretch(shape, i, value, window, zoom) }
+    } by {
+      stretch_is_right(shape, i, value, window, zoom)
+    }
+
+    if value != current { queries.push(Query { min_width: handle.width, value }) }
+    current = value
+  }
+
+  Sheet { base, queries }
+}
+
+fn value_from(handle: Handle, next: Handle?) -> Value {
+  end = next else return :fixed(handle.size)
   rise = end.size_before() - handle.size
-  if rise == 0 { return rem(handle.size) }
-  sign = if rise > 0 { "+" } else { "-" }
-  slope = "{plain(rise.abs())} / {end.width - handle.width}"
-  "calc({rem(handle.size)} {sign} (100vw - {width_in_rem(handle)}) * {slope})"
+  if rise == 0 { return :fixed(handle.size) }
+  :fluid(handle.size, handle.width, rise, end.width - handle.width)
 }
 
-fn width_in_rem(handle: Handle) -> Text { rem(Pixels.units(handle.width * 100)) }
+fn write_sheet(selector: Str, sheet: Sheet) -> Text {
+  claim result.bytes == spelled(selector, sheet)
+
+  var queries = ""
+  for at, query in sheet.queries {
+    invariant queries.bytes == sheet.queries[..at].flat_map(done => spelled_query(selector, done))
+
+    queries.add(write_query(selector, query))
+  }
+
+  "{selector} \{ font-size: {rem(sheet.base)}; }{queries}"
+}
+
+fn write_query(selector: Str, query: Query) -> Text {
+  claim result.bytes == spelled_query(selector, query)
+
+  rule = "{selector} \{ font-size: {write_value(query.value)}; }"
+  "\n@media (min-width: {width_in_rem(query.min_width)}) \{\n  {rule}\n}"
+}
+
+fn write_value(value: Value) -> Text {
+  claim result.bytes == spelled_value(value)
+
+  match value {
+    :fixed(size) => rem(size)
+    :fluid(start, from, rise, run) => {
+      sign = if rise > 0 { "+" } else { "-" }
+      "calc({rem(start)} {sign} (100vw - {width_in_rem(from)}) * {plain(rise.abs())} / {run})"
+    }
+  }
+}
+
+fn width_in_rem(width: Width) -> Text { rem(Pixels.units(width * 100)) }
 
 // A hundredth of a pixel is exactly 625 millionths of a 16 px rem.
-fn rem(length: Pixels) -> Text {
+fn rem(length: Length) -> Text {
   Rems.units(length.units * 625).text().without_trailing_zeros() + "rem"
 }

@@ -1,4 +1,5 @@
-import ./samples { at, jump, through }
+import ./css_model
+import ./samples { at, curve_of, jump, random_curve, through }
 
 expect write("p", through([at(400, 16.01), at(800, 16.01)])) == `p { font-size: 1.000625rem; }`
 
@@ -15,4 +16,37 @@ test "each stretch of a curve has a media query" {
     `  h1 { font-size: 2rem; }`,
     `}`,
   ]
+}
+
+test "every size, rise and width is written without rounding" {
+  for hundredths in 0..=curve.max_size.units {
+    length = Pixels.units(hundredths)
+    expect Pixels.read(plain(length)) == length
+    expect read_rem(rem(length)) * 16 == Rems.units(hundredths * 10_000)
+  }
+
+  for width in 1..=max_width {
+    expect read_rem(width_in_rem(width)) * 16 == Rems.units(width * 1_000_000)
+  }
+}
+
+// CSS doesn't let a number end in its point.
+fn read_rem(text: Str) -> Rems {
+  number = text.strip_suffix("rem") else panic("{text} isn't in rem")
+  expect not number.ends_with(".")
+  Rems.read(number) else panic("{text} has no number")
+}
+
+test "the text reads back as the checked size at every width" (
+  first: Handle,
+  others: List<Handle>,
+  seed: u64,
+  zoom: Zoom,
+) {
+  for shape in [curve_of(first, others), random_curve(seed)] {
+    sheet = css_model.read("h2", write("h2", shape))
+    for window in 1..=max_width {
+      expect (sheet.seen_size(window, zoom) - shape.seen_size(window, zoom).pixels()).abs() < 1e-9
+    }
+  }
 }
