@@ -1,0 +1,101 @@
+// A client has only the report, so these judge its words by its CSS, and don't call the check.
+import ./audit { Requirement }
+import ./css_model { Css }
+import ./samples { random_audit }
+
+const selectors: List<(Text, Text)> = [
+  ("Heading 1", "h1"),
+  ("Heading 2", "h2"),
+  ("Heading 3", "h3"),
+  ("Heading 4", "h4"),
+  ("Body", "body"),
+  ("Caption", "figcaption"),
+]
+
+// Two sizes that are really equal may differ by this much as floats.
+const rounding = 1e-10
+
+// `sheets` has the style's CSS, and then any correction.
+data Section { selector: Text, verdict: Text, ranges: List<Text>, sheets: List<Css> }
+
+fn Section.shipped(self) -> Css { @sheets[@sheets.size - 1] }
+
+fn read_section(text: Str) -> Section {
+  (label, verdict) = text.lines()[0].cut_last(' ')
+  (_, selector) =
+    selectors.first_where(pair => pair.0 == label) else panic("no style is called {label}")
+  blocks = text.split_text("```css\n").list()
+  Section {
+    selector,
+    verdict: verdict else panic("{label} has no verdict"),
+    ranges: text.lines().filter(line => line.starts_with("- ")).map(line => Text(line.cut('.').0)),
+    sheets: blocks[1..].map(block => css_model.read(selector, block.cut_text("\n```").0)),
+  }
+}
+
+fn failing_ranges(selector: Str, own: Css, body: Css, requirement: Requirement) -> List<Text> {
+  zoom_fails = ranges_where("Zoom falls short", requirement, width => {
+    needed = own.seen_size(width, 100) * F64(requirement.enlargement) / 100.0
+    requirement.zooms.all(zoom => own.seen_size(width, zoom) < needed - rounding)
+  })
+
+  below_body = ranges_where("Below body size", requirement, width => {
+    selector.starts_with("h") and own.seen_size(width, 100) < body.seen_size(width, 100) - rounding
+  })
+
+  zoom_fails + below_body
+}
+
+fn ranges_where(
+  problem: Str,
+  requirement: Requirement,
+  has_problem: fn(Int) -> Bool,
+) -> List<Text> {
+  (from, to) = (requirement.widths.from, requirement.widths.to)
+  var lines = List<Text>(), start: Int = from
+  for width in from..=to {
+    if not has_problem(width) {
+      start = width + 1
+    } else if width == to or not has_problem(width + 1) {
+      lines.push(
+        if start == width { "- {problem}: {width} px" } else { "- {problem}: {start}–{width} px" }
+      )
+    }
+  }
+
+  lines
+}
+
+test "the report's verdicts, ranges and corrections are true of the CSS that it prints" (
+  seed: u64,
+) {
+  set_time_limit(120s)
+  subject = random_audit(seed)
+  requirement = subject.requirement
+  sections = write(subject).split_text("\n## ").list()[1..].map(text => read_section(text))
+  expect sections.size == subject.curves.size
+
+  body =
+    sections.first_where(section => section.selector == "body") else panic("body text is missing")
+  can_be_corrected = requirement.zooms.any(zoom => zoom >= requirement.enlargement)
+  for section in sections {
+    expected = failing_ranges(section.selector, section.sheets[0], body.sheets[0], requirement)
+    expect section.ranges == expected
+    expect section.verdict == if expected.is_empty() { "passes" } else { "fails" }
+
+    // A heading is left alone if correcting body text is enough for it.
+    left = failing_ranges(section.selector, section.sheets[0], body.shipped(), requirement)
+    expect section.sheets.size == if can_be_corrected and not left.is_empty() { 2 } else { 1 }
+    if can_be_corrected {
+      expect failing_ranges(section.selector, section.shipped(), body.shipped(), requirement) == []
+    }
+  }
+}
+
+test "the report says which zooms were allowed" {
+  var subject = random_audit(1)
+  subject.requirement.zooms = [150, 300]
+  expect write(subject).lines()[4] == "Allowed zooms: 150%, 300%."
+  subject.requirement.zooms = []
+  expect write(subject).lines()[4] == "Allowed zooms: none."
+}
