@@ -1,7 +1,7 @@
 // Reads a CSS font-size, such as clamp(1rem, 0.5rem + 2vw, 3rem), as a curve.
 import ./curve { Curve, Handle }
 import ./grips
-import ./ranges { max_width }
+import ./ranges { Width, max_width }
 
 // How closely the handles follow the CSS. They have whole widths, and sizes of 4 to 240 px.
 pub type Fit = exact | rounded | cut_off
@@ -114,6 +114,8 @@ fn Formula.corners(self) -> List<F64> {
 }
 
 fn Formula.to_curve(self) -> Imported {
+  claim if result.fit is :exact { has_sizes_of(result.shape, self) }
+
   var handles = List<Handle>(), fit = Fit.exact
   for corner in @corners() {
     width = corner.round().to_int_clamped(1, max_width)
@@ -134,7 +136,27 @@ fn Formula.to_curve(self) -> Imported {
     }
   }
 
+  shape = Curve(handles)
+  if not @is_followed_by(shape) { fit = :rounded }
   ends = [@size_at(1.0), @size_at(F64(max_width))]
   if ends.any(size => size < F64(curve.min_size) or size > F64(curve.max_size)) { fit = :cut_off }
-  Imported { shape: Curve(handles), fit }
+  Imported { shape, fit }
+}
+
+spec fn has_sizes_of(shape: Curve, formula: Formula) -> Bool {
+  every width: Width {
+    (shape.seen_size(width).pixels() - formula.size_at(F64(width))).abs() <= 1e-6
+  }
+}
+
+// On a steep line, a corner that's all but whole can still be far off in size.
+fn Formula.is_followed_by(self, shape: Curve) -> Bool {
+  claim if result { has_sizes_of(shape, self) }
+
+  for width in 1..=max_width {
+    error = (shape.seen_size(width).pixels() - @size_at(F64(width))).abs()
+    if not (error <= tolerance) { return false }
+  }
+
+  true
 }

@@ -1,3 +1,5 @@
+import random
+import ./curve { Zoom }
 import ./samples { at, jump, through }
 
 fn imported(fit: Fit, handles: List<Handle>) -> Imported {
@@ -33,4 +35,106 @@ expect read(
 
 test "any numbers in a clamp() are read or refused, without a panic" (numbers: [F64; 4]) {
   _ = read("clamp({numbers[0]}px, {numbers[1]}rem + {numbers[2]}vw, {numbers[3]}px)")
+}
+
+// The CSS is still 10 px at 500, and reaches 20 px a ten-millionth of a pixel later.
+expect read("clamp(10px, 10000000000vw - 50000000000px, 20px)")
+  == imported(:rounded, [jump(500, 10, 20)])
+
+// Generators print thirds like this, and mean whole corners.
+expect read("clamp(1rem, 0.8333333333333334rem + 0.8333333333333334vw, 1.5rem)")
+  == imported(:exact, [at(320, 16), at(1280, 24)])
+
+expect read("16.004px") == imported(:rounded, [at(320, 16)])
+expect read("max(1rem, 10vw)") == imported(:cut_off, [at(160, 16), at(2400, 240)])
+
+type Form = clamp | clamp_of_calc | max_first | max_last | min_first | min_last | calc | bare
+
+// A font-size by its numbers, of which the line is `pixels + vw`.
+data Pasted { form: Form, low: F64, pixels: F64, vw: F64, high: F64, is_in_rem: Bool }
+
+fn Pasted.length(self, size: F64) -> Text {
+  if @is_in_rem { "{size / 16.0}rem" } else { "{size}px" }
+}
+
+fn Pasted.css(self) -> Text {
+  (low, high) = (@length(@low), @length(@high))
+  line = "{@length(@pixels)} {if @vw < 0.0 { "-" } else { "+" }} {@vw.abs()}vw"
+  match @form {
+    :clamp => "clamp({low}, {line}, {high})"
+    :clamp_of_calc => "font-size: clamp({low},calc({line}),{high});"
+    :max_first => "max({low}, {line})"
+    :max_last => "max({line}, {low})"
+    :min_first => "min({high}, {line})"
+    :min_last => "min({line}, {high})"
+    :calc => "calc({line})"
+    :bare => line
+  }
+}
+
+fn Pasted.size(self, page_width: F64) -> F64 {
+  line = @pixels + @vw * page_width / 100.0
+  match @form {
+    :clamp | :clamp_of_calc => max(@low, min(line, @high))
+    :max_first | :max_last => max(@low, line)
+    :min_first | :min_last => min(@high, line)
+    :calc | :bare => line
+  }
+}
+
+// A page that's under a pixel wide is left out, since no handle can be there.
+fn Pasted.largest_error(self, shape: Curve, zoom: Zoom) -> F64 {
+  var largest = 0.0
+  for window in zoom.ceil_div(100)..=max_width {
+    size = shape.seen_size(window, zoom).pixels() * 100.0 / F64(zoom)
+    largest = max(largest, (size - @size(F64(window * 100) / F64(zoom))).abs())
+  }
+
+  largest
+}
+
+test "a curve is as near to the CSS as its fit says, at every width" (
+  form: Form,
+  is_in_rem: Bool,
+  zoom: Zoom,
+  seed: u64,
+) {
+  var rng = random.new(seed)
+  pasted = Pasted {
+    form,
+    is_in_rem,
+    low: F64(rng.below(80)) / 2.0,
+    pixels: F64(rng.below(100) - 20),
+    vw: F64(rng.below(40) - 10) / 4.0,
+    high: F64(rng.below(260)),
+  }
+
+  found = read(pasted.css()) else panic("{pasted.css()} was refused")
+  is_in_limits = [1.0, 3840.0].all(width => 4.0 <= pasted.size(width) <= 240.0)
+  expect (found.fit is :cut_off) == not is_in_limits
+
+  // Rounding moves a corner by up to half a pixel across, and half a hundredth up.
+  error = max(pasted.largest_error(found.shape, 100), pasted.largest_error(found.shape, zoom))
+  if found.fit is :exact { expect error < 1e-9 }
+  if found.fit is :rounded { expect error < 0.5 * pasted.vw.abs() / 100.0 + 0.005 + 1e-9 }
+}
+
+test "a clamp() through any two handles is exact, and gives them back" (
+  one: Handle,
+  other: Handle,
+  is_in_rem: Bool,
+) {
+  if one.width == other.width or one.size == other.size { return }
+  slope = F64(other.size - one.size) / F64(other.width - one.width)
+  pasted = Pasted {
+    form: :clamp,
+    is_in_rem,
+    low: F64(min(one.size, other.size)),
+    pixels: F64(one.size) - slope * F64(one.width),
+    vw: slope * 100.0,
+    high: F64(max(one.size, other.size)),
+  }
+
+  corners = [at(one.width, one.size), at(other.width, other.size)]
+  expect read(pasted.css()) == imported(:exact, corners.sorted_by(handle => handle.width))
 }
