@@ -1,0 +1,28 @@
+<!doctype html>
+<meta charset="utf-8">
+<title>Measures the page's CSS, for css_in_chromium.py</title>
+<iframe id="app" width="1280" height="4000"></iframe>
+<iframe id="site" style="border: 0"></iframe>
+<script type="module">
+  const [app, site] = document.querySelectorAll("iframe");
+  app.src = "/" + location.hash;
+
+  // The first screen has a heading's CSS, until the link has been opened.
+  let css;
+  while (!css) {
+    await new Promise(resume => setTimeout(resume, 50));
+    css = app.contentDocument.querySelector(".pair")?.innerText.match(/body \{.*\}/s)?.[0];
+  }
+  app.remove();
+
+  const { head, body } = site.contentDocument;
+  head.append(Object.assign(document.createElement("style"), { textContent: css }));
+  const sizes = [];
+  for (let width = 1; width <= 3840; width++) {
+    site.style.width = `${width}px`;
+    site.getBoundingClientRect();  // This lays the frame out at its new width.
+    sizes.push(parseFloat(site.contentWindow.getComputedStyle(body).fontSize));
+  }
+
+  fetch("/", { method: "POST", body: JSON.stringify({ css, sizes }) });
+</script>
