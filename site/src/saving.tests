@@ -85,3 +85,10 @@ test "nor can the browser's storage" {
   tab.reload()
   expect tab.count(css(".grip")) == if count == 16 { 16 } else { 4 }
 }
+
+test "a link can't bring in more than 16 zooms" {
+  count = each(16, 17)
+  zooms = List.filled_by(count, i => "{201 + i}").join(",")
+  tab = open_tab("/#audit={codec.base64(audit_with_handles(1).replace("[200]", "[{zooms}]"))}")
+  expect tab.count(css(".zooms [aria-pressed=true]")) == if count == 16 { 16 } else { 9 }
+}

@@ -12,6 +12,9 @@ import ./workspace
 // The audit goes after the #, which a browser never sends to the site's host.
 const link_prefix = "audit="
 
+// No browser has this many zooms, and a link that listed hundreds would freeze the page.
+const max_zooms = 16
+
 pub fn copy_link() {
   page_address = (window.origin + router.url).cut('#').0
   link = "{page_address}#{link_prefix}{codec.base64(json.encode(workspace.kept))}"
@@ -38,7 +41,8 @@ task open_link {
 
 fn decode(encoded: Str) -> Audit? {
   bytes = try codec.from_base64(encoded)
-  json.try_decode<Audit>(try bytes.utf8())
+  shared = try json.try_decode<Audit>(try bytes.utf8())
+  if shared.requirement.zooms.size <= max_zooms { shared } else { none }
 }
 
 pub action open_example(example: Example) {
