@@ -71,6 +71,9 @@ test "a pasted font-size replaces the curve, unless it can't be read" {
   tab.click("Undo")
   expect not tab.is_visible("The curve now follows that CSS.")
 
+  enter(tab, "Paste a site's font-size", "clamp(1rem, 3vw, 2rem)")
+  expect tab.screen().contains("with its corners rounded to whole widths")
+
   enter(tab, "Paste a site's font-size", "4vw")
   expect tab.screen().contains("That CSS goes below 4 px")
 }

@@ -47,3 +47,13 @@ test "a browser brings its own zooms, and with none allowed nothing passes" {
   for zoom in [115, 125, 150, 175, 200, 250, 300] { toggle_zoom(tab, zoom) }
   expect verdicts(tab)[1..3] == ["Fails zoom and is below body", "Zoom fails at 2,241 widths"]
 }
+
+test "a tie is still exact where the products are too large for JavaScript's numbers" {
+  // This is 156 px plus one in each 64. At 3328 that's 208 px, and 500% gives 832 px, or just 400%.
+  tab = open_tab("/")
+  enter(tab, "Paste a site's font-size", "clamp(157px, 156px + 1.5625vw, 216px)")
+  enter(tab, "Widest window", "3840")
+  enter(tab, "Required enlargement", "400")
+  expect tab.texts(css(".failure > *"))
+    == ["Zoom falls short", "3329–3840 px", "At 3840 px, the text reaches 388% at best."]
+}
