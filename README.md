@@ -17,10 +17,11 @@ server, and keeps your audit in the browser.
 With a handle in focus, the arrow keys move it (Shift takes ten steps), J or a double click toggles
 its jump, and Delete removes it. Escape cancels a drag, and Ctrl+Z undoes a change.
 
-    stet run --watch    # serves it at http://127.0.0.1:8080, with Node 22.15 or later
-    stet test           # runs the tests, some of them in Chromium
-    stet prove          # proves the claims
-    stet release        # writes the site to site/dist
+    stet run --watch     # serves it at http://127.0.0.1:8080, with Node 22.15 or later
+    stet test            # runs the tests, some of them in Chromium
+    stet test --scripts  # also tries the built page's CSS in Chromium, with Python 3.10 or later
+    stet prove           # proves the claims
+    stet release         # writes the site to site/dist
 
 ## Open questions
 
@@ -40,11 +41,15 @@ Z. The enlargement is that over the size at W. Straight lines join the handles, 
 beyond them, and a jump applies from its own width on. Scrollbars, pinch zoom, and a browser's own
 rounding and minimum font size are left out.
 
-Widths go up to 3840 px, sizes from 4 to 240 px, and a curve has up to 16 handles.
+Widths go up to 3840 px, sizes from 4 to 240 px, and a curve has up to 16 handles. A link can list
+up to 16 zooms.
 
 ### Proved
 
-These hold for every audit, of the functions in site/src/rules.
+These hold for every audit, of the functions in site/src/rules. The proofs stop at what those
+return. They don't cover the views, or show that a call ends without a panic.
+
+The check:
 
 - Sizes follow the description above exactly, even where W / Z isn't a whole width.
 - An enlargement is rounded down, so 199.99% never counts as 200%.
@@ -53,24 +58,57 @@ These hold for every audit, of the functions in site/src/rules.
 - A style's ranges for each of those two problems are in order, and never overlap or touch. A width
   that has both problems is listed under each.
 - A style passes just when it has neither problem at any width in the range.
-- Every suggested correction passes that same check, and makes no style fail at a width where it
-  passed. The search itself isn't proved: each of its proposals is checked, and dropped if it fails.
 - Text of a fixed size grows by exactly the zoom, and no text grows without one.
+
+What's reported:
+
+- The lists behind the verdict, the table and the report have just those ranges, and the table's
+  has every style's. Their wording is only tested.
+- A row of the map puts each checked width at one level, which is that of its real enlargement. It's
+  a passing level just when that zoom is enough there.
+- The best zoom is an allowed one, its enlargement is what it really gives, and no other gives more.
+- A range's worst width is inside it, and no other width there does worse, by any fraction. The
+  same goes for a passing style's closest call.
+
+Corrections:
+
+- Every suggestion passes the same check, makes no style fail at a width where it passed, and
+  changes only sizes. The first two are checked on every call, and a proposal that fails is dropped.
+- If some allowed zoom is as high as the required enlargement, every failing style gets a
+  suggestion, and Correct all makes every style pass.
+- The corrections of Correct all, which are also the report's, pass when they're taken together.
+  They leave the requirement and the passing styles alone, and drop no style.
+
+CSS and curves:
+
+- The CSS that's written has the checked size in every window, at every zoom. That rests on our own
+  statement of what `min-width` and `calc()` mean, and how its numbers are spelled is only tested.
+- No code makes a curve of more than 16 handles. A handle is added just when there's room for one
+  and its width is free.
+
+### Checked at run time
+
+- Pasted CSS is only called exact if the curve is within a millionth of a pixel of it at every whole
+  width. That's checked on every paste, and it's proved that the check isn't skipped.
+- Widths, sizes and zooms stay within their limits, and a curve's handles stay in order.
+- A link or a saved audit that breaks one of those limits, or has too many handles, isn't opened.
 
 ### Only tested
 
-- That a correction is found whenever some allowed zoom is as high as the required enlargement, and
-  that Correct all then makes every style pass. Corrections change only sizes. They're small, but
-  not always the smallest possible.
-- All that the page draws and says: the chart, the map, the worst widths, the CSS and the report.
+- That the search for corrections ends. They're small, but not always the smallest possible.
+- All that the page draws and says: the chart, the map, the tables and the report. Generated reports
+  are read back, and their verdicts, ranges and corrections are judged by the CSS that they print.
+- The CSS's text. Every number that it can hold is read back, and so is the CSS of generated curves.
+  Chromium also applies the built page's CSS for one curve, at every width, with no zoom.
 - Dragging, typing, undo, saving and links.
-- Reading pasted CSS. Its corners are rounded to whole widths and its sizes kept within the limits
-  above, and the page says when that has happened.
+- Reading pasted CSS, and how well its curve fits between whole widths. Its corners are rounded to
+  whole widths and its sizes kept within the limits above, and the page says when that has happened.
+  The curve is level on a page under 1 px wide, which only a window under 5 px can give.
 
 ## The code
 
 site/src/rules has the plain functions, site/src/state the vars, and site/src/views the markup. The
-page tests are beside site/src/app.stet.
+page tests are beside site/src/app.stet, and the longer proofs are in site/src/rules/proofs.
 
 It uses Stet's look, data_table, code_view, undo, icons, tabs, menus, dialog, toasts, tooltips and
 shortcuts. It leaves these parts, which might seem to fit:

@@ -137,8 +137,4 @@ pub proof fn larger_text_is_enlarged_more(shape: Curve, window: Width, zoom: Zoo
   require not shape.seen_size(window, zoom).is_below(shape.seen_size(window, other))
 
   claim enlargement(shape, window, other) <= enlargement(shape, window, zoom)
-
-  percent = enlargement(shape, window, other)
-  prove reaches(shape, window, other, percent)
-  prove reaches(shape, window, zoom, percent)
 }

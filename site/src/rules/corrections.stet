@@ -34,8 +34,8 @@ pub fn suggest(subject: Audit, style: Style) -> List<Correction> {
   original = subject.curve(style)
   proposals = targets(subject, style).filter_map(size => pull_toward(subject, style, size))
 
+  // One target is a safe level, from which the search can't fail.
   prove if has_high_zoom(subject.requirement) { not proposals.is_empty() }
-  prove every shape in proposals { is_acceptable(subject, style, shape) }
 
   var offers = List<Correction>()
   for shape in proposals.sorted_by(shape => largest_change(original, shape)) {

@@ -52,6 +52,7 @@ pub fn lowest_in(widths: Range, value: pure fn(Width) -> Fraction) -> Width {
 
     here = value(width)
     if here.is_below(lowest) {
+      // Any width that's below this one would have been below the lowest too.
       prove every other: Fraction {
         if other.is_below(here) { other.is_below(lowest) }
       }

@@ -124,11 +124,7 @@ fn write_sheet(selector: Str, sheet: Sheet) -> Text {
   claim result.bytes == spelled(selector, sheet)
 
   var queries = ""
-  for at, query in sheet.queries {
-    invariant queries.bytes == sheet.queries[..at].flat_map(done => spelled_query(selector, done))
-
-    queries.add(write_query(selector, query))
-  }
+  for query in sheet.queries { queries.add(write_query(selector, query)) }
 
   "{selector} \{ font-size: {rem(sheet.base)}; }{queries}"
 }

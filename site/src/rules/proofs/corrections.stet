@@ -29,7 +29,6 @@ proof fn level_can_be_enlarged(shape: Curve, width: Width, requirement: Requirem
 
   if requirement.zooms.first_where(zoom => zoom >= requirement.enlargement) is some(high) {
     check.fixed_text_follows_zoom(shape, width, high)
-    prove check.reaches(shape, width, high, requirement.enlargement)
   }
 }
 

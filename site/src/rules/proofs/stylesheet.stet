@@ -21,14 +21,10 @@ proof fn stretch_is_right(shape: Curve, i: Size, value: Value, window: Width, zo
 
   claim is_right_in_stretch(shape, i, value, window, zoom)
 
-  (handle, page, size) = (shape.handles[i], window * 100 / zoom, shape.seen_size(window, zoom))
-  if window * 100 >= handle.width * zoom {
-    prove page >= handle.width
-    if shape.handles.get(i + 1) is some(next) and window * 100 < next.width * zoom {
-      prove page < next.width
-      prove curve.is_on_line(size, handle, next, window, zoom)
-      line_is_right(size, handle, next, window, zoom)
-    }
+  handle = shape.handles[i]
+  if shape.handles.get(i + 1) is some(next)
+      and handle.width * zoom <= window * 100 < next.width * zoom {
+    line_is_right(shape.seen_size(window, zoom), handle, next, window, zoom)
   }
 }
 
