@@ -82,3 +82,11 @@ test "a double click adds a handle to the chart, or takes a handle's jump away" 
   // The click is at the chart's middle, give or take a pixel of the screen.
   expect 1276 <= (tab.value("Width of handle 3").to_int() else 0) <= 1284
 }
+
+test "a drag works straight after typing, with no Enter between them" {
+  tab = open_tab("/")
+  tab.type("Required enlargement", "150")
+  begin_lowering(tab)
+  tab.pointer_up()
+  expect drawn_curve(tab) == lowered and tab.value("Required enlargement") == "150"
+}
