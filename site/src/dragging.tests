@@ -1,5 +1,5 @@
 import test_tabs { BrowserTab, css, open_blank_tab, open_tab }
-import ./helpers { chart_point, drawn_curve, first_curve, point_at, verdicts }
+import ./helpers { chart_point, drawn_curve, enter, first_curve, point_at, verdicts }
 
 with test_tabs
 
@@ -89,4 +89,47 @@ test "a drag works straight after typing, with no Enter between them" {
   begin_lowering(tab)
   tab.pointer_up()
   expect drawn_curve(tab) == lowered and tab.value("Required enlargement") == "150"
+}
+
+fn drag_down(tab: BrowserTab, grip: Str) {
+  tab.hover(grip)
+  (box, chart) = (tab.bounding_box(grip), tab.bounding_box(css("#chart")))
+  tab.pointer_down()
+  tab.point_at(css("#chart"), box.x + box.width / 2.0 - chart.x, box.y + 40.0 - chart.y)
+  tab.pointer_up()
+}
+
+test "a press on a grip enters what's typed in any field, and its drag is the next step" {
+  set_time_limit(120s)
+  tab = open_tab("/")
+  tab.resize(1280, 2000)
+  for (field, text) in [
+    ("Required enlargement", "150"),
+    ("Narrowest window", "400"),
+    ("Widest window", "2000"),
+    ("Width of handle 3", "1200"),
+    ("Jump of handle 2", ""),
+    ("Size of handle 3", "70"),
+  ] {
+    enter(tab, field, text)
+    entered = (drawn_curve(tab), verdicts(tab))
+    tab.click("Undo")
+
+    tab.type(field, text)
+    drag_down(tab, "96 px at 1440")
+    expect drawn_curve(tab) != entered.0
+    tab.click("Undo")
+    expect (drawn_curve(tab), verdicts(tab)) == entered
+    tab.click("Undo")
+  }
+}
+
+test "a grip that the typing takes away doesn't stay held" {
+  tab = open_tab("/")
+  tab.resize(1280, 2000)
+  tab.type("Jump of handle 2", "")
+  drag_down(tab, "40 px below 768")
+  expect drawn_curve(tab) == "M0 28 L360 28 L768 54 L1440 96 H3840"
+  begin_lowering(tab)
+  expect drawn_curve(tab) == "M0 28 L360 28 L768 54 L1600 60 H3840"
 }
