@@ -14,6 +14,12 @@ const slack = 4.0
 const width_step = 8.0
 
 pub view GripButtons(axes: Axes) {
+  for grip in grips.all(workspace.shape) key (grip.index, grip.is_before_jump) {
+    <GripButton axes={axes} grip={grip}/>
+  }
+}
+
+view GripButton(axes: Axes, grip: Grip) {
   var press: PointerEvent? = none
 
   fn is_held_by(event: PointerEvent) -> Bool { workspace.has_draft and @press?.id == event.id }
@@ -25,7 +31,19 @@ pub view GripButtons(axes: Axes) {
     workspace.set_draft(workspace.shape)
   }
 
-  fn drag(grip: Grip, event: PointerEvent) {
+  // A press takes the focus from a field, which enters what was typed there and so drops the draft.
+  fn keep_holding() {
+    if @press is not none and grips.all(workspace.shape).has(grip) {
+      workspace.set_draft(workspace.shape)
+    }
+  }
+
+  fn let_go(event: PointerEvent) {
+    if is_held_by(event) { workspace.drop_draft() }
+    if @press?.id == event.id { @press = none }
+  }
+
+  fn drag(event: PointerEvent) {
     if not is_held_by(event) { return }
     start = @press else return
     chart = page.rect("#chart") else return
@@ -33,43 +51,43 @@ pub view GripButtons(axes: Axes) {
 
     var shape: Curve = copy workspace.kept_shape
     if right.abs() > slack {
-      width = F64(shape.handles[grip.index].width) + right * F64(axes.right) / chart.width
-      snapped = (width / width_step).round() * width_step
+      slid = F64(shape.handles[grip.index].width) + right * F64(axes.right) / chart.width
+      snapped = (slid / width_step).round() * width_step
       grips.slide(edit shape, grip.index, snapped.to_int_clamped(0, axes.right))
     }
 
     if up.abs() > slack {
-      size = F64(grips.size_of(shape, grip)) + up * F64(axes.top) / chart.height
-      grips.resize(edit shape, grip, grips.nearest_size(min(size, F64(axes.top)), 0.5))
+      raised = F64(grips.size_of(shape, grip)) + up * F64(axes.top) / chart.height
+      grips.resize(edit shape, grip, grips.nearest_size(min(raised, F64(axes.top)), 0.5))
     }
 
     workspace.set_draft(shape)
   }
 
-  for grip in grips.all(workspace.shape) key (grip.index, grip.is_before_jump) {
-    width = workspace.shape.handles[grip.index].width
-    size = grips.size_of(workspace.shape, grip)
-    place = if grip.is_before_jump { "below" } else { "at" }
-    <button
-      class="plain grip"
-      class.before-jump={grip.is_before_jump}
-      style.left="{axes.across(width)}%"
-      style.bottom="{axes.up(F64(size))}%"
-      aria-label="{plain(size)} px {place} {width}"
-      aria-describedby="chart-help"
-      on.pointerdown={hold(event)}
-      on.pointermove={drag(grip, event)}
-      on.pointerup={if is_held_by(event) { workspace.keep_draft() }}
-      on.lostpointercapture={if is_held_by(event) { workspace.drop_draft() }}
-      on.dblclick={
-        event.stop_propagation()
-        toggle_jump(grip)
-      }
-      on.keydown={press_key(grip, event)}
-    >
-      <span>"{plain(size)}" <span class="detail">" px {place} {width}"</span></span>
-    </button>
-  }
+  width = workspace.shape.handles[grip.index].width
+  size = grips.size_of(workspace.shape, grip)
+  place = if grip.is_before_jump { "below" } else { "at" }
+
+  <button
+    class="plain grip"
+    class.before-jump={grip.is_before_jump}
+    style.left="{axes.across(width)}%"
+    style.bottom="{axes.up(F64(size))}%"
+    aria-label="{plain(size)} px {place} {width}"
+    aria-describedby="chart-help"
+    on.pointerdown={hold(event)}
+    on.focus={keep_holding()}
+    on.pointermove={drag(event)}
+    on.pointerup={if is_held_by(event) { workspace.keep_draft() }}
+    on.lostpointercapture={let_go(event)}
+    on.dblclick={
+      event.stop_propagation()
+      toggle_jump(grip)
+    }
+    on.keydown={press_key(grip, event)}
+  >
+    <span>"{plain(size)}" <span class="detail">" px {place} {width}"</span></span>
+  </button>
 }
 
 fn press_key(grip: Grip, event: KeyEvent) {
