@@ -1,17 +1,13 @@
 #!/usr/bin/env python3
-"""Takes the CSS that the built page shows, and has Chromium apply it at every width."""
+"""Takes the CSS that the built page shows, and has Chromium apply it at every width, zoomed too."""
 import base64
-import functools
-import http.server
 import json
-import os
+import math
 import pathlib
-import queue
-import shutil
-import subprocess
+import struct
 import sys
-import tempfile
-import threading
+
+from support import chromium
 
 # It rises, falls, jumps both ways, stays level, and has a stretch of one pixel.
 HANDLES = [
@@ -27,7 +23,7 @@ HANDLES = [
 # Chromium prints a size to six digits.
 TOLERANCE = 0.001
 
-results = queue.Queue()
+ZOOMS = [100, 110, 200, 500]
 
 
 def size_before(handle):
@@ -44,57 +40,36 @@ def expected_size(width):
     return HANDLES[-1]["size"]
 
 
-class Handler(http.server.SimpleHTTPRequestHandler):
-    def translate_path(self, path):
-        if path == "/measure.html":
-            return str(pathlib.Path(__file__).parent / "support" / "measure.html")
-        return super().translate_path(path)
-
-    def do_POST(self):
-        body = self.rfile.read(int(self.headers["Content-Length"]))
-        self.send_response(204)
-        self.end_headers()
-        results.put(json.loads(body))
-
-    def log_message(self, *_):
-        pass
+def page_width(window, zoom):
+    """Chromium keeps this as a 32-bit float, which shows on the stretch of one pixel."""
+    return struct.unpack("f", struct.pack("f", window * 100 / zoom))[0]
 
 
-def measure(chromium):
+def measure(zoom):
     audit = {
         "curves": [["body", {"handles": HANDLES}]],
         "requirement": {"enlargement": 200, "zooms": [500], "widths": {"from": 1, "to": 3840}},
     }
-    handler = functools.partial(Handler, directory=os.environ["SITE"])
-    server = http.server.ThreadingHTTPServer(("127.0.0.1", 0), handler)
-    threading.Thread(target=server.serve_forever, daemon=True).start()
     encoded = base64.b64encode(json.dumps(audit).encode()).decode()
-    address = f"http://127.0.0.1:{server.server_port}/measure.html#audit={encoded}"
 
-    with tempfile.TemporaryDirectory(ignore_cleanup_errors=True) as profile:
-        command = [chromium, "--headless", "--disable-background-networking",
-                   f"--user-data-dir={profile}", address]
-        if os.environ.get("STET_NO_BROWSER_SANDBOX") == "1":
-            command.append("--no-sandbox")
-        with subprocess.Popen(command, stderr=subprocess.DEVNULL) as browser:
-            try:
-                return results.get(timeout=60)
-            finally:
-                browser.terminate()
+    with chromium.new_profile() as profile:
+        # This is the browser's own zoom setting, which it keeps as a power of 1.2.
+        preferences = {"partition": {"default_zoom_level": {"x": math.log(zoom / 100, 1.2)}}}
+        pathlib.Path(profile, "Default").mkdir()
+        pathlib.Path(profile, "Default", "Preferences").write_text(json.dumps(preferences))
+        return chromium.visit(f"measure.html#audit={encoded}", profile)
 
 
 def main():
-    names = [os.environ.get("CHROME_PATH", ""), "chromium", "chrome-headless-shell", "google-chrome"]
-    chromium = next(filter(None, map(shutil.which, names)), None)
-    if not chromium:
-        pathlib.Path(os.environ["SKIP_FILE"]).write_text("Chromium wasn't found.")
-        return
-
-    measured = measure(chromium)
-    for width, size in zip(range(1, 3841), measured["sizes"], strict=True):
-        if abs(size - expected_size(width)) > TOLERANCE:
-            sys.exit(f"At {width} px, the size is {size} and not {expected_size(width)}:\n"
-                     + measured["css"])
+    for zoom in ZOOMS:
+        measured = measure(zoom)
+        if round(measured["zoom"]) != zoom:
+            chromium.skip(f"This Chromium can't be zoomed to {zoom}%.")
+        for window, size in zip(range(1, 3841), measured["sizes"], strict=True):
+            expected = expected_size(page_width(window, zoom))
+            if abs(size - expected) > TOLERANCE:
+                sys.exit(f"At {window} px and {zoom}%, the size is {size} and not {expected}:\n"
+                         + measured["css"])
 
 
 main()

@@ -19,10 +19,11 @@
   head.append(Object.assign(document.createElement("style"), { textContent: css }));
   const sizes = [];
   for (let width = 1; width <= 3840; width++) {
-    site.style.width = `${width}px`;
+    // The frame is `width` pixels of the screen. The sliver keeps it from being rounded down.
+    site.style.width = `${(width + 0.02) / devicePixelRatio}px`;
     site.getBoundingClientRect();  // This lays the frame out at its new width.
     sizes.push(parseFloat(site.contentWindow.getComputedStyle(body).fontSize));
   }
 
-  fetch("/", { method: "POST", body: JSON.stringify({ css, sizes }) });
+  fetch("/", { method: "POST", body: JSON.stringify({ css, sizes, zoom: devicePixelRatio * 100 }) });
 </script>
