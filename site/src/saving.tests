@@ -81,9 +81,30 @@ test "a link can't bring in more handles than a curve may have" {
 test "nor can the browser's storage" {
   count = each(16, 17)
   tab = open_tab("/")
-  tab.store(:local, "audit", audit_with_handles(count))
+  tab.store(each(:unsent, :local), "audit", audit_with_handles(count))
   tab.reload()
   expect tab.count(css(".grip")) == if count == 16 { 16 } else { 4 }
+}
+
+test "an audit that an earlier version saved is opened, and then gives way to its changes" {
+  tab = open_tab("/")
+  tab.store(:local, "audit", audit_with_handles(1))
+  tab.reload()
+  enter(tab, "Size of handle 1", "18")
+  tab.click("Undo")
+  expect drawn_curve(tab) == "M0 16 L1 16 H3840"
+  tab.click("Redo")
+  tab.reload()
+  expect drawn_curve(tab) == "M0 18 L1 18 H3840"
+}
+
+test "it also gives way to the first example, which is what the page has with nothing saved" {
+  tab = open_tab("/")
+  tab.store(:local, "audit", audit_with_handles(1))
+  tab.reload()
+  for target in ["Examples", "A magazine with big headlines", "Replace"] { tab.click(target) }
+  tab.reload()
+  expect drawn_curve(tab) == first_curve
 }
 
 test "a link can't bring in more than 16 zooms" {

@@ -16,11 +16,15 @@ var chosen_style = Style.h1
 // any other change drops it.
 var draft: Curve? = none
 
-live saved = storage.slot("audit", Example.magazine.audit(), on.outside_change: forget_steps())
+// Of the browser's areas, only this one outlasts a crash.
+live saved = storage.slot("audit", Example.magazine.audit(), area: :unsent, on.outside_change: forget_steps())
+
+// Earlier versions of the page saved here. It stands in until the first change.
+live saved_earlier = storage.slot("audit", Example.magazine.audit())
 
 // `kept` is the audit without the draft, and `subject` is with it. The tables and the CSS follow
 // `kept`, since laying them out at each move would slow a drag.
-pub live kept = @saved.value
+pub live kept: Audit = @saved.found else @saved_earlier.value
 pub live style = if @kept.curves.has(@chosen_style) { @chosen_style } else { Style.body }
 pub live subject = if @draft is some(draft) { @kept.with_curve(@style, draft) } else { @kept }
 pub live shape: Curve = @subject.curve(@style)
