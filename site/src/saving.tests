@@ -113,3 +113,12 @@ test "a link can't bring in more than 16 zooms" {
   tab = open_tab("/#audit={codec.base64(audit_with_handles(1).replace("[200]", "[{zooms}]"))}")
   expect tab.count(css(".zooms [aria-pressed=true]")) == if count == 16 { 16 } else { 9 }
 }
+
+const unreadable = "Your saved audit couldn't be read, so this is a different one."
+
+test "the page says so if the saved audit can't be read" {
+  tab = open_tab("/")
+  tab.store(:unsent, "audit", audit_with_handles(17))
+  tab.reload()
+  expect tab.is_visible(unreadable)
+}
