@@ -122,3 +122,22 @@ test "the page says so if the saved audit can't be read" {
   tab.reload()
   expect tab.is_visible(unreadable)
 }
+
+test "whatever is saved in either area, it's opened or else reported, until the next change" {
+  set_time_limit(120s)
+  (tab, whole) = (open_tab("/"), audit_with_handles(1))
+  area: test_tabs.TabStorageArea = each(:unsent, :local)
+  for text in [
+    whole,
+    whole.replace("640", "64"),
+    whole.replace("body", "h5"),
+    whole.replace("]", ""),
+  ] {
+    tab.store(area, "audit", text)
+    tab.reload()
+    expect tab.is_visible(unreadable) == (drawn_curve(tab) != "M0 16 L1 16 H3840")
+  }
+
+  enter(tab, "Size of handle 1", "18")
+  expect not tab.is_visible(unreadable)
+}
