@@ -55,7 +55,7 @@ fn open(other: Audit) {
   is_own_work =
     workspace.kept != other and Example.all.all(example => example.audit() != workspace.kept)
   if is_own_work {
-    detail = "Undo can bring it back, until you close or reload this page."
+    detail = "Undo can bring it back for now, but not once you close or reload this page, or change the audit in another tab."
     if not await dialog.confirm("Replace your audit?", detail: detail, accept: "Replace") { return }
   }
 
