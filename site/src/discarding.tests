@@ -1,5 +1,7 @@
-import test_tabs { css, open_tab, role }
-import ./helpers { drawn_curve, enter }
+import test_tabs { BrowserTab, css, open_tab, role }
+import ./helpers { choose, drawn_curve, enter }
+import ./rules/audit { Style }
+import ./rules/examples { Example }
 
 with test_tabs
 
@@ -25,4 +27,37 @@ test "unticking a style asks before it throws away a curve that she made" {
   expect tab.is_visible("Remove Heading 1 and its curve?")
   tab.click("Cancel")
   expect drawn_curve(tab) == "M0 28 L360 28 L768 40 V54 L1440 70 H3840"
+}
+
+fn saved_audit(tab: BrowserTab) -> Text {
+  tab.stored(:unsent, "audit") else panic("nothing is saved")
+}
+
+fn expect_to_be_asked(tab: BrowserTab, menu: Str, item: Str, accept: Str) {
+  work = saved_audit(tab)
+  tab.click(menu)
+  tab.click(item)
+  expect saved_audit(tab) == work
+  tab.click(accept)
+  expect saved_audit(tab) != work
+  tab.click("Undo")
+  expect saved_audit(tab) == work
+}
+
+test "no item of either menu takes her work until she agrees, and Undo brings it back" {
+  set_time_limit(120s)
+  tab = open_tab("/")
+  tab.click("Styles")
+  for label in ["Heading 3", "Heading 4"] { tab.click(role(:menuitemcheckbox, label)) }
+  tab.press("escape")
+
+  for style in Style.all.filter(style => style != :body) {
+    choose(tab, style.label)
+    enter(tab, "Size of handle 1", "33")
+    expect_to_be_asked(tab, "Styles", role(:menuitemcheckbox, style.label), "Remove")
+  }
+
+  for example in Example.all {
+    expect_to_be_asked(tab, "Examples", example.label, "Replace")
+  }
 }
