@@ -44,7 +44,9 @@ view Page() {
   <main class="app" on.keydown={press_key(event)}>
     <TopBar/>
     if workspace.is_unreadable {
-      <p class="alert warning" role="alert">"Your saved audit couldn't be read, so this is a different one."</p>
+      <p class="alert warning" role="alert">
+        "Your saved audit couldn't be read, so this is a different one."
+      </p>
     }
     <RequirementBar/>
     <StyleTabs/>

@@ -29,6 +29,17 @@ test "unticking a style asks before it throws away a curve that she made" {
   expect drawn_curve(tab) == "M0 28 L360 28 L768 40 V54 L1440 70 H3840"
 }
 
+test "a style that two tabs remove at once stays removed" {
+  (first, second) = (open_tab("/"), open_tab("/"))
+  enter(first, "Size of handle 3", "70")
+  for target in ["Styles", role(:menuitemcheckbox, "Heading 1"), "Remove"] {
+    first.click(target)
+    second.click(target)
+  }
+
+  expect first.texts(css(".name")) == ["Heading 2", "Body", "Caption"]
+}
+
 fn saved_audit(tab: BrowserTab) -> Text {
   tab.stored(:unsent, "audit") else panic("nothing is saved")
 }
@@ -40,6 +51,7 @@ fn expect_to_be_asked(tab: BrowserTab, menu: Str, item: Str, accept: Str) {
   expect saved_audit(tab) == work
   tab.click(accept)
   expect saved_audit(tab) != work
+  tab.press("escape")  // The Styles menu stays open for the next tick.
   tab.click("Undo")
   expect saved_audit(tab) == work
 }

@@ -59,15 +59,16 @@ pub fn Audit.zoom_choices(self) -> List<Zoom> {
   (offered + @requirement.zooms.filter(zoom => not offered.has(zoom))).sorted()
 }
 
-// Removes a style, or adds it at a fixed size.
+// A style is added at a fixed size.
+pub fn Audit.first_curve(self, style: Style) -> Curve {
+  Curve([Handle { width: @requirement.widths.from, size: style.first_size }])
+}
+
+// Removes a style, or adds it.
 pub fn Audit.with_style_toggled(self, style: Style) -> Audit {
   require style != :body
 
   var changed = self
-  if changed.curves.swap_remove(style) is none {
-    handle = Handle { width: @requirement.widths.from, size: style.first_size }
-    changed.curves[style] = Curve([handle])
-  }
-
+  if changed.curves.swap_remove(style) is none { changed.curves[style] = @first_curve(style) }
   changed
 }

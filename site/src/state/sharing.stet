@@ -3,7 +3,6 @@ import browser
 import codec
 import json
 import router
-import widgets/dialog
 import widgets/toasts
 import ../rules/audit { Audit }
 import ../rules/examples { Example }
@@ -54,10 +53,7 @@ pub action open_example(example: Example) {
 fn open(other: Audit) {
   is_own_work =
     workspace.kept != other and Example.all.all(example => example.audit() != workspace.kept)
-  if is_own_work {
-    detail = "Undo can bring it back for now, but not once you close or reload this page, or change the audit in another tab."
-    if not await dialog.confirm("Replace your audit?", detail: detail, accept: "Replace") { return }
-  }
+  if is_own_work and not await workspace.confirm_loss("Replace your audit?", "Replace") { return }
 
   workspace.set_audit(other)
   workspace.choose(other.styles()[0])

@@ -1,6 +1,7 @@
 // The audit that's open, the style that's being worked on, and what the check finds.
 import storage
 import extra/undo { History }
+import widgets/dialog
 import widgets/toasts
 import ../rules/audit { Audit, Style }
 import ../rules/check
@@ -89,6 +90,12 @@ pub fn step_forward() {
   drop_draft()
   var restored = copy @kept
   if @history.redo(edit restored) { @saved.set(restored) }
+}
+
+// Asks before her own work is thrown away.
+pub fn confirm_loss(question: Str, accept: Str) -> Bool {
+  detail = "Undo can bring it back for now, but not once you close or reload this page, or change the audit in another tab."
+  await dialog.confirm(question, detail: detail, accept: accept)
 }
 
 // Once another tab has changed the audit, Undo here would erase its work.

@@ -3,6 +3,7 @@ import icons { Icon }
 import widgets/menus
 import widgets/tabs
 import ../rules/audit { Style }
+import ../rules/examples { Example }
 import ../rules/wording
 import ../state/workspace
 
@@ -40,7 +41,22 @@ pub view StyleTabs() {
   </div>
 }
 
-fn toggle(style: Style) {
+action toggle(style: Style) {
+  skip if running
+
+  if is_own_work(style) {
+    if not await workspace.confirm_loss("Remove {style.label} and its curve?", "Remove") { return }
+
+    // Another tab may have removed it meanwhile.
+    if not workspace.kept.curves.has(style) { return }
+  }
+
   workspace.set_audit(workspace.kept.with_style_toggled(style))
   if workspace.kept.curves.has(style) { workspace.choose(style) }
+}
+
+fn is_own_work(style: Style) -> Bool {
+  shape = workspace.kept.curves.get(style) else return false
+  shape != workspace.kept.first_curve(style)
+    and Example.all.all(example => example.audit().curves.get(style) != shape)
 }
