@@ -84,3 +84,11 @@ test "a curve stops at 16 handles" {
   expect tab.count(css(".grip:not(.before-jump)")) == 16
   expect tab.is_visible("A curve can have up to 16 handles.")
 }
+
+test "a paste that passes only once it's rounded warns about its verdict" {
+  // 500% of 1.1111rem is short of twice 2.7778rem, but 500% of 17.78 px is over twice 44.44 px.
+  tab = open_tab("/")
+  enter(tab, "Paste a site's font-size", "clamp(1.1111rem, 0.5rem + 3vw, 2.7778rem)")
+  expect tab.is_visible("Heading 1 passes")
+  expect tab.has_text(css(".inline-form [role=status]"), "verdict may differ")
+}
