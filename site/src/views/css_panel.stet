@@ -24,6 +24,9 @@ table describe(fit: Fit) -> Str {
   :cut_off => "That CSS goes below 4 px or above 240 px, where the curve levels off instead. Results that rely on those sizes won't match the site's."
 }
 
+// The check is exact, so the smallest difference from the CSS can turn its verdict.
+claim every fit: Fit { describe(fit).contains("verdict may differ") == (fit is not :exact) }
+
 view ImportForm() {
   var typed = ""
   var refused: Text? = none
