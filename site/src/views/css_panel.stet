@@ -20,8 +20,8 @@ pub view CssPanel() {
 
 table describe(fit: Fit) -> Str {
   :exact   => "The curve now follows that CSS."
-  :rounded => "The curve follows that CSS, with its corners rounded to whole widths. A failing range may differ a little from the site's."
-  :cut_off => "That CSS goes below 4 px or above 240 px, where the curve levels off instead. Results that rely on those sizes won't match the site's."
+  :rounded => "The curve follows that CSS, with its corners rounded to whole widths and its sizes to 0.01 px. In a close call, a whole failing range or the verdict may differ from the site's."
+  :cut_off => "That CSS goes below 4 px or above 240 px, where the curve levels off instead. That can hide failures, so the verdict may differ from the site's."
 }
 
 // The check is exact, so the smallest difference from the CSS can turn its verdict.
