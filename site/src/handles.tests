@@ -92,3 +92,14 @@ test "a paste that passes only once it's rounded warns about its verdict" {
   expect tab.is_visible("Heading 1 passes")
   expect tab.has_text(css(".inline-form [role=status]"), "verdict may differ")
 }
+
+test "a paste's warning is still there after a look at another style" {
+  // Zoom never enlarges 1vw, but the curve stops at 4 px.
+  tab = open_tab("/")
+  enter(tab, "Widest window", "1000")
+  choose(tab, "Caption")
+  enter(tab, "Paste a site's font-size", "1vw")
+  choose(tab, "Body")
+  choose(tab, "Caption")
+  expect tab.is_visible("Caption passes") and tab.screen().contains("That CSS goes below 4 px")
+}
