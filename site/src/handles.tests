@@ -103,3 +103,23 @@ test "a paste's warning is still there after a look at another style" {
   choose(tab, "Caption")
   expect tab.is_visible("Caption passes") and tab.screen().contains("That CSS goes below 4 px")
 }
+
+test "each style has its own paste's note, for just as long as it has that curve" {
+  tab = open_tab("/")
+  note = css(".inline-form [role=status]")
+  var notes = Map<Text, List<Text>>()
+  for (style, pasted) in [("Heading 1", "4vw"), ("Heading 2", "20.004px"), ("Body", "20px")] {
+    choose(tab, style)
+    enter(tab, "Paste a site's font-size", pasted)
+    notes[style] = tab.texts(note)
+  }
+
+  for style, said in notes {
+    choose(tab, style)
+    expect tab.texts(note) == said
+    enter(tab, "Size of handle 1", "30")
+    expect tab.texts(note) != said
+    tab.click("Undo")
+    expect tab.texts(note) == said
+  }
+}
