@@ -18,12 +18,14 @@ var chosen_style = Style.h1
 var draft: Curve? = none
 
 // Of the browser's areas, only this one outlasts a crash.
-live saved = storage.slot("audit", Example.magazine.audit(), area: :unsent, on.outside_change: forget_steps())
+live saved =
+  storage.slot("audit", Example.magazine.audit(), area: :unsent, on.outside_change: forget_steps())
 
 // Earlier versions of the page saved here. It stands in until the first change.
 live saved_earlier = storage.slot("audit", Example.magazine.audit())
 
-pub live is_unreadable = @saved.is_unreadable or (@saved.found is none and @saved_earlier.is_unreadable)
+pub live is_unreadable =
+  @saved.is_unreadable or (@saved.found is none and @saved_earlier.is_unreadable)
 
 // `kept` is the audit without the draft, and `subject` is with it. The tables and the CSS follow
 // `kept`, since laying them out at each move would slow a drag.

@@ -1,5 +1,6 @@
 // The chosen curve as CSS, and a field that reads a curve from CSS.
 import extra/code_view
+import ../rules/audit { Style }
 import ../rules/font_size { Fit, Imported }
 import ../rules/stylesheet
 import ../state/workspace
@@ -25,18 +26,22 @@ table describe(fit: Fit) -> Str {
 }
 
 // The check is exact, so the smallest difference from the CSS can turn its verdict.
-claim every fit: Fit { describe(fit).contains("verdict may differ") == (fit is not :exact) }
+claim every fit: Fit {
+  describe(fit).contains("verdict may differ") == (fit is not :exact)
+}
+
+var latest_pastes = Map<Style, Imported>()
 
 view ImportForm() {
   var typed = ""
   var refused: Text? = none
-  var latest: Imported? = none
 
   fn read_typed() {
-    @latest = font_size.read(@typed)
-    match @latest {
-      some(imported) => workspace.set_shape(imported.shape)
-      none => @refused = @typed
+    if font_size.read(@typed) is some(imported) {
+      @latest_pastes[workspace.style] = imported
+      workspace.set_shape(imported.shape)
+    } else {
+      @refused = @typed
     }
   }
 
@@ -55,7 +60,8 @@ view ImportForm() {
         <span class="fails">
           "That couldn't be read. Use a sum of px, rem and vw, alone or in one clamp(), min() or max()."
         </span>
-      } else if @latest is some(imported) and imported.shape == workspace.kept_shape {
+      } else if @latest_pastes.get(workspace.style) is some(imported)
+          and imported.shape == workspace.kept_shape {
         {describe(imported.fit)}
       }
     </p>
