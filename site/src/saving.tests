@@ -1,6 +1,6 @@
 import codec
 import test_tabs { css, open_tab }
-import ./helpers { drawn_curve, enter, first_curve, verdicts }
+import ./helpers { drawn_curve, enter, first_curve, toggle_zoom, verdicts }
 
 with test_tabs
 
@@ -140,4 +140,15 @@ test "whatever is saved in either area, it's opened or else reported, until the 
 
   enter(tab, "Size of handle 1", "18")
   expect not tab.is_visible(unreadable)
+}
+
+test "an audit from a link with 16 zooms can be sent on, once she has allowed another" {
+  zooms = List.filled_by(16, i => "{201 + i}").join(",")
+  tab = open_tab("/#audit={codec.base64(audit_with_handles(1).replace("[200]", "[{zooms}]"))}")
+  toggle_zoom(tab, 500)
+  tab.click("Copy link")
+  link = tab.copied() else panic("nothing was copied")
+
+  other = open_tab("/#{link.cut('#').1 else ""}", browser: "colleague")
+  expect other.count(css(".zooms [aria-pressed=true]")) == 17
 }
