@@ -1,22 +1,18 @@
 // Opens another audit, from the examples or from a link, and makes such links.
 import browser
-import codec
-import json
 import router
 import widgets/toasts
 import ../rules/audit { Audit }
 import ../rules/examples { Example }
+import ../rules/links
 import ./workspace
 
 // The audit goes after the #, which a browser never sends to the site's host.
 const link_prefix = "audit="
 
-// No browser has this many zooms, and a link that listed hundreds would freeze the page.
-const max_zooms = 16
-
 pub fn copy_link() {
   page_address = (window.origin + router.url).cut('#').0
-  link = "{page_address}#{link_prefix}{codec.base64(json.encode(workspace.kept))}"
+  link = "{page_address}#{link_prefix}{links.encode(workspace.kept)}"
   if await Clipboard.write(link) {
     toasts.show("Copied a link that holds this whole audit.", kind: :success)
   } else {
@@ -29,19 +25,13 @@ task open_link {
 
   fragment = router.fragment()
   encoded = fragment.strip_prefix(link_prefix) else return
-  match decode(encoded) {
+  match links.decode(encoded) {
     some(shared) => await open(shared)
     none => toasts.show("That link is damaged, so it wasn't opened.", kind: :error)
   }
 
   // Otherwise a reload would offer the link again, in place of the work done since.
   router.replace("#")
-}
-
-fn decode(encoded: Str) -> Audit? {
-  bytes = try codec.from_base64(encoded)
-  shared = try json.try_decode<Audit>(try bytes.utf8())
-  if shared.requirement.zooms.size <= max_zooms { shared } else { none }
 }
 
 pub action open_example(example: Example) {
