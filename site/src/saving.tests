@@ -107,7 +107,7 @@ test "it also gives way to the first example, which is what the page has with no
   expect drawn_curve(tab) == first_curve
 }
 
-test "a link can't bring in more than 16 zooms" {
+test "a link can't bring in more than 16 zooms that its browser lacks" {
   count = each(16, 17)
   zooms = List.filled_by(count, i => "{201 + i}").join(",")
   tab = open_tab("/#audit={codec.base64(audit_with_handles(1).replace("[200]", "[{zooms}]"))}")

@@ -3,13 +3,15 @@ import codec
 import json
 import ./audit { Audit }
 
-// No browser has this many zooms, and a link that listed hundreds would freeze the page.
-const max_zooms = 16
+// A link that listed hundreds of zooms would freeze the page. Its browser's own aren't counted,
+// since they can always be switched on.
+const max_other_zooms = 16
 
 pub fn encode(shared: Audit) -> Text { codec.base64(json.encode(shared)) }
 
 pub fn decode(encoded: Str) -> Audit? {
   bytes = try codec.from_base64(encoded)
   shared = try json.try_decode<Audit>(try bytes.utf8())
-  if shared.requirement.zooms.size <= max_zooms { shared } else { none }
+  others = shared.requirement.zooms.count(zoom => not shared.browser.zooms().has(zoom))
+  if others <= max_other_zooms { shared } else { none }
 }
