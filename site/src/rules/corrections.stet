@@ -18,6 +18,7 @@ pub data Correction { key direction: Direction, shape: Curve }
 // Returns at most one correction for each direction, with the gentlest first.
 pub fn suggest(subject: Audit, style: Style) -> List<Correction> {
   require subject.curves.has(style)
+  claim terminates
   claim every offer in result { check.passes(subject.with_curve(style, offer.shape), style) }
 
   // Taking a suggestion never makes any style fail at a width where it passed.
@@ -50,6 +51,7 @@ pub fn suggest(subject: Audit, style: Style) -> List<Correction> {
 // Takes the gentlest correction for each style. Body text goes first, since headings depend on it.
 pub fn correct_all(edit subject: Audit) {
   spec before = old subject
+  claim terminates
 
   // Nothing passes because it was dropped, or because less is required.
   claim subject.requirement == before.requirement
@@ -228,9 +230,18 @@ fn pull_toward(subject: Audit, style: Style, target: FontSize) -> Curve? {
 fn approach(subject: Audit, style: Style, edit good: Curve, take wanted: Curve) {
   proved require is_acceptable(subject, style, good) and differs_only_in_sizes(good, wanted)
   claim is_acceptable(subject, style, good) and differs_only_in_sizes(old good, good)
+  claim terminates
 
   var next = wanted, limit = wanted
   while next != good {
+    // The first try is the limit itself, and each later one leaves less between the two.
+    invariant next == limit or is_on_the_way(good, next, limit)
+    decreases (
+      if next == limit and next != good { 1 } else { 0 },
+      distance(good, limit, good.handles.size),
+    )
+
+    proof step_shortens(good, next, limit, good.handles.size)
     if is_acceptable(subject, style, next) { good = next } else { limit = next }
     next = halfway(good, limit)
   }
@@ -239,6 +250,7 @@ fn approach(subject: Audit, style: Style, edit good: Curve, take wanted: Curve) 
 // Sizes move by half pixels, so a grip stays put if there's no such size between its two.
 fn halfway(from: Curve, to: Curve) -> Curve {
   claim differs_only_in_sizes(from, result)
+  claim if differs_only_in_sizes(from, to) { is_on_the_way(from, result, to) }
 
   var shape = from
   for grip in grips.all(from) {

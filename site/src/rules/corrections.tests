@@ -60,7 +60,7 @@ test "every style can be corrected if some zoom is as high as the enlargement" (
   expect check.passes(subject, :h1) and check.passes(subject, :body)
 }
 
-// The claims are only about calls that return, so this also shows that the search ends.
+// The claims are only about calls that return, so this also looks for a panic.
 test "with any styles and zooms, all are corrected, or else no zoom is high enough" (seed: u64) {
   set_time_limit(120s)
   before = random_audit(seed)

@@ -68,3 +68,45 @@ proof fn safe_level_keeps_order(
     prove not shape.seen_size(width).is_below(body.seen_size(width))
   }
 }
+
+// Each size has stayed put, or is strictly between its two ends.
+spec fn is_on_the_way(from: Curve, step: Curve, to: Curve) -> Bool {
+  differs_only_in_sizes(from, step)
+    and differs_only_in_sizes(from, to)
+    and every i, start in from.handles {
+      is_step(start.size, step.handles[i].size, to.handles[i].size)
+        and is_step(start.size_before(), step.handles[i].size_before(), to.handles[i].size_before())
+    }
+}
+
+spec fn is_step(from: FontSize, step: FontSize, to: FontSize) -> Bool {
+  step == from or from < step < to or to < step < from
+}
+
+spec fn gap(one: Handle, other: Handle) -> Int {
+  (one.size.units - other.size.units).abs()
+    + (one.size_before().units - other.size_before().units).abs()
+}
+
+// How far apart two curves are, over their first `count` handles.
+spec fn distance(one: Curve, other: Curve, count: Int) -> Int {
+  claim result >= 0
+
+  if count <= 0 or count > one.handles.size or count > other.handles.size { return 0 }
+  distance(one, other, count - 1) + gap(one.handles[count - 1], other.handles[count - 1])
+}
+
+proof fn step_shortens(from: Curve, step: Curve, to: Curve, count: Int) {
+  require 0 <= count <= from.handles.size
+
+  claim if is_on_the_way(from, step, to) {
+    distance(from, step, count) + distance(step, to, count) == distance(from, to, count)
+      and every i in 0..count {
+        if step.handles[i] != from.handles[i] {
+          distance(from, step, count) > 0 and distance(step, to, count) > 0
+        }
+      }
+  }
+
+  if count > 0 { step_shortens(from, step, to, count - 1) }
+}
