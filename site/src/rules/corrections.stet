@@ -26,6 +26,11 @@ pub fn suggest(subject: Audit, style: Style) -> List<Correction> {
     breaks_nothing(subject, subject.with_curve(style, offer.shape))
   }
 
+  // Nor does it put a heading below body size at a width where only its zoom failed.
+  claim every offer in result {
+    sinks_no_heading(subject, subject.with_curve(style, offer.shape))
+  }
+
   claim every offer in result { differs_only_in_sizes(subject.curve(style), offer.shape) }
 
   // The page blames the zooms when a failing style gets no suggestion.
@@ -132,10 +137,19 @@ spec fn breaks_nothing(before: Audit, after: Audit) -> Bool {
   }
 }
 
+spec fn sinks_no_heading(before: Audit, after: Audit) -> Bool {
+  every style: Style {
+    if before.curves.has(style) and after.curves.has(style) {
+      not is_overtaken(before, after, style)
+    }
+  }
+}
+
 fn is_acceptable(subject: Audit, style: Style, shape: Curve) -> Bool {
   spec after = subject.with_curve(style, shape)
   claim if result { check.passes(after, style) }
   claim if result { breaks_nothing(subject, after) }
+  claim if result { sinks_no_heading(subject, after) }
 
   changed = subject.with_curve(style, shape)
   if not check.passes(changed, style) { return false }

@@ -10,6 +10,11 @@ pub fn all(shape: Curve) -> List<Grip> {
       and if grip.is_before_jump { handle.jump_from is not none }
   }
 
+  claim every index, handle in shape.handles {
+    result.has(Grip { index })
+      and if handle.jump_from is not none { result.has(Grip { index, is_before_jump: true }) }
+  }
+
   var found = List<Grip>()
   for index, handle in shape.handles {
     if handle.jump_from is not none { found.push(Grip { index, is_before_jump: true }) }
