@@ -19,7 +19,7 @@ its jump, and Delete removes it. Escape cancels a drag, and Ctrl+Z undoes a chan
 
     stet run --watch     # serves it at http://127.0.0.1:8080, with Node 22.15 or later
     stet test            # runs the tests, some of them in Chromium
-    stet test --scripts  # also tries the built page's CSS in Chromium, with Python 3.10 or later
+    stet test --scripts  # also tries the built page in Chromium, with Python 3.10 or later
     stet prove           # proves the claims
     stet release         # writes the site to site/dist
 
@@ -29,10 +29,20 @@ The brief leaves these open, and this is what the page does.
 
 - **Are headings compared with body text under zoom?** No, only with no zoom, in the chosen range. A
   heading that's too small only on a page narrower than that range isn't reported, though a reader
-  who zooms could see it. Lower the narrowest window to check those too.
+  who zooms could see it. After Correct all, the vw example's heading passes, and yet some zoom puts
+  it below body size in windows of 320–827 px. Lower the narrowest window to check those too. The
+  alternative is to compare them at every allowed zoom, which would fail more headings.
 - **Does a heading below body size fail?** Yes, and one of equal size passes. Headings aren't
-  compared with each other, and captions aren't compared with anything.
+  compared with each other, and captions aren't compared with anything. So a suggestion can make
+  Heading 1 smaller than Heading 2.
 - **Is every zoom allowed, or only a browser's steps?** Only the steps that are switched on.
+- **Should choosing a browser keep a limit on zoom?** It switches on all of that browser's steps. So
+  in the example that allows up to 200%, choosing Firefox makes three failing styles pass.
+- **Is a paste's verdict the site's or the curve's?** The curve's, which can differ unless the paste
+  was exact. A caption of `1vw` passes in 320–1000 px, since its curve stops at 4 px, though zoom
+  never enlarges it on the site. Rounding can turn a close call either way. A note under the field
+  warns of both, but isn't saved, so a reload, a link and the report lack it. The alternatives are
+  to save the note, or to refuse such CSS.
 
 ## Its rules
 
@@ -42,7 +52,10 @@ beyond them, and a jump applies from its own width on. Scrollbars, pinch zoom, a
 rounding and minimum font size are left out.
 
 Widths go up to 3840 px, sizes from 4 to 240 px, and a curve has up to 16 handles. A link can list
-up to 16 zooms.
+up to 16 zooms besides its browser's own.
+
+All tabs share one audit, and a change in one clears Undo in the others. The page asks before an
+example or a link replaces your own work, and before it removes a style whose curve you made.
 
 ### Proved
 
@@ -74,6 +87,9 @@ Corrections:
 
 - Every suggestion passes the same check, makes no style fail at a width where it passed, and
   changes only sizes. The first two are checked on every call, and a proposal that fails is dropped.
+- No suggestion puts a heading below body size at a width where it wasn't. That's checked in the
+  same way.
+- The search for corrections always ends.
 - If some allowed zoom is as high as the required enlargement, every failing style gets a
   suggestion, and Correct all makes every style pass.
 - The corrections of Correct all, which are also the report's, pass when they're taken together.
@@ -91,19 +107,21 @@ CSS and curves:
 - Pasted CSS is only called exact if the curve is within a millionth of a pixel of it at every whole
   width. That's checked on every paste, and it's proved that the check isn't skipped.
 - Widths, sizes and zooms stay within their limits, and a curve's handles stay in order.
-- A link or a saved audit that breaks one of those limits, or has too many handles, isn't opened.
+- A link or a saved audit that breaks one of those limits, or has too many handles, isn't opened,
+  and the page says so.
 
 ### Only tested
 
-- That the search for corrections ends. They're small, but not always the smallest possible.
+- That corrections are small. They aren't always the smallest possible. If no allowed zoom is as
+  high as the required enlargement, there are none, even where a falling curve could pass.
 - All that the page draws and says: the chart, the map, the tables and the report. Generated reports
   are read back, and their verdicts, ranges and corrections are judged by the CSS that they print.
 - The CSS's text. Every number that it can hold is read back, and so is the CSS of generated curves.
-  Chromium also applies the built page's CSS for one curve, at every width, with no zoom.
-- Dragging, typing, undo, saving and links.
+  Chromium also applies the built page's CSS for one curve, at every width and four zooms.
+- Dragging, typing, undo, saving and links, and that an edit outlasts a killed browser.
 - Reading pasted CSS, and how well its curve fits between whole widths. Its corners are rounded to
-  whole widths and its sizes kept within the limits above, and the page says when that has happened.
-  The curve is level on a page under 1 px wide, which only a window under 5 px can give.
+  whole widths, and its sizes to 0.01 px within the limits above. The page says when that has
+  happened. The curve is level on a page under 1 px wide, which only a window under 5 px can give.
 
 ## The code
 
