@@ -1,4 +1,4 @@
-// Why the search always finds a correction, if some zoom is high enough.
+// Why the search always finds a correction if some zoom is high enough, and why it always ends.
 part of corrections
 
 proof fn safe_level_is_acceptable(subject: Audit, style: Style, shape: Curve, size: FontSize) {
