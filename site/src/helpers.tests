@@ -1,5 +1,5 @@
 // What the page tests share.
-import test_tabs { BrowserTab, css }
+import test_tabs { BrowserTab, css, open_tab }
 
 pub const first_curve = "M0 28 L360 28 L768 40 V54 L1440 96 H3840"
 
@@ -26,3 +26,24 @@ pub fn enter(tab: BrowserTab, field: Str, text: Str) {
 pub fn toggle_zoom(tab: BrowserTab, zoom: Int) { tab.click(css(".zooms button", text: "{zoom}%")) }
 
 pub fn choose(tab: BrowserTab, style: Str) { tab.click(css(".name", text: style)) }
+
+pub fn paste(tab: BrowserTab, style: Str, font_size: Str) {
+  choose(tab, style)
+  enter(tab, "Paste a site's font-size", font_size)
+}
+
+pub fn download_report(tab: BrowserTab) -> Text {
+  tab.click("Download report")
+  (tab.downloads().last() else panic("nothing was downloaded")).text()
+}
+
+// Opens the audit's link in another browser.
+pub fn send_link(tab: BrowserTab) -> BrowserTab {
+  tab.click("Copy link")
+  link = tab.copied() else panic("nothing was copied")
+  open_tab("/#{link.cut('#').1 else ""}", browser: "colleague")
+}
+
+pub fn toasts(tab: BrowserTab) -> List<Text> {
+  tab.texts(css("[data-kind]")).map(text => Text(text.replace("×", "").trim()))
+}
