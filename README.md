@@ -38,11 +38,6 @@ The brief leaves these open, and this is what the page does.
 - **Is every zoom allowed, or only a browser's steps?** Only the steps that are switched on.
 - **Should choosing a browser keep a limit on zoom?** It switches on all of that browser's steps. So
   in the example that allows up to 200%, choosing Firefox makes three failing styles pass.
-- **Is a paste's verdict the site's or the curve's?** The curve's, which can differ unless the paste
-  was exact. A caption of `1vw` passes in 320–1000 px, since its curve stops at 4 px, though zoom
-  never enlarges it on the site. Rounding can turn a close call either way. A note under the field
-  warns of both, but isn't saved, so a reload, a link and the report lack it. The alternatives are
-  to save the note, or to refuse such CSS.
 
 ## Its rules
 
@@ -53,6 +48,12 @@ rounding and minimum font size are left out.
 
 Widths go up to 3840 px, sizes from 4 to 240 px, and a curve has up to 16 handles. A link can list
 up to 16 zooms besides its browser's own.
+
+A verdict is the curve's. A paste that had to be rounded, or cut off at 4 or 240 px, marks its style,
+since the site's verdict may differ. That style's verdict is then called approximate wherever it's
+given, and while Body is marked, so is every heading's. The mark goes with an exact paste, or any
+other change to that curve, which for a drag is when you let go. It's saved, travels in links, and
+follows Undo and Redo.
 
 All tabs share one audit, and a change in one clears Undo in the others. The page asks before an
 example or a link replaces your own work, and before it removes a style whose curve you made.
@@ -82,6 +83,14 @@ What's reported:
 - The best zoom is an allowed one, its enlargement is what it really gives, and no other gives more.
 - A range's worst width is inside it, and no other width there does worse, by any fraction. The
   same goes for a passing style's closest call.
+
+Marks:
+
+- A paste leaves a mark just when it isn't exact, and the mark says why. Setting a style's curve
+  removes its mark just when the curve differs, and leaves the other styles' marks alone.
+- A verdict counts as approximate just when its style is marked, or is a heading while Body is. Any
+  other verdict is the same at every width, whatever the marked styles' real sizes are. That the page
+  and the report then print the word is only tested.
 
 Corrections:
 

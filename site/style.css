@@ -70,6 +70,8 @@ h3 { font-family: var(--font-heading); font-size: 1.125rem; }
 
 .hint { color: var(--muted-foreground); font-size: 0.8125rem; }
 
+.caveat { color: var(--below); font-size: 0.8125rem; font-weight: 600; }
+
 .probe {
   position: absolute;
   inset-block: 0;

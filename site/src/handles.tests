@@ -89,7 +89,7 @@ test "a paste that passes only once it's rounded warns about its verdict" {
   // 500% of 1.1111rem is short of twice 2.7778rem, but 500% of 17.78 px is over twice 44.44 px.
   tab = open_tab("/")
   enter(tab, "Paste a site's font-size", "clamp(1.1111rem, 0.5rem + 3vw, 2.7778rem)")
-  expect tab.is_visible("Heading 1 passes")
+  expect tab.is_visible("Heading 1 passes (approximate)")
   expect tab.has_text(css(".inline-form [role=status]"), "verdict may differ")
 }
 
@@ -101,7 +101,8 @@ test "a paste's warning is still there after a look at another style" {
   enter(tab, "Paste a site's font-size", "1vw")
   choose(tab, "Body")
   choose(tab, "Caption")
-  expect tab.is_visible("Caption passes") and tab.screen().contains("That CSS goes below 4 px")
+  expect tab.is_visible("Caption passes (approximate)")
+    and tab.screen().contains("That CSS goes below 4 px")
 }
 
 test "each style has its own paste's note, for just as long as it has that curve" {

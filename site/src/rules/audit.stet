@@ -2,6 +2,7 @@
 import json { Json }
 import ./browsers { Browser }
 import ./curve { Curve, FontSize, Handle, Zoom }
+import ./font_size { Fit, Imported }
 import ./ranges { Range }
 
 pub table Style | label: Str  | selector: Str | is_heading: Bool | first_size: FontSize {
@@ -24,9 +25,16 @@ pub data Requirement { enlargement: Enlargement, zooms: List<Zoom>, widths: Rang
 
 Requirement is Json
 
+// A style has one for as long as its curve is that of a paste that wasn't exact.
+pub type Mark = Fit where it != :exact
+
 // There's always body text, since headings are compared with it.
-pub data Audit { curves: Map<Style, Curve>, requirement: Requirement, browser: Browser = :chrome }
-  where curves.has(:body)
+pub data Audit {
+  curves: Map<Style, Curve>,
+  requirement: Requirement,
+  browser: Browser = :chrome,
+  marks: Map<Style, Mark> = Map(),
+} where curves.has(:body)
 
 Audit is Json
 
@@ -48,9 +56,54 @@ pub fn Audit.with_curve(self, style: Style, shape: Curve) -> Audit {
     other == style or result.curves.get(other) == @curves.get(other)
   }
 
+  // A curve that she has changed is her own.
+  claim every each: Style {
+    is_changed = each == style and @curves.get(style) != shape
+    result.marks.get(each) == if is_changed { none } else { @marks.get(each) }
+  }
+
   var changed = copy self
+  if @curves.get(style) != shape { _ = changed.marks.swap_remove(style) }
   changed.curves[style] = shape
   changed
+}
+
+pub fn Audit.with_paste(self, style: Style, pasted: Imported) -> Audit {
+  claim result.curves.get(style) == pasted.shape
+  claim (result.marks.get(style) else Fit.exact) == pasted.fit
+  claim every other: Style {
+    other == style or result.marks.get(other) == @marks.get(other)
+  }
+
+  var changed = @with_curve(style, pasted.shape)
+  match Mark.of(pasted.fit) {
+    some(mark) => changed.marks[style] = mark
+    none => _ = changed.marks.swap_remove(style)
+  }
+
+  changed
+}
+
+// The marks that a style's verdict rests on, with its own first.
+pub fn Audit.marks_behind(self, style: Style) -> List<(Style, Mark)> {
+  claim every source: Style {
+    every mark: Mark {
+      result.has((source, mark))
+        == (@marks.get(source) == mark
+          and (source == style or (source == :body and style != :caption)))
+    }
+  }
+
+  var found = List<(Style, Mark)>()
+  if @marks.get(style) is some(mark) { found.push((style, mark)) }
+  if style.is_heading and @marks.get(:body) is some(mark) { found.push((:body, mark)) }
+  found
+}
+
+pub fn Audit.is_approximate(self, style: Style) -> Bool {
+  claim result == (@marks.has(style) or (@marks.has(:body) and style != :caption))
+
+  not @marks_behind(style).is_empty()
 }
 
 // The browser's zooms, and any others that are allowed, so that none counts without being shown.
@@ -67,8 +120,12 @@ pub fn Audit.first_curve(self, style: Style) -> Curve {
 // Removes a style, or adds it.
 pub fn Audit.with_style_toggled(self, style: Style) -> Audit {
   require style != :body
+  claim every each: Style {
+    result.marks.get(each) == if each == style { none } else { @marks.get(each) }
+  }
 
   var changed = self
+  _ = changed.marks.swap_remove(style)
   if changed.curves.swap_remove(style) is none { changed.curves[style] = @first_curve(style) }
   changed
 }

@@ -118,6 +118,17 @@ pub fn passes(subject: Audit, style: Style) -> Bool {
   true
 }
 
+// A verdict that isn't called approximate is the site's, whatever its marked styles really are.
+pub proof fn exact_verdict_is_the_sites(subject: Audit, site: Audit, style: Style, window: Width) {
+  require subject.curves.has(style) and site.curves.has(style) and not subject.is_approximate(style)
+  require site.requirement == subject.requirement
+  require every each: Style {
+    subject.marks.has(each) or site.curves.get(each) == subject.curves.get(each)
+  }
+
+  claim passes_at(site, style, window) == passes_at(subject, style, window)
+}
+
 // Text of a fixed size is never blamed, since it grows by exactly the zoom.
 pub proof fn fixed_text_follows_zoom(shape: Curve, window: Width, zoom: Zoom) {
   require shape.is_level()

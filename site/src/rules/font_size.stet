@@ -1,10 +1,17 @@
 // Reads a CSS font-size, such as clamp(1rem, 0.5rem + 2vw, 3rem), as a curve.
+import json { Json }
 import ./curve { Curve, Handle }
 import ./grips
 import ./ranges { Width, max_width }
 
 // How closely the handles follow the CSS. They have whole widths, and sizes of 4 to 240 px.
-pub type Fit = exact | rounded | cut_off
+pub table Fit | label: Str {
+  exact       | "exact"
+  rounded     | "rounded"
+  cut_off     | "cut off"
+}
+
+Fit is Json
 
 pub data Imported { shape: Curve, fit: Fit }
 

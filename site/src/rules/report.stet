@@ -18,25 +18,24 @@ pub fn write(subject: Audit) -> Text {
   // The corrections are made together, so that they still pass when all of them are taken.
   var corrected = copy subject
   corrections.correct_all(edit corrected)
-  (
-    opening + subject.styles().flat_map(style => paragraphs(subject, style, corrected.curve(style)))
-  ).join("\n\n") + "\n"
+  (opening + subject.styles().flat_map(style => paragraphs(subject, style, corrected))).join("\n\n")
+    + "\n"
 }
 
-fn paragraphs(subject: Audit, style: Style, corrected: Curve) -> List<Text> {
+fn paragraphs(subject: Audit, style: Style, corrected: Audit) -> List<Text> {
   found = failures.list(subject, style)
-  var written: List<Text> = [
-    "## {style.label} {if found.is_empty() { "passes" } else { "fails" }}",
-    code_block(style, subject.curve(style)),
-  ]
+  var written: List<Text> = ["## {wording.outcome(subject, style, found.is_empty())}"]
+  if wording.why_approximate(subject, style) is some(why) { written.push(why) }
+  written.push(code_block(style, subject.curve(style)))
 
   for failure in found {
     written.push("- {failure.problem.label}: {wording.widths(failure.widths)}. {failure.detail}")
   }
 
-  if corrected != subject.curve(style) {
-    written.push("Taken with this report's other corrections, this one passes the same check:")
-    written.push(code_block(style, corrected))
+  if corrected.curve(style) != subject.curve(style) {
+    verdict = wording.qualified("this one passes the same check", corrected, style)
+    written.push("Taken with this report's other corrections, {verdict}:")
+    written.push(code_block(style, corrected.curve(style)))
   }
 
   written

@@ -1,4 +1,5 @@
 // How sizes, ranges and verdicts are written.
+import ./audit { Audit, Style }
 import ./check { Findings }
 import ./curve { Curve, Pixels }
 import ./grips
@@ -25,6 +26,34 @@ pub fn verdict(found: Findings) -> Text {
     (true, false) => "Below body at {width_count(found.below_body)}"
     (false, false) => "Fails zoom and is below body"
   }
+}
+
+// Adds the word to something that's said of a style, if its verdict is approximate.
+pub fn qualified(said: Str, subject: Audit, style: Style) -> Text {
+  if subject.is_approximate(style) { "{said} (approximate)" } else { said }
+}
+
+pub fn outcome(subject: Audit, style: Style, passes: Bool) -> Text {
+  qualified("{style.label} {if passes { "passes" } else { "fails" }}", subject, style)
+}
+
+pub fn why_approximate(subject: Audit, style: Style) -> Text? {
+  if not subject.is_approximate(style) { return none }
+  reasons = subject.marks_behind(style)
+    .map(((source, mark)) => { "{source.label}'s pasted CSS was {mark.label}" })
+
+  "This verdict is approximate, because {reasons.join(" and ")}. The site's verdict may differ."
+}
+
+// The short form of that.
+pub fn approximation(subject: Audit, style: Style) -> Text? {
+  if not subject.is_approximate(style) { return none }
+  if subject.marks.has(style) { "approximate" } else { "approximate, because of Body" }
+}
+
+// These sentences follow whatever is said of several styles at once.
+pub fn approximations(subject: Audit, styles: [Style]) -> List<Text> {
+  styles.filter_map(style => "{style.label}'s verdict is {try approximation(subject, style)}.")
 }
 
 // A line for each grip that a correction moves.

@@ -30,6 +30,7 @@ claim every fit: Fit {
   describe(fit).contains("verdict may differ") == (fit is not :exact)
 }
 
+// An exact paste leaves no mark in the audit, so its note goes by these.
 var latest_pastes = Map<Style, Imported>()
 
 view ImportForm() {
@@ -39,7 +40,7 @@ view ImportForm() {
   fn read_typed() {
     if font_size.read(@typed) is some(imported) {
       @latest_pastes[workspace.style] = imported
-      workspace.set_shape(imported.shape)
+      workspace.set_audit(workspace.kept.with_paste(workspace.style, imported))
     } else {
       @refused = @typed
     }
@@ -60,7 +61,10 @@ view ImportForm() {
         <span class="fails">
           "That couldn't be read. Use a sum of px, rem and vw, alone or in one clamp(), min() or max()."
         </span>
+      } else if workspace.kept.marks.get(workspace.style) is some(mark) {
+        {describe(mark)}
       } else if @latest_pastes.get(workspace.style) is some(imported)
+          and imported.fit is :exact
           and imported.shape == workspace.kept_shape {
         {describe(imported.fit)}
       }

@@ -18,8 +18,19 @@ pub view Offers() {
       <p class="hint">
         "Each passes this same check, and makes no other style fail. The dashed one is drawn on the chart."
       </p>
+      <StillApproximate offer={offers[0]}/>
     }
   }
+}
+
+// The verdicts that a correction vouches for, and that would still rest on a mark.
+view StillApproximate(offer: Correction) {
+  chosen = workspace.style
+  after = workspace.kept.with_curve(chosen, offer.shape)
+  judged = after.styles().filter(style => style == chosen or (chosen == :body and style.is_heading))
+  caveats = wording.approximations(after, judged)
+
+  if not caveats.is_empty() { <p class="caveat">"Even then, {caveats.join(" ")}"</p> }
 }
 
 view Offer(offer: Correction) {

@@ -28,6 +28,10 @@ pub view StyleTabs() {
           <Icon name={if found.is_clear() { icons.circle_check } else { icons.circle_x }}/>
           {wording.verdict(found)}
         </span>
+        // A mark lasts until a drag is let go, so the tabs keep their height during one.
+        if wording.approximation(workspace.kept, style) is some(words) {
+          <span class="caveat">{words}</span>
+        }
       }
     </tabs.Tabs>
     <menus.Menu class="ghost">

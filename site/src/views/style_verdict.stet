@@ -17,8 +17,11 @@ pub view StyleVerdict() {
     class={if is_clear { "passes" } else { "fails" }}
     aria-live="polite"
   >
-    "{workspace.style.label} " if is_clear { "passes" } else { "fails" }
+    {wording.outcome(workspace.kept, workspace.style, is_clear)}
   </h2>
+  if wording.why_approximate(workspace.kept, workspace.style) is some(why) {
+    <p class="caveat">{why}</p>
+  }
   if is_clear {
     <p>
       "In every window of {wording.widths(requirement.widths)}, an allowed zoom takes it to {requirement.enlargement}% or more."

@@ -27,7 +27,7 @@ FailureRow is fields.Fields
 fn row_of(failure: failures.Failure) -> FailureRow {
   FailureRow {
     id: failure.id(),
-    style: failure.style.label,
+    style: wording.qualified(failure.style.label, workspace.kept, failure.style),
     problem: failure.problem.label,
     from: failure.widths.from,
     to: failure.widths.to,
@@ -38,7 +38,7 @@ fn row_of(failure: failures.Failure) -> FailureRow {
 
 pub view Summary() {
   live columns = [
-    data_table.column("style", "Style", width: 130),
+    data_table.column("style", "Style", width: 130, cell_class: "wrap"),
     data_table.column("problem", "Problem", width: 170),
     data_table.column("from", "Range", width: 150),
     data_table.column("count", "Widths", width: 120),
@@ -46,6 +46,7 @@ pub view Summary() {
   ]
   live rows = failures.list_all(workspace.kept).map(row_of)
   live table = data_table.table(@rows, row => row.id, @columns, is_paged: false)
+  live caveats = wording.approximations(workspace.kept, workspace.kept.styles())
 
   <header>
     <h2>"Failures in all styles"</h2>
@@ -62,7 +63,7 @@ pub view Summary() {
     table={@table}
     id="failures"
     label="Failures"
-    empty="There are none. Every style passes at every checked width."
+    empty={followed_by("There are none. Every style passes at every checked width.", @caveats)}
     style.max-height="40rem"
   >
     view cell(row, field) {
@@ -73,6 +74,13 @@ pub view Summary() {
       }
     }
   </data_table.Table>
+
+  // A style with no row is shown to pass, so it's named here too.
+  if not @rows.is_empty() and not @caveats.is_empty() { <p class="caveat">{@caveats.join(" ")}</p> }
+}
+
+fn followed_by(first: Str, sentences: [Text]) -> Text {
+  first + sentences.map(sentence => " {sentence}").join("")
 }
 
 fn correct_all() {
@@ -80,7 +88,9 @@ fn correct_all() {
   corrections.correct_all(edit corrected)
   workspace.set_audit(corrected)
   if corrected.styles().all(style => check.passes(corrected, style)) {
-    toasts.show("Every style passes now. Undo puts the handles back.", kind: :success)
+    caveats = wording.approximations(corrected, corrected.styles())
+    outcome = followed_by("Every style passes now.", caveats)
+    toasts.show("{outcome} Undo puts the handles back.", kind: :success)
   } else {
     toasts.show("No allowed zoom is as high as the required enlargement.", kind: :warning)
   }
