@@ -112,6 +112,30 @@ pub fn Audit.zoom_choices(self) -> List<Zoom> {
   (offered + @requirement.zooms.filter(zoom => not offered.has(zoom))).sorted()
 }
 
+// No browser has a step above the first of these limits, or as low as the second.
+const no_limit: Zoom = 500
+const no_zoom: Zoom = 100
+
+// The highest zoom that choosing a browser may switch on.
+pub fn Audit.zoom_limit(self) -> Zoom {
+  highest = @requirement.zooms.max() else no_zoom
+  if @browser.zooms().all(step => step <= highest) { no_limit } else { highest }
+}
+
+pub fn Audit.with_browser(self, browser: Browser) -> Audit {
+  claim result.browser == browser and result.zoom_limit() == @zoom_limit()
+  claim every zoom: Zoom {
+    result.requirement.zooms.has(zoom) == (browser.zooms().has(zoom) and zoom <= @zoom_limit())
+  }
+
+  Audit { ..self, browser, requirement: Requirement { ..@requirement, zooms: browser.zooms() } }
+}
+
+pub fn Audit.with_zoom_toggled(self, toggled: Zoom) -> Audit {
+  zooms = @zoom_choices().filter(zoom => @requirement.zooms.has(zoom) != (zoom == toggled))
+  Audit { ..self, requirement: Requirement { ..@requirement, zooms } }
+}
+
 // A style is added at a fixed size.
 pub fn Audit.first_curve(self, style: Style) -> Curve {
   Curve([Handle { width: @requirement.widths.from, size: style.first_size }])

@@ -67,13 +67,6 @@ fn set_widths(from: Width, to: Width) {
   set_requirement(Requirement { ..workspace.requirement, widths: Range { from, to } })
 }
 
-fn set_browser(browser: Browser) {
-  requirement = Requirement { ..workspace.requirement, zooms: browser.zooms() }
-  workspace.set_audit(Audit { ..workspace.kept, browser, requirement })
-}
+fn set_browser(browser: Browser) { workspace.set_audit(workspace.kept.with_browser(browser)) }
 
-fn toggle(toggled: Zoom) {
-  allowed = workspace.requirement.zooms
-  zooms = workspace.kept.zoom_choices().filter(zoom => allowed.has(zoom) != (zoom == toggled))
-  set_requirement(Requirement { ..workspace.requirement, zooms })
-}
+fn toggle(zoom: Zoom) { workspace.set_audit(workspace.kept.with_zoom_toggled(zoom)) }
