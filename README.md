@@ -36,8 +36,6 @@ The brief leaves these open, and this is what the page does.
   compared with each other, and captions aren't compared with anything. So a suggestion can make
   Heading 1 smaller than Heading 2.
 - **Is every zoom allowed, or only a browser's steps?** Only the steps that are switched on.
-- **Should choosing a browser keep a limit on zoom?** It switches on all of that browser's steps. So
-  in the example that allows up to 200%, choosing Firefox makes three failing styles pass.
 
 ## Its rules
 
@@ -54,6 +52,12 @@ since the site's verdict may differ. That style's verdict is then called approxi
 given, and while Body is marked, so is every heading's. The mark goes with an exact paste, or any
 other change to that curve, which for a drag is when you let go. It's saved, travels in links, and
 follows Undo and Redo.
+
+Your limit on zoom is the highest step that was on just after you last switched one, or opened an
+example. If that was the browser's top step or higher, there's no limit. Choosing a browser switches
+on just its steps up to the limit, or none if you had switched them all off. The limit is kept as a
+mark is. An audit or a link from before there were either has no marks, and the limit that its zooms
+show.
 
 All tabs share one audit, and a change in one clears Undo in the others. The page asks before an
 example or a link replaces your own work, and before it removes a style whose curve you made.
@@ -91,6 +95,12 @@ Marks:
 - A verdict counts as approximate just when its style is marked, or is a heading while Body is. Any
   other verdict is the same at every width, whatever the marked styles' real sizes are. That the page
   and the report then print the word is only tested.
+
+The limit on zoom:
+
+- Switching a step sets the limit as described above.
+- Choosing a browser switches on just its steps up to the limit, and leaves the limit as it is. So
+  however many are chosen, no zoom above it is allowed.
 
 Corrections:
 

@@ -34,6 +34,8 @@ pub data Audit {
   requirement: Requirement,
   browser: Browser = :chrome,
   marks: Map<Style, Mark> = Map(),
+  // Her limit on zoom, while the steps that are on would suggest another.
+  hidden_limit: Zoom? = none,
 } where curves.has(:body)
 
 Audit is Json
@@ -117,7 +119,18 @@ const no_limit: Zoom = 500
 const no_zoom: Zoom = 100
 
 // The highest zoom that choosing a browser may switch on.
-pub fn Audit.zoom_limit(self) -> Zoom {
+pub fn Audit.zoom_limit(self) -> Zoom { @hidden_limit else @shown_limit() }
+
+fn Audit.shown_limit(self) -> Zoom {
+  spec on = @requirement.zooms
+  spec has_top_step = any zoom in on {
+    every step in @browser.zooms() { zoom >= step }
+  }
+
+  claim every step in 101..=500 {
+    (step <= result) == (has_top_step or any zoom in on { zoom >= step })
+  }
+
   highest = @requirement.zooms.max() else no_zoom
   if @browser.zooms().all(step => step <= highest) { no_limit } else { highest }
 }
@@ -128,12 +141,18 @@ pub fn Audit.with_browser(self, browser: Browser) -> Audit {
     result.requirement.zooms.has(zoom) == (browser.zooms().has(zoom) and zoom <= @zoom_limit())
   }
 
-  Audit { ..self, browser, requirement: Requirement { ..@requirement, zooms: browser.zooms() } }
+  limit = @zoom_limit()
+  zooms = browser.zooms().filter(zoom => zoom <= limit)
+  var changed = Audit { ..self, browser, requirement: Requirement { ..@requirement, zooms } }
+  changed.hidden_limit = if changed.shown_limit() == limit { none } else { limit }
+  changed
 }
 
 pub fn Audit.with_zoom_toggled(self, toggled: Zoom) -> Audit {
+  claim result.zoom_limit() == result.shown_limit()
+
   zooms = @zoom_choices().filter(zoom => @requirement.zooms.has(zoom) != (zoom == toggled))
-  Audit { ..self, requirement: Requirement { ..@requirement, zooms } }
+  Audit { ..self, requirement: Requirement { ..@requirement, zooms }, hidden_limit: none }
 }
 
 // A style is added at a fixed size.
