@@ -16,7 +16,7 @@ const selectors: List<(Text, Text)> = [
 const rounding = 1e-10
 
 // `sheets` has the style's CSS, and then any correction.
-data Section { selector: Text, verdict: Text, ranges: List<Text>, sheets: List<Css> }
+data Section { label: Text, selector: Text, verdict: Text, ranges: List<Text>, sheets: List<Css> }
 
 fn Section.shipped(self) -> Css { @sheets[@sheets.size - 1] }
 
@@ -26,6 +26,7 @@ fn read_section(text: Str) -> Section {
     selectors.first_where(pair => pair.0 == label) else panic("no style is called {label}")
   blocks = text.split_text("```css\n").list()
   Section {
+    label,
     selector,
     verdict: verdict else panic("{label} has no verdict"),
     ranges: text.lines().filter(line => line.starts_with("- ")).map(line => Text(line.cut('.').0)),
@@ -34,32 +35,27 @@ fn read_section(text: Str) -> Section {
 }
 
 fn failing_ranges(selector: Str, own: Css, body: Css, requirement: Requirement) -> List<Text> {
-  zoom_fails = ranges_where("Zoom falls short", requirement, width => {
+  zoom_fails = ranges_where(requirement, width => {
     needed = own.seen_size(width, 100) * F64(requirement.enlargement) / 100.0
     requirement.zooms.all(zoom => own.seen_size(width, zoom) < needed - rounding)
   })
 
-  below_body = ranges_where("Below body size", requirement, width => {
+  below_body = ranges_where(requirement, width => {
     selector.starts_with("h") and own.seen_size(width, 100) < body.seen_size(width, 100) - rounding
   })
 
-  zoom_fails + below_body
+  zoom_fails.map(range => "- Zoom falls short: {range}")
+    + below_body.map(range => "- Below body size: {range}")
 }
 
-fn ranges_where(
-  problem: Str,
-  requirement: Requirement,
-  has_problem: fn(Int) -> Bool,
-) -> List<Text> {
+fn ranges_where(requirement: Requirement, has_problem: fn(Int) -> Bool) -> List<Text> {
   (from, to) = (requirement.widths.from, requirement.widths.to)
   var lines = List<Text>(), start: Int = from
   for width in from..=to {
     if not has_problem(width) {
       start = width + 1
     } else if width == to or not has_problem(width + 1) {
-      lines.push(
-        if start == width { "- {problem}: {width} px" } else { "- {problem}: {start}–{width} px" }
-      )
+      lines.push(if start == width { "{width} px" } else { "{start}–{width} px" })
     }
   }
 
@@ -90,6 +86,37 @@ test "the report's verdicts, ranges and corrections are true of the CSS that it 
       expect failing_ranges(section.selector, section.shipped(), body.shipped(), requirement) == []
     }
   }
+}
+
+fn is_smaller(one: Css, other: Css, width: Int) -> Bool {
+  one.seen_size(width, 100) < other.seen_size(width, 100) - rounding
+}
+
+test "the report cautions at just the widths where its corrections put headings out of order" (
+  seed: u64,
+) {
+  set_time_limit(120s)
+  subject = random_audit(seed)
+  report = write(subject)
+  sections = report.split_text("\n## ").list()[1..].map(text => read_section(text))
+  headings = sections.filter(section => section.selector.starts_with("h"))
+
+  var expected = List<Text>()
+  for upper in headings {
+    for lower in headings.filter(other => other.selector > upper.selector) {
+      (new_upper, new_lower) = (upper.shipped(), lower.shipped())
+      found = ranges_where(subject.requirement, width => {
+        is_smaller(new_upper, new_lower, width)
+          and not is_smaller(upper.sheets[0], lower.sheets[0], width)
+      })
+
+      if found.is_empty() { continue }
+      expected.push("{upper.label} becomes smaller than {lower.label} at {found.join(", ")}.")
+    }
+  }
+
+  expect report.lines().filter(line => line.starts_with("Caution")).map(line => Text(line))
+    == expected.map(said => "Caution: with this report's corrections taken together, {said}")
 }
 
 test "the report says which zooms were allowed" {
