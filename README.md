@@ -32,9 +32,8 @@ The brief leaves these open, and this is what the page does.
   who zooms could see it. After Correct all, the vw example's heading passes, and yet some zoom puts
   it below body size in windows of 320–827 px. Lower the narrowest window to check those too. The
   alternative is to compare them at every allowed zoom, which would fail more headings.
-- **Does a heading below body size fail?** Yes, and one of equal size passes. Headings aren't
-  compared with each other, and captions aren't compared with anything. So a suggestion can make
-  Heading 1 smaller than Heading 2.
+- **Does a heading below body size fail?** Yes, and one of equal size passes. Captions aren't
+  compared with anything.
 - **Is every zoom allowed, or only a browser's steps?** Only the steps that are switched on.
 
 ## Its rules
@@ -58,6 +57,10 @@ example. If that was the browser's top step or higher, there's no limit. Choosin
 on just its steps up to the limit, or none if you had switched them all off. The limit is kept as a
 mark is. An audit or a link from before there were either has no marks, and the limit that its zooms
 show.
+
+A suggestion cautions you if it would leave a heading smaller than any lesser heading, and gives the
+checked widths where that's new. They're compared with no zoom, and equal sizes are in order. Correct
+all and the report say the same of their corrections taken together. A caution fails no style.
 
 All tabs share one audit, and a change in one clears Undo in the others. The page asks before an
 example or a link replaces your own work, and before it removes a style whose curve you made.
@@ -113,6 +116,9 @@ Corrections:
   suggestion, and Correct all makes every style pass.
 - The corrections of Correct all, which are also the report's, pass when they're taken together.
   They leave the requirement and the passing styles alone, and drop no style.
+- The list behind a caution has just the checked widths where a heading is newly smaller than a
+  lesser one, in ranges that never overlap or touch. Which correction it's given, and its wording,
+  are only tested.
 
 CSS and curves:
 

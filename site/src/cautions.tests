@@ -1,5 +1,5 @@
 import test_tabs { BrowserTab, css, open_tab, wait }
-import ./helpers { choose, paste }
+import ./helpers { choose, download_report, enter, paste, toasts, verdicts }
 
 with test_tabs
 
@@ -26,4 +26,27 @@ test "a suggestion that would put headings out of order says where, before she a
     expect tab.count(css(".offer")) == 3
     if style == "Heading 1" { expect tab.count(css(".offer .caveat")) == 1 }
   }
+}
+
+test "corrections that keep the order when they're taken together get no caution" {
+  tab = open_steep_headings()
+  expect not download_report(tab).contains("smaller than Heading")
+  tab.click("Correct all")
+  expect toasts(tab) == ["Every style passes now. Undo puts the handles back."]
+}
+
+test "the report and Correct all leave out the widths that were already out of order" {
+  // Heading 1 is already the smaller at 320–895 px.
+  tab = open_steep_headings()
+  enter(tab, "Size of handle 1", "36")
+  enter(tab, "Size of handle 2", "88")
+  caution = "Heading 1 becomes smaller than Heading 2 at 896–2560 px."
+  expect download_report(tab).contains(caution)
+
+  tab.click("Correct all")
+  wait(20s)
+  expect toasts(tab) == ["Every style passes now. {caution} Undo puts the handles back."]
+  expect verdicts(tab) == ["Passes", "Passes", "Passes", "Passes"]
+  choose(tab, "Heading 1")
+  expect [1, 2].map(handle => tab.value("Size of handle {handle}")) == ["32.00", "80.00"]
 }

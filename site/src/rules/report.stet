@@ -1,5 +1,6 @@
 // The whole audit as Markdown, for a ticket or a client.
 import ./audit { Audit, Style }
+import ./cautions
 import ./corrections
 import ./curve { Curve }
 import ./failures
@@ -9,7 +10,7 @@ import ./wording
 pub fn write(subject: Audit) -> Text {
   requirement = subject.requirement
   zooms = requirement.zooms.map(zoom => "{zoom}%").join(", ")
-  opening: List<Text> = [
+  var opening: List<Text> = [
     "# Fluid text zoom check",
     "Text must reach {requirement.enlargement}% in every window of {wording.widths(requirement.widths)}.",
     "Allowed zooms: {if zooms.is_empty() { "none" } else { zooms }}.",
@@ -18,6 +19,10 @@ pub fn write(subject: Audit) -> Text {
   // The corrections are made together, so that they still pass when all of them are taken.
   var corrected = copy subject
   corrections.correct_all(edit corrected)
+  for caution in wording.out_of_order(cautions.list(subject, corrected), "becomes") {
+    opening.push("Caution: with this report's corrections taken together, {caution}")
+  }
+
   (opening + subject.styles().flat_map(style => paragraphs(subject, style, corrected))).join("\n\n")
     + "\n"
 }

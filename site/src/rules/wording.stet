@@ -1,5 +1,6 @@
 // How sizes, ranges and verdicts are written.
 import ./audit { Audit, Style }
+import ./cautions { Caution }
 import ./check { Findings }
 import ./curve { Curve, Pixels }
 import ./grips
@@ -54,6 +55,14 @@ pub fn approximation(subject: Audit, style: Style) -> Text? {
 // These sentences follow whatever is said of several styles at once.
 pub fn approximations(subject: Audit, styles: [Style]) -> List<Text> {
   styles.filter_map(style => "{style.label}'s verdict is {try approximation(subject, style)}.")
+}
+
+// A sentence for each pair of headings, with a verb such as "becomes".
+pub fn out_of_order(found: [Caution], verb: Str) -> List<Text> {
+  found.map(caution => {
+    places = caution.widths.map(widths).join(", ")
+    "{caution.heading.label} {verb} smaller than {caution.lesser.label} at {places}."
+  })
 }
 
 // A line for each grip that a correction moves.

@@ -1,4 +1,5 @@
 // The corrections for a failing style, each with the handles that it would move.
+import ../rules/cautions
 import ../rules/corrections { Correction }
 import ../rules/wording
 import ../state/suggestions
@@ -34,6 +35,9 @@ view StillApproximate(offer: Correction) {
 }
 
 view Offer(offer: Correction) {
+  live reordered =
+    cautions.list(workspace.kept, workspace.kept.with_curve(workspace.style, offer.shape))
+
   fn apply() {
     workspace.set_shape(offer.shape)
     Window.focus("outcome")
@@ -52,6 +56,9 @@ view Offer(offer: Correction) {
       <ul>
         for change in wording.changes(workspace.shape, offer.shape) { <li>{change}</li> }
       </ul>
+      for caution in wording.out_of_order(@reordered, "would be") {
+        <p class="caveat">{caution}</p>
+      }
     </div>
     <button
       class="small"

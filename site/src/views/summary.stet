@@ -4,6 +4,7 @@ import fields
 import icons { Icon }
 import extra/data_table
 import widgets/toasts
+import ../rules/cautions
 import ../rules/check
 import ../rules/corrections
 import ../rules/failures
@@ -86,11 +87,17 @@ fn followed_by(first: Str, sentences: [Text]) -> Text {
 fn correct_all() {
   var corrected = copy workspace.kept
   corrections.correct_all(edit corrected)
+  reordered = wording.out_of_order(cautions.list(workspace.kept, corrected), "becomes")
   workspace.set_audit(corrected)
   if corrected.styles().all(style => check.passes(corrected, style)) {
     caveats = wording.approximations(corrected, corrected.styles())
-    outcome = followed_by("Every style passes now.", caveats)
-    toasts.show("{outcome} Undo puts the handles back.", kind: :success)
+    outcome = followed_by("Every style passes now.", caveats + reordered)
+    message = "{outcome} Undo puts the handles back."
+    if reordered.is_empty() {
+      toasts.show(message, kind: :success)
+    } else {
+      toasts.show(message, kind: :warning, duration: 30s)
+    }
   } else {
     toasts.show("No allowed zoom is as high as the required enlargement.", kind: :warning)
   }

@@ -1,0 +1,59 @@
+// Where corrections would newly put headings out of order. That fails no style.
+import ./audit { Audit, Style }
+import ./ranges { Range, Width, are_apart, covers }
+
+// At these widths, `heading` becomes smaller than `lesser`.
+pub data Caution { heading: Style, lesser: Style, widths: List<Range> }
+
+const heading_pairs: List<(Style, Style)> = [
+  (:h1, :h2), (:h1, :h3), (:h1, :h4), (:h2, :h3), (:h2, :h4), (:h3, :h4),
+]
+
+pub fn list(before: Audit, after: Audit) -> List<Caution> {
+  claim every heading: Style {
+    every lesser: Style {
+      every width: Width {
+        is_listed(result, heading, lesser, width)
+          == (outranks(heading, lesser)
+            and before.requirement.widths.has(width)
+            and is_smaller(after, heading, lesser, width)
+            and not is_smaller(before, heading, lesser, width))
+      }
+    }
+  }
+
+  claim every caution in result { not caution.widths.is_empty() and are_apart(caution.widths) }
+
+  heading_pairs
+    .map(((heading, lesser)) => compare(before, after, heading, lesser))
+    .filter(caution => not caution.widths.is_empty())
+}
+
+spec fn outranks(heading: Style, lesser: Style) -> Bool {
+  heading.is_heading and lesser.is_heading and Int(heading) < Int(lesser)
+}
+
+spec fn is_listed(found: [Caution], heading: Style, lesser: Style, width: Width) -> Bool {
+  any caution in found {
+    caution.heading == heading and caution.lesser == lesser and covers(caution.widths, width)
+  }
+}
+
+fn compare(before: Audit, after: Audit, heading: Style, lesser: Style) -> Caution {
+  widths = before.requirement.widths.parts_where(width => {
+    is_smaller(after, heading, lesser, width) and not is_smaller(before, heading, lesser, width)
+  })
+
+  Caution { heading, lesser, widths }
+}
+
+fn is_smaller(subject: Audit, style: Style, other: Style, window: Width) -> Bool {
+  claim result
+    == (subject.curves.get(style)?.seen_size(window) is some(own)
+      and subject.curves.get(other)?.seen_size(window) is some(theirs)
+      and own.numerator * theirs.denominator < theirs.numerator * own.denominator)
+
+  subject.curves.has(style)
+    and subject.curves.has(other)
+    and subject.curve(style).seen_size(window).is_below(subject.curve(other).seen_size(window))
+}

@@ -1,0 +1,16 @@
+import ./samples { at, heading_and_body, through }
+import ./wording
+
+test "every lesser heading is compared, and a width where they're equal is in order" {
+  before = heading_and_body(through([at(1, 40)]), through([at(1, 16)]))
+    .with_curve(:h3, through([at(1, 30)]))
+    .with_curve(:h4, through([at(1, 20.01)]))
+    .with_curve(:caption, through([at(1, 35)]))
+  after = before.with_curve(:h1, through([at(400, 30), at(500, 20), at(700, 40), at(850, 25)]))
+  expect wording.out_of_order(list(before, after), "is") == [
+    "Heading 1 is smaller than Heading 3 at 401–599 px, 801–2560 px.",
+    "Heading 1 is smaller than Heading 4 at 500 px.",
+  ]
+
+  expect list(after, before).is_empty() and list(after, after).is_empty()
+}
