@@ -1,5 +1,5 @@
 import test_tabs { BrowserTab, css, open_tab, role }
-import ./helpers { choose, drawn_curve, enter }
+import ./helpers { choose, drawn_curve, enter, saved_audit }
 import ./rules/audit { Style }
 import ./rules/examples { Example }
 
@@ -38,10 +38,6 @@ test "a style that two tabs remove at once stays removed" {
   }
 
   expect first.texts(css(".name")) == ["Heading 2", "Body", "Caption"]
-}
-
-fn saved_audit(tab: BrowserTab) -> Text {
-  tab.stored(:unsent, "audit") else panic("nothing is saved")
 }
 
 fn expect_to_be_asked(tab: BrowserTab, menu: Str, item: Str, accept: Str) {

@@ -47,3 +47,7 @@ pub fn send_link(tab: BrowserTab) -> BrowserTab {
 pub fn toasts(tab: BrowserTab) -> List<Text> {
   tab.texts(css("[data-kind]")).map(text => Text(text.replace("×", "").trim()))
 }
+
+pub fn saved_audit(tab: BrowserTab) -> Text {
+  tab.stored(:unsent, "audit") else panic("nothing is saved")
+}
