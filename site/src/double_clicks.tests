@@ -11,6 +11,13 @@ test "a double click on Remove takes only that handle" {
   expect drawn_curve(tab) == "M0 40 L768 40 V54 L1440 96 H3840"
 }
 
+test "each press of Enter on Remove still takes a handle" {
+  tab = open_tab("/")
+  tab.focus("Remove handle 1")
+  for _ in 0..2 { tab.press("enter") }
+  expect drawn_curve(tab) == "M0 96 L1440 96 H3840"
+}
+
 fn expect_same_as_one_click(tab: BrowserTab, button: Str) {
   wait(1s)
   tab.click(button)

@@ -68,11 +68,17 @@ view Cell(index: Size, handle: Handle, field: Str) {
       class="ghost icon"
       aria-label="Remove {name}"
       disabled={workspace.kept_shape.handles.size == 1}
-      on.click={workspace.change_shape(shape => grips.remove_handle(edit shape, index))}
+      on.click={remove(index, event)}
     >
       <Icon name={icons.x}/>
     </button>
   }
+}
+
+// The button passes to the next handle, which the rest of a double click would take too.
+fn remove(index: Size, event: PointerEvent) {
+  if event.click_count > 1 { return }
+  workspace.change_shape(shape => grips.remove_handle(edit shape, index))
 }
 
 fn change_handle(index: Size, change: fn(edit Handle)) {
