@@ -1,4 +1,4 @@
-import test_tabs { open_tab }
+import test_tabs { css, open_tab }
 import ./helpers { enter, toasts }
 
 with test_tabs
@@ -19,4 +19,28 @@ test "a refused enlargement, width and size each say what's allowed" {
   ]
 
   expect tab.is_disabled("Undo")
+}
+
+test "every field for a number says what it takes, whatever is wrong with an entry" {
+  set_time_limit(120s)
+  tab = open_tab("/")
+  enter(tab, "Paste a site's font-size", "40px")  // This leaves one row of handles.
+  fields = [
+    ("Required enlargement", enlargements, ["109", "501", "200.5", "200%"]),
+    ("Narrowest window", widths, ["0", "3841", "400.5", "400px"]),
+    ("Widest window", widths, ["0", "3841", "400.5", "400px"]),
+    ("Window width", widths, ["0", "3841", "400.5", "400px"]),
+    ("Width of handle 1", widths, ["0", "3841", "400.5", "400px"]),
+    ("Jump of handle 1", sizes, ["3.99", "240.01", "20.001", "20px"]),
+    ("Size of handle 1", sizes, ["3.99", "240.01", "20.001", "20px"]),
+    ("New handle's width", widths, ["0", "3841", "400.5", "400px"]),
+  ]
+
+  expect tab.count(css("input[inputmode], input[type=number]")) == fields.size
+  mistake = each(0..4)
+  for (field, allowed, entries) in fields {
+    enter(tab, field, entries[mistake])
+    expect toasts(tab) == ["{field} takes {allowed}."]
+    tab.click("Dismiss")
+  }
 }
