@@ -43,8 +43,9 @@ Z. The enlargement is that over the size at W. Straight lines join the handles, 
 beyond them, and a jump applies from its own width on. Scrollbars, pinch zoom, and a browser's own
 rounding and minimum font size are left out.
 
-Widths go up to 3840 px, sizes from 4 to 240 px, and a curve has up to 16 handles. A link can list
-up to 16 zooms besides its browser's own.
+An enlargement is a whole number from 110 to 500, a width is one from 1 to 3840, and a size is 4 to
+240 px with two decimals at most. A field that refuses an entry says so. A curve has up to 16 handles,
+and a link can list up to 16 zooms besides its browser's own.
 
 A verdict is the curve's. A paste that had to be rounded, or cut off at 4 or 240 px, marks its style,
 since the site's verdict may differ. That style's verdict is then called approximate wherever it's

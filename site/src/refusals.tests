@@ -1,5 +1,5 @@
-import test_tabs { css, open_tab }
-import ./helpers { enter, toasts }
+import test_tabs { css, open_blank_tab, open_tab }
+import ./helpers { drawn_curve, enter, toasts }
 
 with test_tabs
 
@@ -12,7 +12,7 @@ test "a refused enlargement, width and size each say what's allowed" {
   enter(tab, "Required enlargement", "600")
   enter(tab, "Widest window", "5120")
   enter(tab, "Size of handle 1", "28.125")
-  expect toasts(tab) == [
+  expect toasts(tab).reversed() == [
     "Required enlargement takes {enlargements}.",
     "Widest window takes {widths}.",
     "Size of handle 1 takes {sizes}.",
@@ -43,4 +43,25 @@ test "every field for a number says what it takes, whatever is wrong with an ent
     expect toasts(tab) == ["{field} takes {allowed}."]
     tab.click("Dismiss")
   }
+}
+
+test "an entry that she leaves without Enter is explained too, and put back" {
+  tab = open_tab("/")
+  tab.type("Required enlargement", "600")
+  tab.click("Remove handle 1")
+  expect toasts(tab) == ["Required enlargement takes {enlargements}."]
+  expect tab.value("Required enlargement") == "200"
+
+  // So is the next one, and Stet's own notice is gone.
+  tab.click("Dismiss")
+  enter(tab, "Required enlargement", "600")
+  expect toasts(tab).size == 1 and tab.count("Dismiss") == 1
+}
+
+test "a size can have her own language's decimal mark" {
+  tab = open_blank_tab()
+  tab.set_language("de")
+  tab.visit("/")
+  enter(tab, "Size of handle 3", "70,5")
+  expect drawn_curve(tab) == "M0 28 L360 28 L768 40 V54 L1440 70.5 H3840"
 }

@@ -1,4 +1,4 @@
-input { width: 100%; font-variant-numeric: tabular-nums; }
+.handles :global(input), form :global(input) { width: 100%; font-variant-numeric: tabular-nums; }
 
 /* Tighter cells keep the Remove buttons on a phone's screen. */
 @media (max-width: 36rem) {

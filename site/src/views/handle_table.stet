@@ -8,6 +8,7 @@ import ../rules/grips
 import ../rules/ranges { Width }
 import ../rules/wording
 import ../state/workspace
+import ./number_field { NumberField }
 
 data HandleRow { index: Size }
 HandleRow is fields.Fields
@@ -45,22 +46,22 @@ view Cell(index: Size, handle: Handle, field: Str) {
   name = "handle {index + 1}"
 
   match field {
-    "width" => <input
-      aria-label="Width of {name}"
-      inputmode="numeric"
+    "width" => <NumberField
+      label="Width of {name}"
+      takes={:width}
       value={handle.width}
       on.change={set_width(index, value)}
     />
-    "jump" => <input
-      aria-label="Jump of {name}"
-      inputmode="decimal"
+    "jump" => <NumberField
+      label="Jump of {name}"
+      takes={:size}
       placeholder="No jump"
       value={handle.jump_from}
       on.change={change_handle(index, it => it.jump_from = value)}
     />
-    "size" => <input
-      aria-label="Size of {name}"
-      inputmode="decimal"
+    "size" => <NumberField
+      label="Size of {name}"
+      takes={:size}
       value={handle.size}
       on.change={change_handle(index, it => it.size = value)}
     />
@@ -107,7 +108,17 @@ view AddHandle() {
   }
 
   <form class="inline-form" on.submit={add()}>
-    <label>"New handle's width" <input inputmode="numeric" required value={edit @typed}/></label>
+    <label>
+      "New handle's width"
+      <NumberField
+        id="new-width"
+        label="New handle's width"
+        takes={:width}
+        required
+        value={edit @typed}
+        on.invalid={Window.focus("new-width")}
+      />
+    </label>
     <button>"Add handle"</button>
   </form>
 }

@@ -5,6 +5,7 @@ import ../rules/curve { Zoom }
 import ../rules/wording { rounded }
 import ../state/probe
 import ../state/workspace
+import ./number_field { NumberField }
 
 // A narrower window than this is drawn narrower, and a wider one is scaled down to fit.
 const full_frame = 960
@@ -45,10 +46,10 @@ view Controls() {
       value={probe.window}
       on.input={probe.look_at(value, probe.picked_zoom)}
     />
-    <input
+    <NumberField
       class="width"
-      aria-label="Window width"
-      inputmode="numeric"
+      label="Window width"
+      takes={:width}
       value={probe.window}
       on.change={probe.look_at(value, probe.picked_zoom)}
     />

@@ -5,7 +5,7 @@ section {
   border-block: 1px solid color-mix(in srgb, var(--foreground) 18%, transparent);
 }
 
-input { width: 3.75rem; font-weight: 600; text-align: center; }
+p :global(input) { width: 3.75rem; font-weight: 600; text-align: center; }
 select { width: auto; font-weight: 600; }
 
 .zooms { gap: 0.25rem; }

@@ -5,6 +5,7 @@ import ../rules/browsers { Browser }
 import ../rules/curve { Zoom }
 import ../rules/ranges { Range, Width }
 import ../state/workspace
+import ./number_field { NumberField }
 
 pub view RequirementBar() {
   requirement = workspace.requirement
@@ -13,9 +14,9 @@ pub view RequirementBar() {
   <section aria-label="Requirement">
     <p>
       "Text must reach"
-      <input
-        aria-label="Required enlargement"
-        inputmode="numeric"
+      <NumberField
+        label="Required enlargement"
+        takes={:enlargement}
         value={requirement.enlargement}
         on.change={set_requirement(Requirement { ..workspace.requirement, enlargement: value })}
       />
@@ -23,16 +24,16 @@ pub view RequirementBar() {
     </p>
     <p>
       "in windows of"
-      <input
-        aria-label="Narrowest window"
-        inputmode="numeric"
+      <NumberField
+        label="Narrowest window"
+        takes={:width}
         value={widths.from}
         on.change={set_widths(value, widths.to)}
       />
       "to"
-      <input
-        aria-label="Widest window"
-        inputmode="numeric"
+      <NumberField
+        label="Widest window"
+        takes={:width}
         value={widths.to}
         on.change={set_widths(widths.from, value)}
       />
