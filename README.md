@@ -23,19 +23,6 @@ its jump, and Delete removes it. Escape cancels a drag, and Ctrl+Z undoes a chan
     stet prove           # proves the claims
     stet release         # writes the site to site/dist
 
-## Open questions
-
-The brief leaves these open, and this is what the page does.
-
-- **Are headings compared with body text under zoom?** No, only with no zoom, in the chosen range. A
-  heading that's too small only on a page narrower than that range isn't reported, though a reader
-  who zooms could see it. After Correct all, the vw example's heading passes, and yet some zoom puts
-  it below body size in windows of 320–827 px. Lower the narrowest window to check those too. The
-  alternative is to compare them at every allowed zoom, which would fail more headings.
-- **Does a heading below body size fail?** Yes, and one of equal size passes. Captions aren't
-  compared with anything.
-- **Is every zoom allowed, or only a browser's steps?** Only the steps that are switched on.
-
 ## Its rules
 
 In a window of width W, zoom Z lays the page out at W / Z, and magnifies the curve's size there by
@@ -43,25 +30,35 @@ Z. The enlargement is that over the size at W. Straight lines join the handles, 
 beyond them, and a jump applies from its own width on. Scrollbars, pinch zoom, and a browser's own
 rounding and minimum font size are left out.
 
-An enlargement is a whole number from 110 to 500, a width is one from 1 to 3840, and a size is 4 to
-240 px with two decimals at most. A field that refuses an entry says so. A curve has up to 16 handles,
-and a link can list up to 16 zooms besides its browser's own.
+Only the zoom steps that are on count. If none is as high as the required enlargement, no suggestion
+is owed, and there are none, even where a falling curve could pass.
 
-A verdict is the curve's. A paste that had to be rounded, or cut off at 4 or 240 px, marks its style,
-since the site's verdict may differ. That style's verdict is then called approximate wherever it's
-given, and while Body is marked, so is every heading's. The mark goes with an exact paste, or any
-other change to that curve, which for a drag is when you let go. It's saved, travels in links, and
-follows Undo and Redo.
+Headings are compared with body text with no zoom, in the chosen range. One below body size fails,
+and one of equal size passes. Captions aren't compared with anything. A width that has both problems
+is listed under each.
+
+An enlargement is a whole number from 110 to 500, a width is one from 1 to 3840, and a size is 4 to
+240 px with two decimals at most. A field that refuses an entry gives its limits. A curve has up to
+16 handles, and a link can list up to 16 zooms besides its browser's own.
+
+A verdict is the curve's. A paste that had to be rounded, or cut off at 4 or 240 px, marks its
+style, since the site's verdict may differ. That style's verdict is then called approximate wherever
+it's given, and while Body is marked, so is every heading's. The mark goes with an exact paste, or
+any other change to that curve, which for a drag is when you let go. Figures for a single window, as
+on the map and in the reader's view, don't get the word.
 
 Your limit on zoom is the highest step that was on just after you last switched one, or opened an
 example. If that was the browser's top step or higher, there's no limit. Choosing a browser switches
-on just its steps up to the limit, or none if you had switched them all off. The limit is kept as a
-mark is. An audit or a link from before there were either has no marks, and the limit that its zooms
-show.
+on just its steps up to the limit, or none if you had switched them all off. The limit stays as it
+is.
+
+Marks and the limit are saved, travel in links, and follow Undo and Redo. An earlier version's audit
+or link opens with no marks, and with the limit that its zooms show.
 
 A suggestion cautions you if it would leave a heading smaller than any lesser heading, and gives the
-checked widths where that's new. They're compared with no zoom, and equal sizes are in order. Correct
-all and the report say the same of their corrections taken together. A caution fails no style.
+checked widths where that's new. They're compared with no zoom, and equal sizes are in order.
+Correct all and the report say the same of their corrections taken together. A caution fails no
+style.
 
 All tabs share one audit, and a change in one clears Undo in the others. The page asks before an
 example or a link replaces your own work, and before it removes a style whose curve you made.
@@ -94,11 +91,11 @@ What's reported:
 
 Marks:
 
-- A paste leaves a mark just when it isn't exact, and the mark says why. Setting a style's curve
-  removes its mark just when the curve differs, and leaves the other styles' marks alone.
+- A paste leaves a mark just when it wasn't read as exact, and the mark says why. Setting a style's
+  curve removes its mark just when the curve differs, and leaves the other styles' marks alone.
 - A verdict counts as approximate just when its style is marked, or is a heading while Body is. Any
-  other verdict is the same at every width, whatever the marked styles' real sizes are. That the page
-  and the report then print the word is only tested.
+  other verdict is the same at every width, whatever the marked styles' real sizes are. That the
+  page and the report then print the word is only tested.
 
 The limit on zoom:
 
@@ -138,10 +135,10 @@ CSS and curves:
 
 ### Only tested
 
-- That corrections are small. They aren't always the smallest possible. If no allowed zoom is as
-  high as the required enlargement, there are none, even where a falling curve could pass.
+- That corrections are small. They aren't always the smallest possible.
 - All that the page draws and says: the chart, the map, the tables and the report. Generated reports
-  are read back, and their verdicts, ranges and corrections are judged by the CSS that they print.
+  are read back, and their verdicts, ranges, corrections and cautions are judged by the CSS that
+  they print.
 - The CSS's text. Every number that it can hold is read back, and so is the CSS of generated curves.
   Chromium also applies the built page's CSS for one curve, at every width and four zooms.
 - Dragging, typing, undo, saving and links, and that an edit outlasts a killed browser.
@@ -158,7 +155,8 @@ It uses Stet's look, data_table, code_view, undo, icons, tabs, menus, dialog, to
 shortcuts. It leaves these parts, which might seem to fit:
 
 - range_slider, since the range's ends have to be exact to the pixel, and so are typed.
-- data_table's grid, since a handle's three numbers are easier to find as fields that are always open.
+- data_table's grid, since a handle's three numbers are easier to find as fields that are always
+  open.
 - zoomable, since a drag on the chart already moves a handle or the probe.
 - diff_view, since a correction is a few numbers and a dashed curve, and not a text.
 - panes, since the panels have to stack when the window is narrow or zoomed.
