@@ -14,10 +14,7 @@ pub fn list(before: Audit, after: Audit) -> List<Caution> {
     every lesser: Style {
       every width: Width {
         is_listed(result, heading, lesser, width)
-          == (outranks(heading, lesser)
-            and before.requirement.widths.has(width)
-            and is_smaller(after, heading, lesser, width)
-            and not is_smaller(before, heading, lesser, width))
+          == (outranks(heading, lesser) and is_newly_smaller(before, after, heading, lesser, width))
       }
     }
   }
@@ -33,6 +30,20 @@ spec fn outranks(heading: Style, lesser: Style) -> Bool {
   heading.is_heading and lesser.is_heading and Int(heading) < Int(lesser)
 }
 
+spec fn is_newly_smaller(
+  before: Audit,
+  after: Audit,
+  style: Style,
+  other: Style,
+  width: Width,
+) -> Bool {
+  opaque
+
+  before.requirement.widths.has(width)
+    and is_smaller(after, style, other, width)
+    and not is_smaller(before, style, other, width)
+}
+
 spec fn is_listed(found: [Caution], heading: Style, lesser: Style, width: Width) -> Bool {
   any caution in found {
     caution.heading == heading and caution.lesser == lesser and covers(caution.widths, width)
@@ -40,6 +51,11 @@ spec fn is_listed(found: [Caution], heading: Style, lesser: Style, width: Width)
 }
 
 fn compare(before: Audit, after: Audit, heading: Style, lesser: Style) -> Caution {
+  claim result.heading == heading and result.lesser == lesser and are_apart(result.widths)
+  claim every width: Width {
+    covers(result.widths, width) == is_newly_smaller(before, after, heading, lesser, width)
+  }
+
   widths = before.requirement.widths.parts_where(width => {
     is_smaller(after, heading, lesser, width) and not is_smaller(before, heading, lesser, width)
   })
