@@ -9,8 +9,8 @@ server, and keeps your audit in the browser.
 ## Using it
 
 1. Set the requirement at the top: the enlargement, the widths to check and the allowed zooms.
-2. Choose a style, and drag its handles. You can also type them, or paste a site's `clamp()`.
-   A handle can have a jump, for a layout breakpoint.
+2. Read a site's stylesheet, or choose a style and drag its handles. You can also type them, or
+   paste one font-size. A handle can have a jump, for a layout breakpoint.
 3. Read the failing ranges. Press the chart or the map to see what a reader gets at that width.
 4. Apply a correction. Then copy the CSS, download a report, or send a link.
 
@@ -61,7 +61,43 @@ Correct all and the report say the same of their corrections taken together. A c
 style.
 
 All tabs share one audit, and a change in one clears Undo in the others. The page asks before an
-example or a link replaces your own work, and before it removes a style whose curve you made.
+example, a link or a stylesheet replaces your own work, and before it removes a style whose curve
+you made.
+
+### Reading a stylesheet
+
+A sheet can have up to 500,000 characters. Each style has a selector, which no other style shares
+and which isn't the root's. A rule counts if its list has that very selector, spacing and a tag's
+case aside. Every element is taken to sit directly in `body`.
+
+These are read, as a browser would:
+
+- The cascade: `!important`, then `:root` over `html`, then the later declaration.
+- Media queries, nested too, with `screen`, `all`, `only`, `min-width`, `max-width`, comparisons of
+  `width`, `and` and commas. Their em and rem are 16 px. Rules for print or other media are skipped.
+- Sizes in px, rem, em, %, vw and vi, with `calc()`, `clamp()`, `min()`, `max()`, brackets and
+  `+ - * /`. The field for one value takes the same, with 1rem as 16 px and without em or %.
+- The root's size, which is otherwise 16 px. Body inherits where it has no size.
+- `var()` and its fallback, from the root's custom properties.
+
+A style is **not checked** if anything else could decide its size at some width: another unit or a
+keyword, a `font` shorthand, another media feature or at-rule, CSS nesting, or a variable that's
+missing with no fallback, circular or also set outside the root. So is a heading or caption that's
+sized at only some widths, whole or not, and a style that needs over 16 handles. What's always
+overridden, or concerns other selectors, does no harm.
+
+Corners become handles, at the nearest whole width. A breakpoint becomes a jump, at the first whole
+width that's past it. A style is marked unless it has the sheet's size at every page width from 1 to
+3840 px, whole or not. Once read, the curves are independent of each other.
+
+Accepting replaces all the styles in one step of Undo, and leaves the requirement alone. You can't
+accept if Body is not checked, if no rule sizes the root or any style, or if the sheet is too long.
+The table of failures, Correct all and the report name each style that's not checked, until you add
+that style or replace the audit.
+
+The page writes its CSS for your selectors, and in px unless the sheet's root is known to be always
+16 px. The selectors, that unit and what's not checked are saved, travel in links, and follow Undo
+and Redo. The sheet itself is kept only while the page is open.
 
 ### Proved
 
