@@ -1,0 +1,6 @@
+// What can keep a size from being read.
+
+pub type Cause = unit | value | too_many_handles | too_intricate
+
+// `name` says which unit it was, for example.
+pub data Obstacle { cause: Cause, line: Int, name: Text = "" }
