@@ -1,5 +1,6 @@
 import random
-import ./curve { Zoom }
+import ./curve { Handle, Zoom }
+import ./ranges { max_width }
 import ./samples { at, jump, through }
 
 fn imported(fit: Fit, handles: List<Handle>) -> Imported {
@@ -18,6 +19,25 @@ expect read("clamp(1rem, 3vw, 2rem)") == imported(:rounded, [at(533, 16), at(106
 expect read("clamp(10px, 10000vw - 50000px, 20px)") == imported(:rounded, [jump(500, 10, 20)])
 expect read("min(2rem, 4vw)") == imported(:cut_off, [at(100, 4), at(800, 32)])
 
+expect read("max(1vw, 2vw)") == imported(:cut_off, [at(200, 4), at(3840, 76.8)])
+expect read("calc(1.375rem + 1.5vw)") == imported(:rounded, [at(1, 22.02), at(3840, 79.6)])
+
+expect read("clamp(24px, 24px + (96 - 24) * (100vw - 320px) / 960, 96px)")
+  == imported(:exact, [at(320, 24), at(1280, 96)])
+
+expect read("max(1rem, min(4vw, 2rem), calc(2vw))")
+  == imported(:exact, [at(400, 16), at(800, 32), at(1600, 32), at(3840, 76.8)])
+
+// Both curves have the CSS's size at every whole width, but the second doesn't between two of them.
+expect read("clamp(10px, 1000vw - 4990px, 20px)") == imported(:exact, [at(500, 10), at(501, 20)])
+expect read("clamp(10px, 4000vw - 20030px, 20px)") == imported(:rounded, [jump(501, 10, 20)])
+
+test "a value is refused once its corners need over 16 handles" {
+  ramps = List.filled_by(8, i => " + clamp(0px, 1vw - {2 * i + 1}px, 1px)").join("")
+  expect read("16px{ramps}")?.shape.handles.size == 16
+  expect read("16px{ramps} + max(0px, 1vw - 20px)") is none
+}
+
 expect read(
   each(
     "",
@@ -27,7 +47,8 @@ expect read(
     "1rem +",
     "1rem * 2px",
     "clamp(1rem, 2vw)",
-    "max(1vw, 2vw)",
+    "120%",
+    "var(--size)",
     "nanpx",
     "1e999px",
   )

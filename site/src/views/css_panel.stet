@@ -59,7 +59,7 @@ view ImportForm() {
     <p class="hint" role="status">
       if @refused == @typed {
         <span class="fails">
-          "That couldn't be read. Use a sum of px, rem and vw, alone or in one clamp(), min() or max()."
+          "That couldn't be read. Use px, rem and vw, with calc(), clamp(), min(), max() and + - * /, for a curve of up to 16 handles."
         </span>
       } else if workspace.kept.marks.get(workspace.style) is some(mark) {
         {describe(mark)}

@@ -26,7 +26,7 @@ const max_steps = 20_000_000
 // where it would go the other way, so the answer holds for all the widths between them.
 pub type Sweep { pub readonly at: F64, pub readonly until: F64, steps: Int }
 
-pub fn Sweep.new() -> Sweep { Sweep { at: 1.0, until: end, steps: 0 } }
+pub fn Sweep.new(from: F64 = 1.0) -> Sweep { Sweep { at: from, until: end, steps: 0 } }
 
 pub fn Sweep.is_over(self) -> Bool { @at >= end }
 
