@@ -1,11 +1,12 @@
 // Everything that an auditor enters: the styles' curves, and what she requires of them.
 import json { Json }
 import ./browsers { Browser }
+import ./css/selectors
 import ./curve { Curve, FontSize, Handle, Zoom }
 import ./font_size { Fit, Imported }
 import ./ranges { Range }
 
-pub table Style | label: Str  | selector: Str | is_heading: Bool | first_size: FontSize {
+pub table Style | label: Str  | first_selector: Str | is_heading: Bool | first_size: FontSize {
   h1            | "Heading 1" | "h1"          | true             | 40
   h2            | "Heading 2" | "h2"          | true             | 32
   h3            | "Heading 3" | "h3"          | true             | 24
@@ -28,6 +29,37 @@ Requirement is Json
 // A style has one for as long as its curve is that of a paste that wasn't exact.
 pub type Mark = Fit where it != :exact
 
+// The selectors that she has changed. No two styles share one, whether they're in the audit or not.
+pub type Selectors = Map<Style, Text>
+  where every one in Style.all {
+    every other in Style.all {
+      one == other or selector_in(it, one) != selector_in(it, other)
+    }
+  }
+
+pub fn selector_in(changed: Map<Style, Text>, style: Style) -> Text {
+  changed.get(style) else style.first_selector
+}
+
+pub type SelectorRefusal = malformed | root | taken(Style)
+
+// Reads what she typed for a style, given what the others have.
+pub fn read_selector(typed: Str, style: Style, others: Map<Style, Text>) -> Text {
+  claim if succeeds {
+    every other: Style { other == style or selector_in(others, other) != result }
+  }
+
+  selector = selectors.read(typed) else fail SelectorRefusal.malformed
+  if selectors.is_root(selector) { fail SelectorRefusal.root }
+  for other in Style.all {
+    if other != style and selector_in(others, other) == selector {
+      fail SelectorRefusal.taken(other)
+    }
+  }
+
+  selector
+}
+
 // There's always body text, since headings are compared with it.
 pub data Audit {
   curves: Map<Style, Curve>,
@@ -36,6 +68,7 @@ pub data Audit {
   marks: Map<Style, Mark> = Map(),
   // Her limit on zoom, while the steps that are on would suggest another.
   hidden_limit: Zoom? = none,
+  selectors: Selectors = Map(),
 } where curves.has(:body)
 
 Audit is Json
@@ -50,6 +83,15 @@ pub fn Audit.curve(self, style: Style) -> read Curve {
   require @curves.has(style)
 
   @curves.get(style) else never
+}
+
+pub fn Audit.selector(self, style: Style) -> Text { selector_in(@selectors, style) }
+
+pub fn Audit.with_selector(self, style: Style, typed: Str) -> Audit {
+  selector = read_selector(typed, style, @selectors)
+  var changed: Map<Style, Text> = copy @selectors
+  if selector == style.first_selector { _ = changed.swap_remove(style) } else { changed[style] = selector }
+  Audit { ..self, selectors: changed }
 }
 
 pub fn Audit.with_curve(self, style: Style, shape: Curve) -> Audit {

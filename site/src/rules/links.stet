@@ -2,6 +2,7 @@
 import codec
 import json
 import ./audit { Audit }
+import ./css/selectors
 
 // A link that listed hundreds of zooms would freeze the page. Its browser's own aren't counted,
 // since they can always be switched on.
@@ -12,6 +13,9 @@ pub fn encode(shared: Audit) -> Text { codec.base64(json.encode(shared)) }
 pub fn decode(encoded: Str) -> Audit? {
   bytes = try codec.from_base64(encoded)
   shared = try json.try_decode<Audit>(try bytes.utf8())
+
+  // A selector goes into the CSS that she copies, so it mustn't bring rules of its own.
+  if shared.selectors.any((_, selector) => selectors.read(selector) != selector) { return none }
   others = shared.requirement.zooms.count(zoom => not shared.browser.zooms().has(zoom))
   if others <= max_other_zooms { shared } else { none }
 }

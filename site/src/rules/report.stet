@@ -2,7 +2,6 @@
 import ./audit { Audit, Style }
 import ./cautions
 import ./corrections
-import ./curve { Curve }
 import ./failures
 import ./stylesheet
 import ./wording
@@ -31,7 +30,7 @@ fn paragraphs(subject: Audit, style: Style, corrected: Audit) -> List<Text> {
   found = failures.list(subject, style)
   var written: List<Text> = ["## {wording.outcome(subject, style, found.is_empty())}"]
   if wording.why_approximate(subject, style) is some(why) { written.push(why) }
-  written.push(code_block(style, subject.curve(style)))
+  written.push(code_block(subject, style))
 
   for failure in found {
     written.push("- {failure.problem.label}: {wording.widths(failure.widths)}. {failure.detail}")
@@ -40,12 +39,12 @@ fn paragraphs(subject: Audit, style: Style, corrected: Audit) -> List<Text> {
   if corrected.curve(style) != subject.curve(style) {
     verdict = wording.qualified("this one passes the same check", corrected, style)
     written.push("Taken with this report's other corrections, {verdict}:")
-    written.push(code_block(style, corrected.curve(style)))
+    written.push(code_block(corrected, style))
   }
 
   written
 }
 
-fn code_block(style: Style, shape: Curve) -> Text {
-  "```css\n{stylesheet.write(style.selector, shape)}\n```"
+fn code_block(subject: Audit, style: Style) -> Text {
+  "```css\n{stylesheet.write(subject.selector(style), subject.curve(style))}\n```"
 }

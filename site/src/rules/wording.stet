@@ -1,5 +1,5 @@
 // How sizes, ranges and verdicts are written.
-import ./audit { Audit, Style }
+import ./audit { Audit, SelectorRefusal, Style }
 import ./cautions { Caution }
 import ./check { Findings }
 import ./curve { Curve, Pixels }
@@ -63,6 +63,14 @@ pub fn out_of_order(found: [Caution], verb: Str) -> List<Text> {
     places = caution.widths.map(widths).join(", ")
     "{caution.heading.label} {verb} smaller than {caution.lesser.label} at {places}."
   })
+}
+
+pub fn selector_refusal(refusal: SelectorRefusal) -> Text {
+  match refusal {
+    :malformed => "Enter one selector, such as h1 or .title."
+    :root => "That's the root's selector, which no style can have."
+    :taken(other) => "That's {other.label}'s selector, and no two styles can share one."
+  }
 }
 
 // A line for each grip that a correction moves.

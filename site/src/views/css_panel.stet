@@ -1,8 +1,10 @@
 // The chosen curve as CSS, and a field that reads a curve from CSS.
 import extra/code_view
+import widgets/toasts
 import ../rules/audit { Style }
 import ../rules/font_size { Fit, Imported }
 import ../rules/stylesheet
+import ../rules/wording
 import ../state/workspace
 
 pub view CssPanel() {
@@ -11,12 +13,30 @@ pub view CssPanel() {
     <p class="hint">"These are exactly the sizes that were checked, where 1rem is 16 px."</p>
   </header>
   <code_view.Code
-    text={stylesheet.write(workspace.style.selector, workspace.kept_shape)}
+    text={stylesheet.write(workspace.kept.selector(workspace.style), workspace.kept_shape)}
     title="{workspace.style.name}.css"
     line_numbers={false}
     wrap={true}
   />
+  <label>
+    "Selector"
+    <input
+      key={workspace.style}
+      spellcheck="false"
+      value={workspace.kept.selector(workspace.style)}
+      on.change={set_selector(value)}
+    />
+  </label>
   <ImportForm key={workspace.style}/>
+}
+
+fn set_selector(typed: Str) {
+  changed = workspace.kept.with_selector(workspace.style, typed) catch refusal {
+    toasts.show(wording.selector_refusal(refusal), kind: :warning)
+    return
+  }
+
+  workspace.set_audit(changed)
 }
 
 table describe(fit: Fit) -> Str {
