@@ -60,6 +60,10 @@ pub fn read_selector(typed: Str, style: Style, others: Map<Style, Text>) -> Text
   selector
 }
 
+// What the page writes its CSS in. A size in rem is only right on a site whose root is 16 px.
+pub type Unit = rem | px
+Unit is Json
+
 // There's always body text, since headings are compared with it.
 pub data Audit {
   curves: Map<Style, Curve>,
@@ -69,6 +73,7 @@ pub data Audit {
   // Her limit on zoom, while the steps that are on would suggest another.
   hidden_limit: Zoom? = none,
   selectors: Selectors = Map(),
+  unit: Unit = :rem,
 } where curves.has(:body)
 
 Audit is Json

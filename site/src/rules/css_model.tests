@@ -44,7 +44,8 @@ fn between(text: Str, before: Str, after: Str) -> Text? {
 }
 
 fn pixels(length: Str) -> F64 {
-  16.0 * number(length.strip_suffix("rem") else panic("{length} isn't in rem"))
+  if length.strip_suffix("px") is some(count) { return number(count) }
+  16.0 * number(length.strip_suffix("rem") else panic("{length} isn't in px or rem"))
 }
 
 fn number(text: Str) -> F64 { text.to_float() else panic("{text} isn't a number") }

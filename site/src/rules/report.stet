@@ -46,5 +46,5 @@ fn paragraphs(subject: Audit, style: Style, corrected: Audit) -> List<Text> {
 }
 
 fn code_block(subject: Audit, style: Style) -> Text {
-  "```css\n{stylesheet.write(subject.selector(style), subject.curve(style))}\n```"
+  "```css\n{stylesheet.write(subject.selector(style), subject.curve(style), subject.unit)}\n```"
 }

@@ -1,5 +1,6 @@
 // Writes a curve as CSS. The browser does the division, so nothing is rounded on the way, and the
 // stylesheet has just the sizes that were checked.
+import ./audit { Unit }
 import ./curve { Curve, ExactSize, FontSize, Handle, Pixels, Zoom }
 import ./ranges { Width, max_width }
 import ./wording { plain }
@@ -15,12 +16,12 @@ type Value = fixed(FontSize) | fluid(start: FontSize, from: Width, rise: Length,
 data Query { min_width: Width, value: Value }
 data Sheet { base: FontSize, queries: List<Query> }
 
-pub fn write(selector: Str, shape: Curve) -> Text {
+pub fn write(selector: Str, shape: Curve, unit: Unit) -> Text {
   claim any meant: Sheet {
-    result.bytes == spelled(selector, meant) and has_sizes_of(meant, shape)
+    result.bytes == spelled(selector, meant, unit) and has_sizes_of(meant, shape)
   }
 
-  write_sheet(selector, sheet_of(shape))
+  write_sheet(selector, sheet_of(shape), unit)
 }
 
 // In every window and at every zoom, a browser gets the size that the check uses.
@@ -54,26 +55,24 @@ spec fn computes_to(value: Value, window: Width, zoom: Zoom, size: ExactSize) ->
 }
 
 // This shares the code's way of writing a number, so a test reads back every one that can occur.
-spec fn spelled(selector: Str, sheet: Sheet) -> [u8] {
-  "{selector} \{ font-size: {rem(sheet.base)}; }".bytes
-    + sheet.queries.flat_map(query => spelled_query(selector, query))
+spec fn spelled(selector: Str, sheet: Sheet, unit: Unit) -> [u8] {
+  "{selector} \{ font-size: {length_in(unit, sheet.base)}; }".bytes
+    + sheet.queries.flat_map(query => spelled_query(selector, query, unit))
 }
 
-spec fn spelled_query(selector: Str, query: Query) -> [u8] {
+spec fn spelled_query(selector: Str, query: Query, unit: Unit) -> [u8] {
   opaque
 
-  "\n@media (min-width: {width_in_rem(query.min_width)}) \{\n  {selector} \{ font-size: ".bytes
-    + spelled_value(query.value)
+  "\n@media (min-width: {width_in(unit, query.min_width)}) \{\n  {selector} \{ font-size: ".bytes
+    + spelled_value(query.value, unit)
     + "; }\n}".bytes
 }
 
-spec fn spelled_value(value: Value) -> [u8] {
+spec fn spelled_value(value: Value, unit: Unit) -> [u8] {
   match value {
-    :fixed(size) => rem(size).bytes
-    :fluid(start, from, rise, run) if rise > 0 =>
-      "calc({rem(start)} + (100vw - {width_in_rem(from)}) * {plain(rise.abs())} / {run})".bytes
-    :fluid(start, from, rise, run) =>
-      "calc({rem(start)} - (100vw - {width_in_rem(from)}) * {plain(rise.abs())} / {run})".bytes
+    :fixed(size) => length_in(unit, size).bytes
+    :fluid(start, from, rise, run) if rise > 0 => "calc({length_in(unit, start)} + (100vw - {width_in(unit, from)}) * {plain(rise.abs())} / {run})".bytes
+    :fluid(start, from, rise, run) => "calc({length_in(unit, start)} - (100vw - {width_in(unit, from)}) * {plain(rise.abs())} / {run})".bytes
   }
 }
 
@@ -120,37 +119,40 @@ fn value_from(handle: Handle, next: Handle?) -> Value {
   :fluid(handle.size, handle.width, rise, end.width - handle.width)
 }
 
-fn write_sheet(selector: Str, sheet: Sheet) -> Text {
-  claim result.bytes == spelled(selector, sheet)
+fn write_sheet(selector: Str, sheet: Sheet, unit: Unit) -> Text {
+  claim result.bytes == spelled(selector, sheet, unit)
 
   var queries = ""
-  for query in sheet.queries { queries.add(write_query(selector, query)) }
+  for query in sheet.queries { queries.add(write_query(selector, query, unit)) }
 
-  "{selector} \{ font-size: {rem(sheet.base)}; }{queries}"
+  "{selector} \{ font-size: {length_in(unit, sheet.base)}; }{queries}"
 }
 
-fn write_query(selector: Str, query: Query) -> Text {
-  claim result.bytes == spelled_query(selector, query)
+fn write_query(selector: Str, query: Query, unit: Unit) -> Text {
+  claim result.bytes == spelled_query(selector, query, unit)
 
-  rule = "{selector} \{ font-size: {write_value(query.value)}; }"
-  "\n@media (min-width: {width_in_rem(query.min_width)}) \{\n  {rule}\n}"
+  rule = "{selector} \{ font-size: {write_value(query.value, unit)}; }"
+  "\n@media (min-width: {width_in(unit, query.min_width)}) \{\n  {rule}\n}"
 }
 
-fn write_value(value: Value) -> Text {
-  claim result.bytes == spelled_value(value)
+fn write_value(value: Value, unit: Unit) -> Text {
+  claim result.bytes == spelled_value(value, unit)
 
   match value {
-    :fixed(size) => rem(size)
+    :fixed(size) => length_in(unit, size)
     :fluid(start, from, rise, run) => {
       sign = if rise > 0 { "+" } else { "-" }
-      "calc({rem(start)} {sign} (100vw - {width_in_rem(from)}) * {plain(rise.abs())} / {run})"
+      "calc({length_in(unit, start)} {sign} (100vw - {width_in(unit, from)}) * {plain(rise.abs())} / {run})"
     }
   }
 }
 
-fn width_in_rem(width: Width) -> Text { rem(Pixels.units(width * 100)) }
+fn width_in(unit: Unit, width: Width) -> Text { length_in(unit, Pixels.units(width * 100)) }
 
 // A hundredth of a pixel is exactly 625 millionths of a 16 px rem.
-fn rem(length: Length) -> Text {
-  Rems.units(length.units * 625).text().without_trailing_zeros() + "rem"
+fn length_in(unit: Unit, length: Length) -> Text {
+  match unit {
+    :rem => Rems.units(length.units * 625).text().without_trailing_zeros() + "rem"
+    :px => plain(length) + "px"
+  }
 }

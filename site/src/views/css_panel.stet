@@ -10,10 +10,16 @@ import ../state/workspace
 pub view CssPanel() {
   <header>
     <h2>"{workspace.style.label} in CSS"</h2>
-    <p class="hint">"These are exactly the sizes that were checked, where 1rem is 16 px."</p>
+    <p class="hint">
+      "These are exactly the sizes that were checked, "
+      match workspace.kept.unit {
+        :rem => "where 1rem is 16 px."
+        :px => "in px to suit the site's root."
+      }
+    </p>
   </header>
   <code_view.Code
-    text={stylesheet.write(workspace.kept.selector(workspace.style), workspace.kept_shape)}
+    text={stylesheet.write(workspace.kept.selector(workspace.style), workspace.kept_shape, workspace.kept.unit)}
     title="{workspace.style.name}.css"
     line_numbers={false}
     wrap={true}
