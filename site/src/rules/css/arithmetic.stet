@@ -18,9 +18,25 @@ pub const steps_per_token = 10
 
 // Reads a sum, which needn't be in a calc().
 pub fn read_sum(source: [Token], bases: Bases, line: Int, edit across: Sweep) -> Line {
+  read(source, bases, line, edit across, is_sum: true)
+}
+
+// Reads a value as a stylesheet has to write it. Only a function may have a sum, or go below 0.
+pub fn read_value(source: [Token], bases: Bases, line: Int, edit across: Sweep) -> Line {
+  first = source.first() else fail Obstacle { cause: :value, line }
+  if source.size == 1 and first.kind is :number and first.number == 0.0 { return Line {} }
+  if first.is_symbol("(") or first.number < 0.0 { fail Obstacle { cause: :value, line } }
+  read(source, bases, line, edit across, is_sum: false)
+}
+
+fn read(source: [Token], bases: Bases, line: Int, edit across: Sweep, is_sum: Bool) -> Line {
   across.spend(source.size * steps_per_token, line)
   var reader = Reader { source, bases, line }
-  amount = reader.sum(edit across) catch TooDeep(_) {
+  amount = (if is_sum {
+    reader.sum(edit across)
+  } else {
+    reader.operand(edit across)
+  }) catch TooDeep(_) {
     fail Obstacle { cause: :too_intricate, line }
   }
 

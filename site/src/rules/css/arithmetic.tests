@@ -58,3 +58,15 @@ test "brackets nest as deep as in Chromium, and deeper ones are refused" {
   expect lines("calc(".repeat(99) + "1px" + ")".repeat(99)) == [(1.0, 1.0, 0.0)]
   expect pieces("(".repeat(100_000)) fails Obstacle { cause: :too_intricate, .. }
 }
+
+fn value(css: Str) -> Line {
+  var across = Sweep()
+  read_value(tokens.split(css), Bases { em: none, rem: none }, 1, edit across)
+}
+
+expect value("0") == Line {} and value("calc(1px - 2px)") == Line { pixels: -1.0 }
+
+expect value(each("", "1", "-1px", "(1px)", "1px + 1px", "calc(1px) * 2")) fails Obstacle {
+  cause: :value,
+  ..,
+}
