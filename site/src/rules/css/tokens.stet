@@ -233,7 +233,7 @@ pub fn after(tokens: [Token], at: Size) -> Size {
 }
 
 pub fn inside(tokens: [Token], at: Size) -> [Token] {
-  tokens[at + 1..at + 1 + (tokens[at].inner else 0)]
+  tokens[at + 1..min(at + 1 + (tokens[at].inner else 0), tokens.size)]
 }
 
 // The first of these symbols that isn't in a bracket, or else the end.

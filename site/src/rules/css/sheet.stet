@@ -1,0 +1,222 @@
+// Finds the declarations in a stylesheet that bear on font sizes, and what each one is inside.
+import ./media { Query }
+import ./obstacles { Obstacle }
+import ./selectors
+import ./tokens { Token }
+
+// A style rule, and a media rule. Each may be nested in an earlier one of its kind. The ancestors
+// of every element are the root and body.
+pub data Rule { selectors: List<Text>, parent: Size?, line: Int, is_for_ancestor: Bool }
+pub data Condition { queries: List<Query>, parent: Size?, line: Int }
+
+pub data Context {
+  rule: Size? = none,
+  condition: Size? = none,
+  // What isn't read about the blocks around it.
+  doubt: Obstacle? = none,
+  is_layered: Bool = false,
+  // It can win over a later declaration, by being in a scope or by its parent's specificity.
+  may_outrank: Bool = false,
+  keyframes: Text? = none,
+  holds_declarations: Bool = false,
+}
+
+// Its name is the token at `start`, and its value is from `from` up to `to`.
+pub data Declaration {
+  context: Context,
+  line: Int,
+  start: Size,
+  from: Size,
+  to: Size,
+  is_important: Bool = false,
+}
+
+pub data Sheet {
+  css: Text,
+  tokens: List<Token>,
+  rules: List<Rule> = [],
+  conditions: List<Condition> = [],
+  // These set a font size, and those a custom property of that name. Both are in the sheet's order.
+  sizes: List<Declaration> = [],
+  variables: Map<Text, List<Declaration>> = Map(),
+  import_line: Int? = none,
+}
+
+pub fn parse(text: Str) -> Sheet {
+  css = text.trim_prefix("\u{feff}")
+  all = tokens.split(css)
+  var found = Sheet { css, tokens: [] }
+
+  // Each open block's end and context. A recursion would overflow on a sheet of opening braces.
+  var open: List<(Size, Context)> = [(all.size, Context {})], at: Size = 0
+  while open.last() is some((end, context)) {
+    if at >= end {
+      at = end + 1
+      _ = open.pop()
+      continue
+    }
+
+    first = all[at]
+    is_hiding = open.size == 1 and (first.is_symbol("<!--") or first.is_symbol("-->"))
+    if first.kind is :space or is_hiding {
+      at += 1
+      continue
+    }
+
+    stop = tokens.find(all[..end], at, stops_of(first, context))
+    if stop == end or all[stop].is_symbol(";") {
+      found.add_statement(all[..stop], at, context)
+      at = min(stop + 1, end)
+    } else if found.enter(css, all[at..stop], context) is some(inner) {
+      open.push((stop + 1 + tokens.inside(all, stop).size, inner))
+      at = stop + 1
+    } else {
+      at = tokens.after(all, stop)
+    }
+  }
+
+  found.tokens = all
+  found.drop_harmless_animations()
+  found
+}
+
+// Among rules, a stray semicolon spoils the next selector. A custom property's value may have
+// braces.
+fn stops_of(first: Token, context: Context) -> Str {
+  if not context.holds_declarations {
+    return if first.kind is :at_word { "\{;" } else { "\{" }
+  }
+
+  if first.kind is :word and first.text.starts_with("--") { ";" } else { "\{;" }
+}
+
+// The context inside a block, or none if no screen gets what's in it.
+fn Sheet.enter(edit self, css: Str, prelude: [Token], outer: Context) -> Context? {
+  first = try prelude.first()
+  var inner = outer
+  if outer.rule is not none {
+    inner.add_doubt(Obstacle { cause: :nesting, line: first.line })
+  }
+
+  if first.kind is not :at_word { return @enter_rule(css, prelude, inner) }
+
+  name = first.text.lower_ascii()
+  if name == "media" {
+    queries = media.read(prelude[1..])
+    if queries.is_empty() { return none }
+    @conditions.push(Condition { queries, parent: outer.condition, line: first.line })
+    return Context { ..inner, condition: @conditions.size - 1 }
+  }
+
+  subject = tokens.trimmed(prelude[1..]).first()?.text else ""
+  inner.doubt = Obstacle { cause: :at_rule, line: first.line, name }
+  inner.holds_declarations = true
+  if name == "layer" { inner.is_layered = true }
+  if name == "scope" { inner.may_outrank = true }
+  if name.ends_with("keyframes") { inner.keyframes = subject }
+  if name != "property" { return inner }
+
+  // A property that's registered has its own first value, and its own way to inherit.
+  registration = Declaration { context: inner, line: first.line, start: 0, from: 0, to: 0 }
+  @variables.get_or_insert(subject, []).push(registration)
+  none
+}
+
+fn Sheet.enter_rule(edit self, css: Str, prelude: [Token], take context: Context) -> Context {
+  line = prelude[0].line
+  listed = tokens.between_commas(prelude)
+  spelled = listed.filter_map(one => selectors.spelled(css, one, context.rule is not none))
+
+  // A browser may drop the whole rule for one of them.
+  if spelled.size < listed.size { context.add_doubt(Obstacle { cause: :selector_list, line }) }
+  if context.rule is some(parent)
+      and (@rules[parent].selectors.size > 1 or @rules[parent].is_for_ancestor) {
+    context.may_outrank = true
+  }
+
+  own: List<Text> = if context.keyframes is none { spelled } else { [] }
+  is_for_ancestor = own.any(selector => selector == "body" or selectors.is_root(selector))
+  @rules.push(Rule { selectors: own, parent: context.rule, line, is_for_ancestor })
+  Context { ..context, rule: @rules.size - 1, holds_declarations: true }
+}
+
+fn Context.add_doubt(edit self, doubt: Obstacle) {
+  if @doubt is none { @doubt = doubt }
+}
+
+// The statement runs from `start` to the end of `source`.
+fn Sheet.add_statement(edit self, source: [Token], start: Size, take context: Context) {
+  name = source.get(start) else return
+  if name.kind is :at_word and name.text.lower_ascii() == "import" and @import_line is none {
+    @import_line = name.line
+  }
+
+  colon = past_spaces(source, start + 1)
+  if not context.holds_declarations or name.kind is not :word { return }
+  if not (source.get(colon) is some(token) and token.is_symbol(":")) { return }
+
+  from = past_spaces(source, colon + 1)
+  bang = tokens.find(source, from, "!")
+  is_important = bang < source.size
+    and tokens.trimmed(source[bang + 1..]) is [word]
+    and word.is_word("important")
+  to = from + tokens.trimmed(source[from..if is_important { bang } else { source.size }]).size
+  var declaration = Declaration { context, line: name.line, start, from, to, is_important }
+  if name.text.starts_with("--") {
+    return @variables.get_or_insert(name.text, []).push(declaration)
+  }
+
+  property = name.text.lower_ascii()
+  match property.trim_prefix("-webkit-") {
+    "animation" | "animation-name" => declaration.context.doubt = Obstacle {
+      cause: :animation,
+      line: name.line,
+    }
+    _ if property is "font" | "all" => declaration.context.doubt = Obstacle {
+      cause: :shorthand,
+      line: name.line,
+      name: property,
+    }
+    _ if property == "font-size" => {}
+    else => return
+  }
+
+  @sizes.push(declaration)
+}
+
+fn past_spaces(source: [Token], from: Size) -> Size {
+  from + (source[from..].find_where(token => token.kind is not :space) else source.size - from)
+}
+
+pub fn Declaration.is_animation(self) -> Bool { @context.doubt?.cause == :animation }
+
+// An animation only matters if its keyframes set a size, and they can come anywhere in the sheet.
+fn Sheet.drop_harmless_animations(edit self) {
+  resizing = Set.of(@sizes.filter_map(declaration => declaration.context.keyframes))
+  @sizes = @sizes.filter(declaration => {
+    not declaration.is_animation() or @value(declaration)
+      .any(token => { token.kind is :word | :string and resizing.has(token.text) })
+  })
+}
+
+pub fn Sheet.value(self, declaration: Declaration) -> [Token] {
+  @tokens[declaration.from..declaration.to]
+}
+
+// A declaration as it's written, but for any !important.
+pub fn Sheet.written(self, declaration: Declaration) -> Str {
+  @css[@tokens[declaration.start].start..@tokens[declaration.to - 1].end]
+}
+
+// The selectors that set a size, which she can pick from.
+pub fn Sheet.sized_selectors(self) -> List<Text> {
+  var found = Set<Text>()
+  for index in Set.of(@sizes.filter_map(declaration => declaration.context.rule)) {
+    if @rules[index].parent is not none { continue }
+    for selector in @rules[index].selectors {
+      if not selectors.is_root(selector) and not selector.has('&') { found.add(selector) }
+    }
+  }
+
+  found.keys()
+}
