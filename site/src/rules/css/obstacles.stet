@@ -6,8 +6,10 @@ pub type Cause =
   | shorthand
   | animation
   | at_rule
+  | query
   | nesting
   | selector_list
+  | outside_variable
   | too_intricate
 
 // `name` says which unit it was, for example.

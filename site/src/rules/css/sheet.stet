@@ -190,6 +190,9 @@ fn past_spaces(source: [Token], from: Size) -> Size {
 
 pub fn Declaration.is_animation(self) -> Bool { @context.doubt?.cause == :animation }
 
+// An @property has no name and value of its own.
+pub fn Declaration.is_registration(self) -> Bool { @from == @start }
+
 // An animation only matters if its keyframes set a size, and they can come anywhere in the sheet.
 fn Sheet.drop_harmless_animations(edit self) {
   resizing = Set.of(@sizes.filter_map(declaration => declaration.context.keyframes))
