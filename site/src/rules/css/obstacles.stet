@@ -9,7 +9,10 @@ pub type Cause =
   | query
   | nesting
   | selector_list
+  | missing_variable
+  | circular_variable
   | outside_variable
+  | gap
   | too_intricate
 
 // `name` says which unit it was, for example.
