@@ -1,6 +1,7 @@
 // Everything that an auditor enters: the styles' curves, and what she requires of them.
 import json { Json }
 import ./browsers { Browser }
+import ./css/obstacles { Obstacle }
 import ./css/selectors
 import ./curve { Curve, FontSize, Handle, Zoom }
 import ./font_size { Fit, Imported }
@@ -74,7 +75,9 @@ pub data Audit {
   hidden_limit: Zoom? = none,
   selectors: Selectors = Map(),
   unit: Unit = :rem,
-} where curves.has(:body)
+  // The styles that a stylesheet sized in a way that couldn't be read.
+  not_checked: Map<Style, Obstacle> = Map(),
+} where curves.has(:body), every style, _ in not_checked { not curves.has(style) }
 
 Audit is Json
 
@@ -82,6 +85,10 @@ pub fn Audit.styles(self) -> List<Style> {
   claim every style: Style { result.has(style) == @curves.has(style) }
 
   Style.all.filter(style => @curves.has(style))
+}
+
+pub fn Audit.styles_not_checked(self) -> List<(Style, Obstacle)> {
+  Style.all.filter_map(style => (style, try @not_checked.get(style)))
 }
 
 pub fn Audit.curve(self, style: Style) -> read Curve {
@@ -214,7 +221,12 @@ pub fn Audit.with_style_toggled(self, style: Style) -> Audit {
     result.marks.get(each) == if each == style { none } else { @marks.get(each) }
   }
 
+  claim every each: Style {
+    result.not_checked.get(each) == if each == style { none } else { @not_checked.get(each) }
+  }
+
   var changed = self
+  _ = changed.not_checked.swap_remove(style)
   _ = changed.marks.swap_remove(style)
   if changed.curves.swap_remove(style) is none { changed.curves[style] = @first_curve(style) }
   changed

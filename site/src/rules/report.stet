@@ -15,6 +15,10 @@ pub fn write(subject: Audit) -> Text {
     "Allowed zooms: {if zooms.is_empty() { "none" } else { zooms }}.",
   ]
 
+  for (style, obstacle) in subject.styles_not_checked() {
+    opening.push(wording.why_not_checked(style, obstacle))
+  }
+
   // The corrections are made together, so that they still pass when all of them are taken.
   var corrected = copy subject
   corrections.correct_all(edit corrected)

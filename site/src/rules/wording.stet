@@ -2,6 +2,7 @@
 import ./audit { Audit, SelectorRefusal, Style }
 import ./cautions { Caution }
 import ./check { Findings }
+import ./css/obstacles { Obstacle }
 import ./curve { Curve, Pixels }
 import ./grips
 import ./ranges { Range }
@@ -63,6 +64,42 @@ pub fn out_of_order(found: [Caution], verb: Str) -> List<Text> {
     places = caution.widths.map(widths).join(", ")
     "{caution.heading.label} {verb} smaller than {caution.lesser.label} at {places}."
   })
+}
+
+// This follows "because".
+pub fn reason(obstacle: Obstacle) -> Text {
+  (name, place) = (obstacle.name, "on line {obstacle.line}")
+  aside = if name.is_empty() { "" } else { " (at “{name}”)" }
+  match obstacle.cause {
+    :unit => "the unit {name} {place} isn't read"
+    :value => "the value {place} can't be read{aside}"
+    :shorthand => "the {name} shorthand {place} could decide its size"
+    :animation => "the animation {place} could decide its size"
+    :at_rule => "the @{name} {place} could decide its size"
+    :query => "the media query {place} can't be read{aside}"
+    :nesting => "the nested CSS {place} could decide its size"
+    :selector_list => "a browser may drop the rule {place}, for another of its selectors"
+    :missing_variable => "the variable {name} {place} is missing"
+    :circular_variable => "the variable {name} {place} is circular"
+    :outside_variable => "the variable {name} is set outside the root {place}"
+    :gap => "it has no size {name}, though it has a rule {place}"
+    :too_many_handles => "it needs over {curve.max_handles} handles, with the size {place}"
+    :too_intricate => "the CSS {place} is nested too deeply, or takes too long to work out"
+  }
+}
+
+// A sentence for each style that's not checked.
+pub fn not_checked(subject: Audit) -> List<Text> {
+  subject.styles_not_checked().map(((style, _)) => "{style.label} is not checked.")
+}
+
+pub fn why_not_checked(style: Style, obstacle: Obstacle) -> Text {
+  "{style.label} is not checked, because {reason(obstacle)}."
+}
+
+// A style that's not checked may well fail.
+pub fn every_style(subject: Audit) -> Str {
+  if subject.not_checked.is_empty() { "Every style" } else { "Every checked style" }
 }
 
 pub fn selector_refusal(refusal: SelectorRefusal) -> Text {

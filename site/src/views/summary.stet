@@ -48,6 +48,8 @@ pub view Summary() {
   live rows = failures.list_all(workspace.kept).map(row_of)
   live table = data_table.table(@rows, row => row.id, @columns, is_paged: false)
   live caveats = wording.approximations(workspace.kept, workspace.kept.styles())
+    + workspace.kept.styles_not_checked().map(((style, why)) => wording.why_not_checked(style, why))
+  live all_clear = "There are none. {wording.every_style(workspace.kept)} passes at every checked width."
 
   <header>
     <h2>"Failures in all styles"</h2>
@@ -64,7 +66,7 @@ pub view Summary() {
     table={@table}
     id="failures"
     label="Failures"
-    empty={followed_by("There are none. Every style passes at every checked width.", @caveats)}
+    empty={followed_by(@all_clear, @caveats)}
     style.max-height="40rem"
   >
     view cell(row, field) {
@@ -89,16 +91,18 @@ fn correct_all() {
   corrections.correct_all(edit corrected)
   reordered = wording.out_of_order(cautions.list(workspace.kept, corrected), "becomes")
   workspace.set_audit(corrected)
+  not_checked = wording.not_checked(corrected)
   if corrected.styles().all(style => check.passes(corrected, style)) {
     caveats = wording.approximations(corrected, corrected.styles())
-    outcome = followed_by("Every style passes now.", caveats + reordered)
+    outcome = followed_by("{wording.every_style(corrected)} passes now.", caveats + not_checked + reordered)
     message = "{outcome} Undo puts the handles back."
-    if reordered.is_empty() {
+    if reordered.is_empty() and not_checked.is_empty() {
       toasts.show(message, kind: :success)
     } else {
       toasts.show(message, kind: :warning, duration: 30s)
     }
   } else {
-    toasts.show("No allowed zoom is as high as the required enlargement.", kind: :warning)
+    refusal = "No allowed zoom is as high as the required enlargement."
+    toasts.show(followed_by(refusal, not_checked), kind: :warning)
   }
 }
