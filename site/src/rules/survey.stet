@@ -1,0 +1,93 @@
+// What a site's stylesheet gives each style, and the audit that comes of accepting it.
+import ./audit { Audit, Mark, Selectors, Style, Unit, selector_in }
+import ./css/obstacles { Obstacle }
+import ./css/sheet { Declaration, Sheet }
+import ./css/sizing
+import ./curve { Curve }
+import ./font_size { Imported }
+import ./tracing
+
+pub const max_characters = 500_000
+
+// A declaration that decides a style's size.
+pub data Decider { line: Int, text: Text }
+
+// Body is read even with no deciders, since it inherits.
+pub type Outcome = traced(Imported, deciders: List<Decider>) | no_rule | not_checked(Obstacle)
+
+pub data Survey { selectors: Selectors, outcomes: Map<Style, Outcome>, unit: Unit }
+
+pub type Refusal = too_long | body_not_checked | no_sizes
+
+// It's none if the sheet is too long.
+pub fn parse(css: Str) -> Sheet? {
+  if css.char_count() > max_characters { none } else { sheet.parse(css) }
+}
+
+pub fn of(source: Sheet, selectors: Selectors) -> Survey {
+  outcomes =
+    Map.of(Style.all, style => (style, outcome_of(source, style, selector_in(selectors, style))))
+  Survey { selectors, outcomes, unit: unit_for(source) }
+}
+
+fn outcome_of(source: Sheet, style: Style, selector: Str) -> Outcome {
+  found = sizing.of(source, selector, inherits: style == :body) catch Obstacle(obstacle) {
+    return :not_checked(obstacle.tidied())
+  }
+
+  sizes = found else return :no_rule
+  imported = tracing.curve_of(sizes.pieces) else {
+    last = sizes.deciders.last() else panic("with no deciders, a size is level")
+    return :not_checked(Obstacle { cause: :too_many_handles, line: last.line })
+  }
+
+  :traced(imported, sizes.deciders.map(declaration => decider(source, declaration)))
+}
+
+fn decider(source: Sheet, declaration: Declaration) -> Decider {
+  written = source.written(declaration)
+  start = written.first_chars(120)
+  Decider {
+    line: declaration.line,
+    text: if start.size < written.size { "{start}…" } else { start },
+  }
+}
+
+fn unit_for(source: Sheet) -> Unit {
+  root = sizing.of_root(source) catch Obstacle(_) { return :px }
+  is_always_16 = root.pieces.all(piece => {
+    [piece.from, piece.until].all(width => (piece.line.size_at(width) - 16.0).abs() < 1e-9)
+  })
+
+  if is_always_16 { :rem } else { :px }
+}
+
+pub fn Survey.outcome(self, style: Style) -> Outcome { @outcomes.get(style) else :no_rule }
+
+// Why she can't accept it. Body has a decider wherever the root has one, or else one of its own.
+pub fn Survey.refusal(self) -> Refusal? {
+  if @outcome(:body) is not :traced(_, _) { return :body_not_checked }
+  if Style.all.all(style => @outcome(style) is :no_rule | :traced(_, [])) {
+    :no_sizes
+  } else {
+    none
+  }
+}
+
+pub fn Survey.accepted(self, kept: Audit) -> Audit {
+  require @outcome(:body) is :traced(_, _)
+
+  var curves = Map<Style, Curve>(), marks = Map<Style, Mark>(), not_checked = Map<Style, Obstacle>()
+  for style in Style.all {
+    match @outcome(style) {
+      :traced(imported, _) => {
+        curves[style] = imported.shape
+        if Mark.of(imported.fit) is some(mark) { marks[style] = mark }
+      }
+      :not_checked(obstacle) => not_checked[style] = obstacle
+      :no_rule => {}
+    }
+  }
+
+  Audit { ..kept, curves, marks, not_checked, selectors: @selectors, unit: @unit }
+}

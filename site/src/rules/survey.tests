@@ -1,0 +1,181 @@
+import ./check
+import ./curve { Handle }
+import ./examples { Example }
+import ./ranges { Range, max_width }
+import ./report
+import ./samples { at, curve_of, jump, random_curve, through }
+import ./sheets
+import ./stylesheet
+import ./wording
+
+fn surveyed(css: Str, selectors: Selectors = Map()) -> Survey {
+  of(parse(css) else panic("it's too long"), selectors)
+}
+
+fn accept(css: Str, selectors: Selectors = Map()) -> Audit {
+  found = surveyed(css, selectors: selectors)
+  expect found.refusal() is none
+  found.accepted(Example.magazine.audit())
+}
+
+fn lines_of(css: Str, style: Style) -> List<Int> {
+  :traced(_, deciders) = surveyed(css).outcome(style) else panic("it wasn't read")
+  deciders.map(decider => decider.line)
+}
+
+fn zoom_fails(subject: Audit, style: Style) -> List<Range> {
+  check.findings(subject, style).zoom_fails
+}
+
+test "a framework's sheet has a rounded heading and body text, and nothing else" {
+  subject = accept(sheets.framework)
+  expect lines_of(sheets.framework, :h1) == [4, 5] and lines_of(sheets.framework, :body) == [2, 3]
+  expect subject.styles() == [:h1, :body] and subject.not_checked.is_empty()
+  expect subject.curve(:h1).handles == [at(1, 22.02), at(1200, 40)] and check.passes(subject, :h1)
+  expect subject.curve(:body).handles == [at(320, 16)]
+  expect subject.marks.keys() == [:h1] and subject.marks.get(:h1) == :rounded
+  expect subject.unit is :rem
+}
+
+test "under a small root the CSS is in px, and its correction passes at the end of the sheet" {
+  selectors = Map.of([(Style.h1, Text(".title"))], pair => pair)
+  subject = accept(sheets.small_root, selectors: selectors)
+  expect subject.styles().map(style => subject.curve(style).handles)
+    == [[jump(768, 24, 72)], [at(320, 16)], [at(320, 14)]]
+  expect subject.marks.is_empty() and zoom_fails(subject, :h1) == [Range { from: 768, to: 1535 }]
+
+  written = report.write(subject)
+  expect written.contains(`.title { font-size: 24px; }`) and not written.contains("rem")
+  correction = written.split_text("```css\n")[2].cut_text("```").0
+  mended = accept("{sheets.small_root}\n{correction}", selectors: selectors)
+  expect mended.styles().size == 3 and mended.styles().all(style => check.passes(mended, style))
+}
+
+test "a fluid root and a variable that a query changes are followed, in a sheet of any length" {
+  subject = accept(if each(true, false) { sheets.fluid_root } else { sheets.of_length(500_000) })
+  expect subject.styles() == [:h1, :h3, :body] and subject.marks.is_empty()
+  expect subject.curve(:body).handles == [at(400, 16), at(1200, 24)]
+  expect subject.curve(:h3).handles == [at(400, 20), at(1200, 30)]
+  expect subject.curve(:h1).handles == [at(400, 36), at(1200, 54), jump(1600, 54, 96)]
+  expect zoom_fails(subject, :h1) == [Range { from: 1600, to: 2533 }]
+  expect check.passes(subject, :h3) and check.passes(subject, :body) and subject.unit is :px
+}
+
+test "a breakpoint that's just past a whole width makes a jump at the next, with a mark" {
+  (query, mark) = each(
+    ("(max-width:767px)", some(Mark(:rounded))),
+    ("(max-width:767.98px)", some(Mark(:rounded))),
+    ("(width < 767.1px)", some(Mark(:rounded))),
+    ("(width < 768px)", none),
+  )
+
+  subject = accept(sheets.with_max_width.replace("(max-width:767px)", query))
+  expect subject.curve(:h1).handles == [jump(768, 30, 40)] and subject.marks.get(:h1) == mark
+}
+
+test "a size that no whole width has leaves a mark and no handle" {
+  subject = accept(`h1{font-size:9px}@media (width<=767px),(width>=768px){h1{font-size:30px}}`)
+  expect subject.curve(:h1).handles == [at(320, 30)] and subject.marks.get(:h1) == :rounded
+}
+
+test "a breakpoint that changes nothing leaves neither" {
+  size = `h1{font-size:clamp(10px,10px + (100vw - 100px) / 3,110px)}`
+  subject = accept("{size}@media (width>200px)\{{size}}")
+  expect subject.curve(:h1).handles == [at(100, 10), at(400, 110)] and subject.marks.is_empty()
+}
+
+test "a style follows the site's body text, and not the curve that was cut off" {
+  subject = accept(`body{font-size:2px}h1{font-size:10em}`)
+  expect subject.curve(:h1).handles == [at(320, 20)]
+  expect subject.marks.keys() == [:body] and subject.marks.get(:body) == :cut_off
+}
+
+test "each style that can't be read says why" {
+  subject = accept(sheets.partly_readable)
+  expect subject.styles().map(style => subject.curve(style).handles)
+    == [[at(320, 48)], [at(320, 16)]]
+  expect subject.styles_not_checked().map(((_, obstacle)) => wording.reason(obstacle)) == [
+    "the @container on line 5 could decide its size",
+    "the font shorthand on line 6 could decide its size",
+    "it has no size below 600 px, though it has a rule on line 7",
+    "the variable --a on line 8 is circular",
+  ]
+}
+
+test "a sheet is refused if it's too long, if Body isn't read, or if it sizes nothing" {
+  expect parse(sheets.of_length(500_001)) is none
+  expect surveyed(`body { font-size: 2vmin } h1 { font-size: 2rem }`).refusal() == :body_not_checked
+  expect surveyed(each("", `p { color: red }`, `p { font-size: 9px } :root { --a: 1px }`)).refusal()
+    == :no_sizes
+}
+
+expect surveyed(each(`html{font-size:16px}`, `h1{font-size:1vh}`)).refusal() is none
+
+test "the CSS is in px unless the root is known to be 16 px at every width" {
+  for (root, unit) in [
+    (`html{font-size:100%}`, Unit.rem),
+    (`html{font-size:9px}:root{font-size:calc(.1rem * 10)}`, :rem),
+    (`@media (width:3840px){html{font-size:17px}}`, :px),
+    (`html{font-size:12pt}`, :px),
+  ] {
+    expect accept(root + `body{font-size:16px}`).unit == unit
+  }
+}
+
+test "sixteen steps are read, and seventeen are not checked" {
+  subject = accept(sheets.with_steps(16))
+  expect subject.curve(:h1).handles.count(handle => handle.jump_from is not none) == 16
+  expect check.passes(subject, :h1) and subject.marks.is_empty()
+  expect accept(sheets.with_steps(17)).not_checked.get(:h1)?.cause == :too_many_handles
+}
+
+fn expect_same_sizes(found: Curve, written: Curve) {
+  for zoom in [100, 133] {
+    for window in 2..=max_width {
+      (one, other) = (found.seen_size(window, zoom), written.seen_size(window, zoom))
+      expect not one.is_below(other) and not other.is_below(one)
+    }
+  }
+
+  expect found.seen_size(1).pixels() == written.seen_size(1).pixels()
+}
+
+test "an example's CSS reads back with its sizes and its failing ranges" (example: Example) {
+  before = example.audit()
+  blocks =
+    before.styles().map(style => stylesheet.write(style.first_selector, before.curve(style), :rem))
+  after = surveyed(blocks.join("\n")).accepted(before)
+  expect after.styles() == before.styles() and after.marks.is_empty()
+  for style in before.styles() {
+    expect_same_sizes(after.curve(style), before.curve(style))
+    expect check.findings(after, style) == check.findings(before, style)
+  }
+}
+
+test "any curve's CSS reads back with the same sizes, and no mark" (
+  first: Handle,
+  others: List<Handle>,
+  seed: u64,
+  unit: Unit,
+) {
+  set_time_limit(120s)
+  for shape in [curve_of(first, others), random_curve(seed)] {
+    subject = accept(stylesheet.write("h2", shape, unit))
+    expect subject.marks.is_empty()
+    expect_same_sizes(subject.curve(:h2), shape)
+  }
+}
+
+test "so do the steepest lines, the slightest bend, and jumps at both ends" {
+  curves: List<List<Handle>> = [
+    [jump(1, 240, 4), at(2, 240), at(3838, 4), at(3839, 240), jump(3840, 4, 240)],
+    [at(1, 4), at(3839, 42.38), at(3840, 42.4)],
+    [at(1, 239.98), at(1920, 239.99), at(3840, 240)],
+  ]
+
+  for handles in curves {
+    subject = accept(stylesheet.write("h2", through(handles), each(:rem, :px)))
+    expect subject.marks.is_empty()
+    expect_same_sizes(subject.curve(:h2), through(handles))
+  }
+}
