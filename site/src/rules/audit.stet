@@ -8,12 +8,12 @@ import ./font_size { Fit, Imported }
 import ./ranges { Range }
 
 pub table Style | label: Str  | first_selector: Str | is_heading: Bool | first_size: FontSize {
-  h1            | "Heading 1" | "h1"          | true             | 40
-  h2            | "Heading 2" | "h2"          | true             | 32
-  h3            | "Heading 3" | "h3"          | true             | 24
-  h4            | "Heading 4" | "h4"          | true             | 20
-  body          | "Body"      | "body"        | false            | 16
-  caption       | "Caption"   | "figcaption"  | false            | 14
+  h1            | "Heading 1" | "h1"                | true             | 40
+  h2            | "Heading 2" | "h2"                | true             | 32
+  h3            | "Heading 3" | "h3"                | true             | 24
+  h4            | "Heading 4" | "h4"                | true             | 20
+  body          | "Body"      | "body"              | false            | 16
+  caption       | "Caption"   | "figcaption"        | false            | 14
 }
 
 Style is Json
@@ -38,24 +38,22 @@ pub type Selectors = Map<Style, Text>
     }
   }
 
-pub fn selector_in(changed: Map<Style, Text>, style: Style) -> Text {
+fn selector_in(changed: Map<Style, Text>, style: Style) -> Text {
   changed.get(style) else style.first_selector
 }
 
 pub type SelectorRefusal = malformed | root | taken(Style)
 
 // Reads what she typed for a style, given what the others have.
-pub fn read_selector(typed: Str, style: Style, others: Map<Style, Text>) -> Text {
+pub fn read_selector(typed: Str, others: Map<Style, Text>) -> Text {
   claim if succeeds {
-    every other: Style { other == style or selector_in(others, other) != result }
+    every _, taken in others { taken != result }
   }
 
   selector = selectors.read(typed) else fail SelectorRefusal.malformed
   if selectors.is_root(selector) { fail SelectorRefusal.root }
-  for other in Style.all {
-    if other != style and selector_in(others, other) == selector {
-      fail SelectorRefusal.taken(other)
-    }
+  for other, taken in others {
+    if taken == selector { fail SelectorRefusal.taken(other) }
   }
 
   selector
@@ -99,11 +97,21 @@ pub fn Audit.curve(self, style: Style) -> read Curve {
 
 pub fn Audit.selector(self, style: Style) -> Text { selector_in(@selectors, style) }
 
+pub fn Audit.all_selectors(self) -> Map<Style, Text> {
+  Map.of(Style.all, style => (style, @selector(style)))
+}
+
+pub fn Audit.with_selectors(self, take chosen: Map<Style, Text>) -> Audit {
+  chosen.retain((style, selector) => selector != style.first_selector)
+  Audit { ..self, selectors: chosen }
+}
+
 pub fn Audit.with_selector(self, style: Style, typed: Str) -> Audit {
-  selector = read_selector(typed, style, @selectors)
-  var changed: Map<Style, Text> = copy @selectors
-  if selector == style.first_selector { _ = changed.swap_remove(style) } else { changed[style] = selector }
-  Audit { ..self, selectors: changed }
+  var chosen = @all_selectors()
+  _ = chosen.swap_remove(style)
+  selector = read_selector(typed, chosen)
+  chosen[style] = selector
+  @with_selectors(chosen)
 }
 
 pub fn Audit.with_curve(self, style: Style, shape: Curve) -> Audit {

@@ -1,5 +1,5 @@
 // What a site's stylesheet gives each style, and the audit that comes of accepting it.
-import ./audit { Audit, Mark, Selectors, Style, Unit, selector_in }
+import ./audit { Audit, Mark, SelectorRefusal, Style, Unit, read_selector }
 import ./css/obstacles { Obstacle }
 import ./css/sheet { Declaration, Sheet }
 import ./css/sizing
@@ -13,20 +13,34 @@ pub const max_characters = 500_000
 pub data Decider { line: Int, text: Text }
 
 // Body is read even with no deciders, since it inherits.
-pub type Outcome = traced(Imported, deciders: List<Decider>) | no_rule | not_checked(Obstacle)
+pub type Outcome =
+  | traced(Imported, deciders: List<Decider>)
+  | no_rule
+  | not_checked(Obstacle)
+  | refused(SelectorRefusal)
 
-pub data Survey { selectors: Selectors, outcomes: Map<Style, Outcome>, unit: Unit }
+pub data Survey { selectors: Map<Style, Text>, outcomes: Map<Style, Outcome>, unit: Unit }
 
-pub type Refusal = too_long | body_not_checked | no_sizes
+pub type Refusal = selector | body_not_checked | no_sizes
 
 // It's none if the sheet is too long.
 pub fn parse(css: Str) -> Sheet? {
   if css.char_count() > max_characters { none } else { sheet.parse(css) }
 }
 
-pub fn of(source: Sheet, selectors: Selectors) -> Survey {
-  outcomes =
-    Map.of(Style.all, style => (style, outcome_of(source, style, selector_in(selectors, style))))
+// `typed` has each style's selector. If two are the same, the later one is refused.
+pub fn of(source: Sheet, typed: Map<Style, Text>) -> Survey {
+  var selectors = Map<Style, Text>(), outcomes = Map<Style, Outcome>()
+  for style, text in typed {
+    selector = read_selector(text, selectors) catch refusal {
+      outcomes[style] = :refused(refusal)
+      continue
+    }
+
+    outcomes[style] = outcome_of(source, style, selector)
+    selectors[style] = selector
+  }
+
   Survey { selectors, outcomes, unit: unit_for(source) }
 }
 
@@ -66,6 +80,7 @@ pub fn Survey.outcome(self, style: Style) -> Outcome { @outcomes.get(style) else
 
 // Why she can't accept it. Body has a decider wherever the root has one, or else one of its own.
 pub fn Survey.refusal(self) -> Refusal? {
+  if Style.all.any(style => @outcome(style) is :refused(_)) { return :selector }
   if @outcome(:body) is not :traced(_, _) { return :body_not_checked }
   if Style.all.all(style => @outcome(style) is :no_rule | :traced(_, [])) {
     :no_sizes
@@ -75,7 +90,7 @@ pub fn Survey.refusal(self) -> Refusal? {
 }
 
 pub fn Survey.accepted(self, kept: Audit) -> Audit {
-  require @outcome(:body) is :traced(_, _)
+  require @refusal() is none
 
   var curves = Map<Style, Curve>(), marks = Map<Style, Mark>(), not_checked = Map<Style, Obstacle>()
   for style in Style.all {
@@ -85,9 +100,9 @@ pub fn Survey.accepted(self, kept: Audit) -> Audit {
         if Mark.of(imported.fit) is some(mark) { marks[style] = mark }
       }
       :not_checked(obstacle) => not_checked[style] = obstacle
-      :no_rule => {}
+      :no_rule | :refused(_) => {}
     }
   }
 
-  Audit { ..kept, curves, marks, not_checked, selectors: @selectors, unit: @unit }
+  Audit { ..kept.with_selectors(@selectors), curves, marks, not_checked, unit: @unit }
 }

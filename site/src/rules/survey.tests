@@ -8,12 +8,14 @@ import ./sheets
 import ./stylesheet
 import ./wording
 
-fn surveyed(css: Str, selectors: Selectors = Map()) -> Survey {
-  of(parse(css) else panic("it's too long"), selectors)
+fn surveyed(css: Str, heading: Str = "h1") -> Survey {
+  var typed = Example.magazine.audit().all_selectors()
+  typed[:h1] = heading
+  of(parse(css) else panic("it's too long"), typed)
 }
 
-fn accept(css: Str, selectors: Selectors = Map()) -> Audit {
-  found = surveyed(css, selectors: selectors)
+fn accept(css: Str, heading: Str = "h1") -> Audit {
+  found = surveyed(css, heading: heading)
   expect found.refusal() is none
   found.accepted(Example.magazine.audit())
 }
@@ -38,8 +40,7 @@ test "a framework's sheet has a rounded heading and body text, and nothing else"
 }
 
 test "under a small root the CSS is in px, and its correction passes at the end of the sheet" {
-  selectors = Map.of([(Style.h1, Text(".title"))], pair => pair)
-  subject = accept(sheets.small_root, selectors: selectors)
+  subject = accept(sheets.small_root, heading: ".title")
   expect subject.styles().map(style => subject.curve(style).handles)
     == [[jump(768, 24, 72)], [at(320, 16)], [at(320, 14)]]
   expect subject.marks.is_empty() and zoom_fails(subject, :h1) == [Range { from: 768, to: 1535 }]
@@ -47,7 +48,7 @@ test "under a small root the CSS is in px, and its correction passes at the end 
   written = report.write(subject)
   expect written.contains(`.title { font-size: 24px; }`) and not written.contains("rem")
   correction = written.split_text("```css\n")[2].cut_text("```").0
-  mended = accept("{sheets.small_root}\n{correction}", selectors: selectors)
+  mended = accept("{sheets.small_root}\n{correction}", heading: ".title")
   expect mended.styles().size == 3 and mended.styles().all(style => check.passes(mended, style))
 }
 
@@ -110,6 +111,12 @@ test "a sheet is refused if it's too long, if Body isn't read, or if it sizes no
 }
 
 expect surveyed(each(`html{font-size:16px}`, `h1{font-size:1vh}`)).refusal() is none
+
+test "the later of two styles with one selector is refused, and the sheet with it" {
+  found = surveyed(`h2{font-size:9px}`, heading: " H2")
+  expect found.outcome(:h1) is :traced(_, _) and found.outcome(:h2) == :refused(:taken(:h1))
+  expect found.refusal() == :selector
+}
 
 test "the CSS is in px unless the root is known to be 16 px at every width" {
   for (root, unit) in [

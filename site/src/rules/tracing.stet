@@ -111,7 +111,9 @@ fn needed(handles: [Handle]) -> List<Handle> {
   for i, handle in handles {
     (rise_to, run_to) = slope_between(kept.last() else handle, handle)
     (rise_from, run_from) = slope_between(handle, handles.get(i + 1) else handle)
-    if handle.jump_from is not none or rise_to * run_from != rise_from * run_to { kept.push(handle) }
+    if handle.jump_from is not none or rise_to * run_from != rise_from * run_to {
+      kept.push(handle)
+    }
   }
 
   if kept.is_empty() { [Handle { width: 320, size: handles[0].size }] } else { kept }

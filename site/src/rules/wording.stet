@@ -102,6 +102,14 @@ pub fn every_style(subject: Audit) -> Str {
   if subject.not_checked.is_empty() { "Every style" } else { "Every checked style" }
 }
 
+// Such as "line 4" or "lines 2, 4 and 5".
+pub fn lines(numbers: [Int]) -> Text {
+  distinct = Set.of(numbers).keys().map(number => "{number}")
+  last = distinct.last() else return "no line"
+  if distinct.size == 1 { return "line {last}" }
+  "lines {distinct[..distinct.size - 1].join(", ")} and {last}"
+}
+
 pub fn selector_refusal(refusal: SelectorRefusal) -> Text {
   match refusal {
     :malformed => "Enter one selector, such as h1 or .title."

@@ -94,6 +94,12 @@ pub fn step_forward() {
   if @history.redo(edit restored) { @saved.set(restored) }
 }
 
+pub fn is_own_work(of: Style) -> Bool {
+  made = @kept.curves.get(of) else return false
+  made != @kept.first_curve(of)
+    and Example.all.all(example => example.audit().curves.get(of) != made)
+}
+
 // Asks before her own work is thrown away.
 pub fn confirm_loss(question: Str, accept: Str) -> Bool {
   detail = "Undo can bring it back for now, but not once you close or reload this page, or change the audit in another tab."

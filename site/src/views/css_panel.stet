@@ -19,7 +19,11 @@ pub view CssPanel() {
     </p>
   </header>
   <code_view.Code
-    text={stylesheet.write(workspace.kept.selector(workspace.style), workspace.kept_shape, workspace.kept.unit)}
+    text={stylesheet.write(
+      workspace.kept.selector(workspace.style),
+      workspace.kept_shape,
+      workspace.kept.unit,
+    )}
     title="{workspace.style.name}.css"
     line_numbers={false}
     wrap={true}

@@ -3,7 +3,6 @@ import icons { Icon }
 import widgets/menus
 import widgets/tabs
 import ../rules/audit { Style }
-import ../rules/examples { Example }
 import ../rules/wording
 import ../state/workspace
 
@@ -48,7 +47,7 @@ pub view StyleTabs() {
 action toggle(style: Style) {
   skip if running
 
-  if is_own_work(style) {
+  if workspace.is_own_work(style) {
     if not await workspace.confirm_loss("Remove {style.label} and its curve?", "Remove") { return }
 
     // Another tab may have removed it meanwhile.
@@ -57,10 +56,4 @@ action toggle(style: Style) {
 
   workspace.set_audit(workspace.kept.with_style_toggled(style))
   if workspace.kept.curves.has(style) { workspace.choose(style) }
-}
-
-fn is_own_work(style: Style) -> Bool {
-  shape = workspace.kept.curves.get(style) else return false
-  shape != workspace.kept.first_curve(style)
-    and Example.all.all(example => example.audit().curves.get(style) != shape)
 }

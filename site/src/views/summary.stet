@@ -49,7 +49,8 @@ pub view Summary() {
   live table = data_table.table(@rows, row => row.id, @columns, is_paged: false)
   live caveats = wording.approximations(workspace.kept, workspace.kept.styles())
     + workspace.kept.styles_not_checked().map(((style, why)) => wording.why_not_checked(style, why))
-  live all_clear = "There are none. {wording.every_style(workspace.kept)} passes at every checked width."
+  live all_clear =
+    "There are none. {wording.every_style(workspace.kept)} passes at every checked width."
 
   <header>
     <h2>"Failures in all styles"</h2>
@@ -94,7 +95,8 @@ fn correct_all() {
   not_checked = wording.not_checked(corrected)
   if corrected.styles().all(style => check.passes(corrected, style)) {
     caveats = wording.approximations(corrected, corrected.styles())
-    outcome = followed_by("{wording.every_style(corrected)} passes now.", caveats + not_checked + reordered)
+    outcome =
+      followed_by("{wording.every_style(corrected)} passes now.", caveats + not_checked + reordered)
     message = "{outcome} Undo puts the handles back."
     if reordered.is_empty() and not_checked.is_empty() {
       toasts.show(message, kind: :success)

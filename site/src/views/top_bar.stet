@@ -4,6 +4,7 @@ import widgets/menus
 import ../rules/examples { Example }
 import ../state/sharing
 import ../state/workspace
+import ./sheet_dialog { SheetButton }
 
 pub view TopBar() {
   <header>
@@ -32,6 +33,7 @@ pub view TopBar() {
       >
         <Icon name={icons.redo_2}/>
       </button>
+      <SheetButton/>
       <menus.Menu class="ghost">
         view label() { "Examples" <Icon name={icons.chevron_down}/> }
         for example in Example.all {

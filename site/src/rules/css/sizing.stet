@@ -47,8 +47,12 @@ fn Sizer.new(source: Sheet) -> Sizer {
 fn Sizer.follow(edit self, source: Sheet, element: Element, inherits: Bool) -> Sizes {
   var pieces = List<Piece>()
   while not @across.is_over() {
-    if not inherits and @winner(source, element) is none { fail @gap(source, element) }
-    line = @size(source, element)
+    line = match @winner(source, element) {
+      some(declaration) => @declared_size(source, element, declaration)
+      none if inherits => @parent_size(source, element)
+      none => fail @gap(source, element)
+    }
+
     pieces.push(@across.finish_piece(line))
   }
 
@@ -84,10 +88,15 @@ fn Sizer.gap(edit self, source: Sheet, element: Element) -> Obstacle {
 
 fn spelled(width: F64) -> Text { width.to_fixed(4).without_trailing_zeros() }
 
-// Another element's size is only worked out where it's used, so that a root which isn't read does
-// no harm to a size in px.
 fn Sizer.size(edit self, source: Sheet, element: Element) -> Line fails Obstacle {
   declaration = @winner(source, element) else return @parent_size(source, element)
+  @declared_size(source, element, declaration)
+}
+
+// Another element's size is only worked out where it's used, so that a root which isn't read does
+// no harm to a size in px.
+fn Sizer.declared_size(edit self, source: Sheet, element: Element, declaration: Declaration) -> Line
+    fails Obstacle {
   @deciders[declaration.start] = declaration
   var value = List<Token>()
   missing = @fill_in(

@@ -1,0 +1,198 @@
+import test_tabs { BrowserTab, css, open_tab, role }
+import ./helpers {
+  choose, download_report, drawn_curve, enter, first_curve, paste, saved_audit, send_link,
+  toggle_zoom, verdicts,
+}
+import ./rules/sheets
+
+with test_tabs
+
+fn offer(tab: BrowserTab, sheet: Str) {
+  tab.click("Read a stylesheet")
+  tab.press_in("Stylesheet", "ctrl+a")
+  tab.paste("Stylesheet", sheet)
+}
+
+fn read(tab: BrowserTab, sheet: Str) {
+  offer(tab, sheet)
+  tab.click("Accept")
+}
+
+fn findings(tab: BrowserTab) -> List<Text> { tab.texts(css(".finding p")) }
+
+fn styles(tab: BrowserTab) -> List<Text> { tab.texts(css(".name")) }
+
+fn failing(tab: BrowserTab) -> List<Text> { tab.texts(css(".failure strong")) }
+
+const no_rule = "It has no rule, so it's left out."
+
+test "she sees what decides each style, and then accepts it in one step of Undo" {
+  set_time_limit(120s)
+  tab = open_tab("/")
+  offer(tab, sheets.framework)
+  expect findings(tab) == [
+    "Decided by lines 4 and 5. Its curve is rounded.",
+    no_rule,
+    no_rule,
+    no_rule,
+    "Decided by lines 2 and 3.",
+    no_rule,
+  ]
+
+  expect tab.texts(css(".deciders > *"))[..4]
+    == ["4", "font-size: calc(1.375rem + 1.5vw)", "5", "font-size: 2.5rem"]
+  expect drawn_curve(tab) == first_curve
+
+  tab.click("Accept")
+  expect styles(tab) == ["Heading 1", "Body"]
+    and drawn_curve(tab) == "M0 22.02 L1 22.02 L1200 40 H3840"
+  expect tab.is_visible("Heading 1 passes (approximate)")
+    and not tab.screen().contains("not checked")
+  tab.click("Undo")
+  expect styles(tab).size == 4 and drawn_curve(tab) == first_curve and tab.is_disabled("Undo")
+}
+
+test "a selector that she picks is written in px, and its correction mends the sheet" {
+  set_time_limit(120s)
+  tab = open_tab("/")
+  offer(tab, sheets.small_root)
+  tab.press_in("Selector of Heading 1", "down")
+  expect tab.texts(role(:option)).filter(text => text is "body" | ".title" | "figcaption" | "html")
+    == ["body", ".title", "figcaption"]
+  tab.click(role(:option, ".title"))
+  tab.type("Selector of Heading 2", ".title")
+  expect findings(tab)[..2] == [
+    "Decided by lines 1, 3 and 4.",
+    "That's Heading 1's selector, and no two styles can share one.",
+  ]
+  expect tab.is_disabled("Accept")
+  tab.type("Selector of Heading 2", "h2")
+  tab.press("tab")
+  tab.click("Accept")
+  expect drawn_curve(tab) == "M0 24 L768 24 V72 H3840" and failing(tab) == ["768–1535 px"]
+
+  tab.reload()
+  for each in [tab, send_link(tab)] {
+    panel = each.texts(css(".pair pre")).join("")
+    expect panel.contains(`.title { font-size: 24px; }`) and not panel.contains("rem")
+    expect not download_report(each).contains("rem")
+  }
+
+  correction = download_report(tab).split_text("```css\n")[2].cut_text("```").0
+  read(tab, "{sheets.small_root}\n{correction}")
+  tab.click("Replace")
+  expect verdicts(tab) == ["Passes", "Passes", "Passes"]
+}
+
+test "the requirement is left alone, and isn't work that she could lose" {
+  tab = open_tab("/")
+  for zoom in [250, 300, 400, 500] { toggle_zoom(tab, zoom) }
+
+  (query, outcome) = each(
+    ("(max-width:767px)", "Heading 1 fails (approximate)"),
+    ("(width < 768px)", "Heading 1 fails"),
+  )
+
+  read(tab, sheets.with_max_width.replace("(max-width:767px)", query))
+  expect tab.count(css(".zooms [aria-pressed=true]")) == 5 and tab.is_visible(outcome)
+  expect drawn_curve(tab) == "M0 30 L768 30 V40 H3840" and failing(tab) == ["768–1535 px"]
+}
+
+fn named(text: Str) -> Int { text.count(" is not checked, because ") }
+
+test "the styles that aren't checked are named after a reload and from a link" {
+  set_time_limit(120s)
+  tab = open_tab("/")
+  offer(tab, sheets.partly_readable)
+  expect findings(tab) == [
+    "Decided by line 2.",
+    "Not checked, because the @container on line 5 could decide its size.",
+    "Not checked, because the font shorthand on line 6 could decide its size.",
+    "Not checked, because it has no size below 600 px, though it has a rule on line 7.",
+    "It has no rule, so it inherits 16 px.",
+    "Not checked, because the variable --a on line 8 is circular.",
+  ]
+
+  tab.click("Accept")
+  tab.reload()
+  for each in [tab, send_link(tab)] {
+    expect verdicts(each) == ["Passes", "Passes"]
+    expect named(each.screen()) == 4 and named(download_report(each)) == 4
+  }
+
+  expect not saved_audit(tab).contains("font-size")
+  tab.click("Styles")
+  tab.click(role(:menuitemcheckbox, "Heading 2"))
+  expect named(tab.screen()) == 3 and not tab.screen().contains("Heading 2 is not checked")
+}
+
+test "a sheet that can't be accepted says why, and changes nothing" {
+  set_time_limit(120s)
+  tab = open_tab("/")
+  refused: List<(Text, Text)> = [
+    (`body { font-size: 2vmin } h1 { font-size: 2rem }`, "since Body is not checked"),
+    (`p { color: red }`, "since no rule sizes the root or any style."),
+    (sheets.of_length(500_001), "since the sheet has over 500,000 characters."),
+  ]
+
+  for (sheet, why) in refused {
+    offer(tab, sheet)
+    expect tab.has_text(css("dialog footer"), why) and tab.is_disabled("Accept")
+    tab.click("Close")
+    expect tab.is_disabled("Undo")
+  }
+
+  read(tab, sheets.of_length(500_000))
+  expect styles(tab) == ["Heading 1", "Heading 3", "Body"] and failing(tab) == ["1600–2533 px"]
+}
+
+test "she's asked before her own curve is replaced, and keeps another tab's requirement" {
+  (tab, other) = (open_tab("/"), open_tab("/"))
+  choose(tab, "Caption")
+  enter(tab, "Size of handle 1", "13")
+  work = saved_audit(tab)
+  read(tab, sheets.fluid_root)
+  tab.click("Cancel")
+  expect saved_audit(tab) == work
+  tab.click("Accept")
+  enter(other, "Required enlargement", "150")
+  tab.click("Replace")
+  expect styles(other) == ["Heading 1", "Heading 3", "Body"]
+  expect tab.value("Required enlargement") == "150" and tab.count(css("dialog")) == 0
+}
+
+test "closing keeps the sheet, but drops the selectors that she didn't accept" {
+  tab = open_tab("/")
+  offer(tab, "@import 'a.css';")
+  expect tab.has_text(css("dialog"), "The @import on line 1 isn't followed.")
+  tab.type("Selector of Body", "p")
+  tab.click("Close")
+  tab.click("Read a stylesheet")
+  expect tab.value("Stylesheet") == "@import 'a.css';" and tab.value("Selector of Body") == "body"
+}
+
+test "a paste with too many lines to show is still read, with what was there" {
+  tab = open_tab("/")
+  offer(tab, `/* é */ h1{font-size:2rem}`)
+  tab.paste("Stylesheet", "\n".repeat(60_000) + `h2{font-size:1rem}`)
+  expect findings(tab)[..2] == ["Decided by line 1.", "Decided by line 60001."]
+  expect tab.count(css("textarea")) == 0
+  tab.click("Clear it")
+  expect tab.value("Stylesheet") == "" and tab.is_disabled("Accept")
+}
+
+test "Undo's keys in the dialog don't reach the audit behind it" {
+  tab = open_tab("/")
+  enter(tab, "Size of handle 3", "70")
+  work = saved_audit(tab)
+  offer(tab, "a")
+  for target in ["Stylesheet", "Close"] { tab.press_in(target, "ctrl+z") }
+
+  expect saved_audit(tab) == work
+}
+
+test "the field for one value takes arithmetic" {
+  tab = open_tab("/")
+  paste(tab, "Heading 1", "clamp(24px, 24px + (96 - 24) * (100vw - 320px) / 960, 96px)")
+  expect drawn_curve(tab) == "M0 24 L320 24 L1280 96 H3840" and failing(tab) == ["801–2559 px"]
+}
