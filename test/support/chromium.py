@@ -54,7 +54,7 @@ def new_profile():
     return tempfile.TemporaryDirectory(ignore_cleanup_errors=True)
 
 
-def visit(page, profile):
+def visit(page, profile, timeout=60):
     """Returns what the page posts, and then kills the browser, as a crash would."""
     command = [find_or_skip(), "--headless", "--disable-background-networking",
                f"--user-data-dir={profile}", f"{origin()}/support/{page}"]
@@ -62,7 +62,7 @@ def visit(page, profile):
         command.append("--no-sandbox")
     with subprocess.Popen(command, stderr=subprocess.DEVNULL, start_new_session=True) as browser:
         try:
-            return results.get(timeout=60)
+            return results.get(timeout=timeout)
         finally:
             with contextlib.suppress(ProcessLookupError):
                 os.killpg(browser.pid, signal.SIGKILL)

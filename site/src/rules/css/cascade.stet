@@ -70,6 +70,8 @@ fn parts_of(
   resolved: [Set<Text>],
   edit across: Sweep,
 ) -> Set<Text> {
+  steps_per_search = wanted.size / 20
+  across.spend(rule.selectors.size * steps_per_search, rule.line)
   parent = rule.parent else return Set.of(rule.selectors.filter(own => wanted.contains(own)))
   var parts = Set<Text>()
   for own in rule.selectors {
@@ -78,7 +80,7 @@ fn parts_of(
     }
 
     if own.size > wanted.size { continue }
-    across.spend(resolved[parent].size * steps_per_selector, rule.line)
+    across.spend(resolved[parent].size * (steps_per_selector + steps_per_search), rule.line)
     for outer in resolved[parent] {
       whole = own.replace("&", outer)
       if wanted.contains(whole) { parts.add(whole) }
