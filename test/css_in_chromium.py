@@ -2,8 +2,6 @@
 """Takes the CSS that the built page shows, and has Chromium apply it at every width, zoomed too."""
 import base64
 import json
-import math
-import pathlib
 import struct
 import sys
 
@@ -53,10 +51,7 @@ def measure(zoom):
     encoded = base64.b64encode(json.dumps(audit).encode()).decode()
 
     with chromium.new_profile() as profile:
-        # This is the browser's own zoom setting, which it keeps as a power of 1.2.
-        preferences = {"partition": {"default_zoom_level": {"x": math.log(zoom / 100, 1.2)}}}
-        pathlib.Path(profile, "Default").mkdir()
-        pathlib.Path(profile, "Default", "Preferences").write_text(json.dumps(preferences))
+        chromium.set_zoom(profile, zoom)
         return chromium.visit(f"measure.html#audit={encoded}", profile)
 
 

@@ -3,6 +3,7 @@ import contextlib
 import functools
 import http.server
 import json
+import math
 import os
 import pathlib
 import queue
@@ -52,6 +53,13 @@ def find_or_skip():
 
 def new_profile():
     return tempfile.TemporaryDirectory(ignore_cleanup_errors=True)
+
+
+def set_zoom(profile, zoom):
+    """This is the browser's own zoom setting, which it keeps as a power of 1.2."""
+    preferences = {"partition": {"default_zoom_level": {"x": math.log(zoom / 100, 1.2)}}}
+    pathlib.Path(profile, "Default").mkdir()
+    pathlib.Path(profile, "Default", "Preferences").write_text(json.dumps(preferences))
 
 
 def visit(page, profile, timeout=60):
