@@ -86,6 +86,8 @@ pub fn Audit.styles(self) -> List<Style> {
 }
 
 pub fn Audit.styles_not_checked(self) -> List<(Style, Obstacle)> {
+  claim every style, obstacle in @not_checked { result.has((style, obstacle)) }
+
   Style.all.filter_map(style => (style, try @not_checked.get(style)))
 }
 
@@ -128,6 +130,7 @@ pub fn Audit.with_curve(self, style: Style, shape: Curve) -> Audit {
 
   var changed = copy self
   if @curves.get(style) != shape { _ = changed.marks.swap_remove(style) }
+  _ = changed.not_checked.swap_remove(style)
   changed.curves[style] = shape
   changed
 }

@@ -1,10 +1,11 @@
 // What a site's stylesheet gives each style, and the audit that comes of accepting it.
 import ./audit { Audit, Mark, SelectorRefusal, Style, Unit, read_selector }
+import ./css/cascade
 import ./css/obstacles { Obstacle }
 import ./css/sheet { Declaration, Sheet }
 import ./css/sizing
 import ./curve { Curve }
-import ./font_size { Imported }
+import ./font_size { Fit, Imported }
 import ./tracing
 
 pub const max_characters = 500_000
@@ -25,13 +26,28 @@ pub type Refusal = selector | body_not_checked | no_sizes
 
 // It's none if the sheet is too long.
 pub fn parse(css: Str) -> Sheet? {
+  claim (result is none) == (css.char_count() > 500_000)
+
   if css.char_count() > max_characters { none } else { sheet.parse(css) }
 }
 
 // `typed` has each style's selector. If two are the same, the later one is refused.
 pub fn of(source: Sheet, typed: Map<Style, Text>) -> Survey {
+  claim every style, selector in result.selectors {
+    if cascade.is_sized(source, selector) {
+      result.outcome(style) is :traced(_, _) | :not_checked(_)
+    }
+  }
+
   var selectors = Map<Style, Text>(), outcomes = Map<Style, Outcome>()
   for style, text in typed {
+    invariant every each, selector in selectors {
+      not _rest.has(each)
+        and if cascade.is_sized(source, selector) {
+          outcomes.get(each) is some(:traced(_, _) | :not_checked(_))
+        }
+    }
+
     selector = read_selector(text, selectors) catch refusal {
       outcomes[style] = :refused(refusal)
       continue
@@ -45,6 +61,10 @@ pub fn of(source: Sheet, typed: Map<Style, Text>) -> Survey {
 }
 
 fn outcome_of(source: Sheet, style: Style, selector: Str) -> Outcome {
+  claim if style == :body or cascade.is_sized(source, selector) {
+    result is :traced(_, _) | :not_checked(_)
+  }
+
   found = sizing.of(source, selector, inherits: style == :body) catch Obstacle(obstacle) {
     return :not_checked(obstacle.tidied())
   }
@@ -91,9 +111,25 @@ pub fn Survey.refusal(self) -> Refusal? {
 
 pub fn Survey.accepted(self, kept: Audit) -> Audit {
   require @refusal() is none
+  claim result.requirement == kept.requirement
+  claim result.browser == kept.browser and result.zoom_limit() == kept.zoom_limit()
+  claim result.unit == @unit
+  claim every style: Style {
+    has_outcome(result.curves, result.marks, result.not_checked, style, @outcome(style))
+  }
 
   var curves = Map<Style, Curve>(), marks = Map<Style, Mark>(), not_checked = Map<Style, Obstacle>()
-  for style in Style.all {
+  for at, style in Style.all {
+    invariant every each: Style {
+      has_outcome(
+        curves,
+        marks,
+        not_checked,
+        each,
+        if Int(each) < at { @outcome(each) } else { :no_rule },
+      )
+    }
+
     match @outcome(style) {
       :traced(imported, _) => {
         curves[style] = imported.shape
@@ -105,4 +141,22 @@ pub fn Survey.accepted(self, kept: Audit) -> Audit {
   }
 
   Audit { ..kept.with_selectors(@selectors), curves, marks, not_checked, unit: @unit }
+}
+
+// A style has the curve and the mark that it was read with, or is named, or is left out.
+spec fn has_outcome(
+  curves: Map<Style, Curve>,
+  marks: Map<Style, Mark>,
+  not_checked: Map<Style, Obstacle>,
+  style: Style,
+  outcome: Outcome,
+) -> Bool {
+  match outcome {
+    :traced(imported, _) => curves.get(style) == imported.shape
+      and (marks.get(style) else Fit.exact) == imported.fit
+      and not not_checked.has(style)
+    :not_checked(obstacle) =>
+      not_checked.get(style) == obstacle and not curves.has(style) and not marks.has(style)
+    else => not curves.has(style) and not marks.has(style) and not not_checked.has(style)
+  }
 }

@@ -1,7 +1,8 @@
 // Decides which declaration wins at a width.
+import ./media { Query }
 import ./obstacles { Obstacle }
 import ./selectors
-import ./sheet { Declaration, Rule, Sheet }
+import ./sheet { Condition, Declaration, Rule, Sheet }
 import ./sweep { Sweep }
 
 // From weakest to strongest. A variable that's set nearer to an element hides the root's.
@@ -10,8 +11,20 @@ type Tier = layered | normal | animated | important | important_and_layered | ou
 // `specificity` is 1 for :root, which beats html.
 data Entrant { declaration: Declaration, specificity: Int = 0 }
 
+// A rule that isn't nested has that very selector, and sets a size.
+pub spec fn is_sized(source: Sheet, selector: Str) -> Bool {
+  any declaration in source.sizes {
+    declaration.context.rule is some(index)
+      and source.rules.get(index) is some(rule)
+      and rule.parent is none
+      and rule.selectors.has(selector)
+  }
+}
+
 // These three list the declarations that may apply, with the strongest first.
 pub fn for_element(source: Sheet, selector: Str, edit across: Sweep) -> List<Declaration> {
+  claim if succeeds and is_sized(source, selector) { not result.is_empty() }
+
   ranked(entrants(source, selector, 0, edit across))
 }
 
@@ -50,8 +63,17 @@ pub fn for_variable(source: Sheet, name: Str, edit across: Sweep) -> List<Declar
 const steps_per_selector = 10
 
 fn entrants(source: Sheet, selector: Str, specificity: Int, edit across: Sweep) -> List<Entrant> {
+  claim if succeeds and is_sized(source, selector) { not result.is_empty() }
+
   var resolved = List<Set<Text>>()
-  for rule in source.rules {
+  for at, rule in source.rules {
+    invariant resolved.size == at
+    invariant every i in 0..at {
+      if source.rules[i].parent is none and source.rules[i].selectors.has(selector) {
+        resolved[i].has(selector)
+      }
+    }
+
     parts = parts_of(selector, rule, source.rules, resolved, edit across)
     resolved.push(parts)
   }
@@ -70,6 +92,8 @@ fn parts_of(
   resolved: [Set<Text>],
   edit across: Sweep,
 ) -> Set<Text> {
+  claim if succeeds and rule.parent is none and rule.selectors.has(wanted) { result.has(wanted) }
+
   steps_per_search = wanted.size / 20
   across.spend(rule.selectors.size * steps_per_search, rule.line)
   parent = rule.parent else return Set.of(rule.selectors.filter(own => wanted.contains(own)))
@@ -114,7 +138,28 @@ fn tier_of(declaration: Declaration) -> Tier {
 
 // It fails if the strongest declaration that may apply is one that isn't read.
 pub fn winner(source: Sheet, strongest_first: [Declaration], edit across: Sweep) -> Declaration? {
-  for declaration in strongest_first {
+  // At each width that the sweep still covers, it's sure to apply and nothing stronger can.
+  claim if succeeds {
+    every width: F64 {
+      if across.covers(width) {
+        match result {
+          none => are_ruled_out(source, strongest_first, width)
+          some(found) => any i, declaration in strongest_first {
+            declaration == found
+              and found.context.doubt is none
+              and are_met(source, found.context.condition, width, true)
+              and are_ruled_out(source, strongest_first[..i], width)
+          }
+        }
+      }
+    }
+  }
+
+  for i, declaration in strongest_first {
+    invariant every width: F64 {
+      if across.covers(width) { are_ruled_out(source, strongest_first[..i], width) }
+    }
+
     match answer(source, declaration, edit across) {
       :no => continue
       :maybe(doubt) => fail declaration.context.doubt else doubt
@@ -128,29 +173,106 @@ pub fn winner(source: Sheet, strongest_first: [Declaration], edit across: Sweep)
   none
 }
 
+spec fn are_ruled_out(source: Sheet, declarations: [Declaration], width: F64) -> Bool {
+  every declaration in declarations {
+    not are_met(source, declaration.context.condition, width, false)
+  }
+}
+
+// A media rule and those around it each have a query that may hold, or that surely does.
+spec fn are_met(source: Sheet, innermost: Size?, width: F64, surely: Bool) -> Bool {
+  decreases if innermost is some(index) { index + 1 } else { 0 }
+
+  index = innermost else return true
+  condition = source.conditions.get(index) else return true
+  if condition.parent is some(parent) and parent >= index { return true }
+  has_query(condition.queries, width, surely) and are_met(source, condition.parent, width, surely)
+}
+
+spec fn has_query(queries: [Query], width: F64, surely: Bool) -> Bool {
+  any query in queries {
+    width >= query.from and not (width >= query.until) and (query.unread is none or not surely)
+  }
+}
+
 type Answer = no | maybe(Obstacle) | yes
+
+spec fn Answer.is_true(self, may_hold: Bool, surely_holds: Bool) -> Bool {
+  match self {
+    :no => not may_hold
+    :maybe(_) => true
+    :yes => surely_holds
+  }
+}
 
 // Whether all the media rules around a declaration hold.
 fn answer(source: Sheet, declaration: Declaration, edit across: Sweep) -> Answer {
+  spec innermost = declaration.context.condition
+  claim if succeeds {
+    every width: F64 {
+      if across.covers(width) {
+        (old across).covers(width)
+          and result.is_true(
+            are_met(source, innermost, width, false),
+            are_met(source, innermost, width, true),
+          )
+      }
+    }
+  }
+
   var so_far = Answer.yes, next = declaration.context.condition
   while next is some(index) {
-    condition = source.conditions[index]
-    across.spend(condition.queries.size, condition.line)
-    var own = Answer.no
-    for query in condition.queries {
-      if not across.has_reached(query.from) or across.has_reached(query.until) { continue }
-      name = query.unread else {
-        own = :yes
-        break
+    invariant so_far is not :no
+    invariant every width: F64 {
+      if across.covers(width) {
+        (old across).covers(width)
+          and (if are_met(source, innermost, width, false) { are_met(source, next, width, false) })
+          and (if so_far is :yes and are_met(source, next, width, true) {
+            are_met(source, innermost, width, true)
+          })
       }
-
-      own = :maybe(Obstacle { cause: :query, line: condition.line, name })
     }
 
+    condition = source.conditions[index]
+    if condition.parent is some(parent) and parent >= index {
+      panic("a rule is inside an earlier one")
+    }
+
+    across.spend(condition.queries.size, condition.line)
+    own = answer_of(condition, edit across)
     if own is :no { return :no }
     if own is :maybe(_) { so_far = own }
     next = condition.parent
   }
 
   so_far
+}
+
+fn answer_of(condition: Condition, edit across: Sweep) -> Answer {
+  claim every width: F64 {
+    if across.covers(width) {
+      (old across).covers(width)
+        and result.is_true(
+          has_query(condition.queries, width, false),
+          has_query(condition.queries, width, true),
+        )
+    }
+  }
+
+  var found = Answer.no
+  for i, query in condition.queries {
+    invariant found is not :yes
+    invariant every width: F64 {
+      if across.covers(width) {
+        (old across).covers(width)
+          and (found is not :no or not has_query(condition.queries[..i], width, false))
+      }
+    }
+
+    if not across.has_reached(query.from) or across.has_reached(query.until) { continue }
+    name = query.unread else return :yes
+    found = :maybe(Obstacle { cause: :query, line: condition.line, name })
+  }
+
+  found
 }

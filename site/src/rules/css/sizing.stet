@@ -29,6 +29,8 @@ pub fn of_root(source: Sheet) -> Sizes {
 // It's none if the element has no rule and doesn't inherit. It fails if anything that isn't read
 // could decide the size at some width.
 pub fn of(source: Sheet, selector: Str, inherits: Bool) -> Sizes? {
+  claim if succeeds and (inherits or cascade.is_sized(source, selector)) { result is not none }
+
   var sizer = Sizer(source)
   element = if selector == "body" { Element.body } else { Element.other }
   own = cascade.for_element(source, selector, edit sizer.across)

@@ -36,7 +36,14 @@ pub fn Sweep.finish_piece(edit self, line: Line) -> Piece {
   piece
 }
 
+// The widths that the answer holds for.
+pub spec fn Sweep.covers(self, width: F64) -> Bool { @at <= width < @until }
+
 pub fn Sweep.has_reached(edit self, width: F64) -> Bool {
+  claim every page: F64 {
+    if @covers(page) { (old self).covers(page) and result == (page >= width) }
+  }
+
   if @at >= width { return true }
   if width < @until { @until = width }
   false
