@@ -181,6 +181,13 @@ test "a paste with too many lines to show is still read, with what was there" {
   expect tab.value("Stylesheet") == "" and tab.is_disabled("Accept")
 }
 
+test "Tab leads from the sheet to the selectors" {
+  tab = open_tab("/")
+  offer(tab, "a")
+  tab.press("tab")
+  expect tab.is_focused("Selector of Heading 1") and tab.value("Stylesheet") == "a"
+}
+
 test "Undo's keys in the dialog don't reach the audit behind it" {
   tab = open_tab("/")
   enter(tab, "Size of handle 3", "70")

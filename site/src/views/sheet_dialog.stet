@@ -63,7 +63,7 @@ view SheetDialog(on.close) {
     <h2>"Read a stylesheet"</h2>
     <div class="halves">
       <div class="source">
-        <p class="hint">"Paste a site's CSS, minified or not. It stays in this page."</p>
+        <p class="hint">"Paste a site's CSS, minified or not. For each style, pick a selector, or type to find one."</p>
         <SheetField/>
         if @source?.import_line is some(line) {
           <p class="caveat">
@@ -123,9 +123,11 @@ view SheetField() {
     <p class="alert">"The sheet that you pasted is too big to show here."</p>
     <button type="button" autofocus on.click={@css = ""}>"Clear it"</button>
   } else {
+    // The field keeps Tab for indenting until Escape is pressed, but that would close the dialog.
     <code_view.CodeField
       aria-label="Stylesheet"
       language="css"
+      on.keydown.tab.prevent={Window.focus("selector-h1")}
       autofocus
       value={edit @css}
       on.paste={paste(event)}
@@ -147,6 +149,7 @@ view SelectorField(style: Style, text: Str, sized: [Text], on.change: Text) {
   <label>
     {style.label}
     <combobox.Combobox
+      id="selector-{style.name}"
       aria-label="Selector of {style.label}"
       spellcheck="false"
       text={text}
