@@ -1,6 +1,8 @@
+import random
 import ./check
 import ./curve { Handle }
 import ./examples { Example }
+import ./links
 import ./ranges { Range, max_width }
 import ./report
 import ./samples { at, curve_of, jump, random_curve, through }
@@ -184,5 +186,33 @@ test "so do the steepest lines, the slightest bend, and jumps at both ends" {
     subject = accept(stylesheet.write("h2", through(handles), each(:rem, :px)))
     expect subject.marks.is_empty()
     expect_same_sizes(subject.curve(:h2), through(handles))
+  }
+}
+
+const scraps: List<Text> = (
+  `{|}|(|)|[|;|:|,| |\|'|/*|é|&|!|-| + |*|/|<|=|0|1e308|1e-308|px|vw|%|`
+    + "\n|var(|--a|min(|url(|@media |@property |h1|html|font-size:"
+).split('|')
+  .list()
+  .map(scrap => Text(scrap))
+
+test "a sheet that's damaged anywhere gives an answer, and an audit that its own link opens" (
+  seed: u64,
+) {
+  set_time_limit(120s)
+  var rng = random.new(seed)
+  for whole in [sheets.framework, sheets.small_root, sheets.fluid_root, sheets.partly_readable] {
+    var parts = whole.char_list().map(character => "{character}")
+    for _ in 0..=rng.below(12) {
+      place = rng.below(parts.size)
+      parts.remove_range(place, min(place + rng.below(4), parts.size))
+      parts.insert(place, scraps[rng.below(scraps.size)])
+    }
+
+    if rng.below(3) == 0 { parts.truncate(rng.below(parts.size)) }
+    found = surveyed(parts.join(""))
+    if found.refusal() is not none { continue }
+    subject = found.accepted(Example.magazine.audit())
+    expect links.decode(links.encode(subject)) == subject
   }
 }
