@@ -63,7 +63,9 @@ view SheetDialog(on.close) {
     <h2>"Read a stylesheet"</h2>
     <div class="halves">
       <div class="source">
-        <p class="hint">"Paste a site's CSS, minified or not. For each style, pick a selector, or type to find one."</p>
+        <p class="hint">
+          "Paste a site's CSS, minified or not. For each style, pick a selector or type to find one."
+        </p>
         <SheetField/>
         if @source?.import_line is some(line) {
           <p class="caveat">

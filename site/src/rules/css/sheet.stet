@@ -167,18 +167,12 @@ fn Sheet.add_statement(edit self, source: [Token], start: Size, take context: Co
   }
 
   property = name.text.lower_ascii()
-  match property.trim_prefix("-webkit-") {
-    "animation" | "animation-name" => declaration.context.doubt = Obstacle {
-      cause: :animation,
-      line: name.line,
-    }
-    _ if property is "font" | "all" => declaration.context.doubt = Obstacle {
-      cause: :shorthand,
-      line: name.line,
-      name: property,
-    }
-    _ if property == "font-size" => {}
-    else => return
+  if property.trim_prefix("-webkit-") is "animation" | "animation-name" {
+    declaration.context.doubt = Obstacle { cause: :animation, line: name.line }
+  } else if property is "font" | "all" {
+    declaration.context.doubt = Obstacle { cause: :shorthand, line: name.line, name: property }
+  } else if property != "font-size" {
+    return
   }
 
   @sizes.push(declaration)
