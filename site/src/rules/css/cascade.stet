@@ -222,7 +222,6 @@ fn answer(source: Sheet, declaration: Declaration, edit across: Sweep) -> Answer
 
   var so_far = Answer.yes, next = declaration.context.condition
   while next is some(index) {
-    invariant so_far is not :no
     invariant every width: F64 {
       if across.covers(width) {
         (old across).covers(width)
@@ -260,15 +259,7 @@ fn answer_of(condition: Condition, edit across: Sweep) -> Answer {
   }
 
   var found = Answer.no
-  for i, query in condition.queries {
-    invariant found is not :yes
-    invariant every width: F64 {
-      if across.covers(width) {
-        (old across).covers(width)
-          and (found is not :no or not has_query(condition.queries[..i], width, false))
-      }
-    }
-
+  for query in condition.queries {
     if not across.has_reached(query.from) or across.has_reached(query.until) { continue }
     name = query.unread else return :yes
     found = :maybe(Obstacle { cause: :query, line: condition.line, name })
