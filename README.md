@@ -6,6 +6,13 @@ page finds the window widths where a reader can't enlarge it enough, and suggest
 It's written in Stet, whose pages are experimental, and has been tried only in Chromium. It has no
 server, and keeps your audit in the browser.
 
+## Open questions
+
+- Should `:root, [data-theme=light] { --size: 1rem }` count as setting a variable outside the root?
+  It does now, though it's one value. Bootstrap 5.3 sizes `body` that way, so it can't be accepted.
+- Should an `@import` leave every style not checked? Now it isn't followed, and the page says so
+  before you accept, since most imports only load fonts.
+
 ## Using it
 
 1. Set the requirement at the top: the enlargement, the widths to check and the allowed zooms.
@@ -99,6 +106,22 @@ The page writes its CSS for your selectors, and in px unless the sheet's root is
 16 px. The selectors, that unit and what's not checked are saved, travel in links, and follow Undo
 and Redo. The sheet itself is kept only while the page is open.
 
+The limits of this reading:
+
+- It sees no HTML. So `.hero h1`, `body h1`, `*` and `:is(h1, h2)` are all other selectors than
+  `h1`, even where they win on the site. So is `.hero { h1 { … } }`, but a rule that's nested in
+  `body` or the root leaves its style not checked.
+- It doesn't see imported sheets, inline styles, scripts, `zoom`, transforms, or a reader's own
+  default size. Nor does it know which pseudo-classes make a browser drop a rule.
+- A size or a query that a browser would drop as a mistake leaves its style not checked. So do
+  `not` and `or` in a query, `all`, an `@property`, and an animation whose keyframes set a size.
+- It gives up on a style, which is then not checked, at 100 brackets inside each other, 200
+  variables that each use the next, or some million tokens to work through at all its breakpoints
+  together. That keeps any sheet to a few seconds.
+- The CSS that the page writes has no `!important`, so it won't override a size that has.
+- A sheet of over 50,000 lines is read, but isn't shown. The list of selectors shows the first 200
+  that match what you've typed, and a style shows all its line numbers but only 50 declarations.
+
 ### Proved
 
 These hold for every audit, of the functions in site/src/rules. The proofs stop at what those
@@ -154,17 +177,32 @@ Corrections:
   lesser one, in ranges that never overlap or touch. Which correction it's given, and its wording,
   are only tested.
 
+Reading a stylesheet, once it's been split into rules:
+
+- A declaration is only used over widths where all its media queries hold, and where none that was
+  ranked above it can. Reading the queries, and the ranking, are only tested.
+- If a rule that isn't nested sets a size for a style's selector, the style is read or is not
+  checked, and is never left out.
+- Accepting gives each style just the curve and the mark that it was read with, names just those
+  that weren't checked, and leaves the requirement, the browser and the limit on zoom alone.
+- A sheet is too long just when it has over 500,000 characters.
+- Adding or removing a style stops it being named as not checked, and no other.
+
 CSS and curves:
 
 - The CSS that's written has the checked size in every window, at every zoom. That rests on our own
-  statement of what `min-width` and `calc()` mean, and how its numbers are spelled is only tested.
+  statement of what `min-width` and `calc()` mean, and how its numbers are spelled, in rem or px, is
+  only tested.
 - No code makes a curve of more than 16 handles. A handle is added just when there's room for one
   and its width is free.
 
 ### Checked at run time
 
-- Pasted CSS is only called exact if the curve is within a millionth of a pixel of it at every whole
-  width. That's checked on every paste, and it's proved that the check isn't skipped.
+- A value or a sheet is worked out as straight pieces. Its curve is only called exact if it's within
+  a millionth of a pixel of each piece, at that piece's ends and on both sides of every whole width,
+  and so everywhere between. That's checked on every reading, and it's proved that the check isn't
+  skipped. That the pieces are the CSS's sizes is only tested.
+- No two styles share a selector, and a style that's in the audit isn't named as not checked.
 - Widths, sizes and zooms stay within their limits, and a curve's handles stay in order.
 - A link or a saved audit that breaks one of those limits, or has too many handles, isn't opened,
   and the page says so.
@@ -178,21 +216,29 @@ CSS and curves:
 - The CSS's text. Every number that it can hold is read back, and so is the CSS of generated curves.
   Chromium also applies the built page's CSS for one curve, at every width and four zooms.
 - Dragging, typing, undo, saving and links, and that an edit outlasts a killed browser.
-- Reading pasted CSS, and how well its curve fits between whole widths. Its corners are rounded to
-  whole widths, and its sizes to 0.01 px within the limits above. The page says when that has
-  happened. The curve is level on a page under 1 px wide, which only a window under 5 px can give.
+- Reading CSS: its syntax, selectors, variables and arithmetic. The built page reads generated
+  sheets, and its curves are compared with Chromium's own sizes, at whole and half widths.
+- How well a marked curve fits. Its corners are rounded to whole widths, and its sizes to 0.01 px
+  within the limits above. Any curve is level on a page under 1 px wide, which only a window under
+  5 px can give.
+- That the CSS which the page writes reads back with the same sizes and no mark.
+- That no text freezes or crashes the page. Damaged sheets are generated, and the built page is
+  timed on 25 of the longest and worst that we could think of.
 
 ## The code
 
 site/src/rules has the plain functions, site/src/state the vars, and site/src/views the markup. The
 page tests are beside site/src/app.stet, and the longer proofs are in site/src/rules/proofs.
+site/src/rules/css reads CSS, and rules/survey.stet turns what it finds into an audit.
 
-It uses Stet's look, data_table, code_view, undo, icons, tabs, menus, dialog, toasts, tooltips and
-shortcuts. It leaves these parts, which might seem to fit:
+It uses Stet's look, data_table, code_view, undo, icons, tabs, menus, dialog, combobox, toasts,
+tooltips and shortcuts. It leaves these parts, which might seem to fit:
 
 - range_slider, since the range's ends have to be exact to the pixel, and so are typed.
 - data_table's grid, since a handle's three numbers are easier to find as fields that are always
   open.
+- data_table for what a sheet gives each style, since that's a form of six fields with their notes.
+- html/css_syntax, since a reading needs line numbers, unquoted `url()`s and comparisons of width.
 - zoomable, since a drag on the chart already moves a handle or the probe.
 - diff_view, since a correction is a few numbers and a dashed curve, and not a text.
 - panes, since the panels have to stack when the window is narrow or zoomed.
