@@ -179,8 +179,9 @@ Corrections:
 
 Reading a stylesheet, once it's been split into rules:
 
-- A declaration is only used over widths where all its media queries hold, and where none that was
-  ranked above it can. Reading the queries, and the ranking, are only tested.
+- The cascade only chooses a declaration for widths where all its media queries hold, and where
+  none that was ranked above it can. Reading the queries, the ranking, and working out the chosen
+  value are only tested.
 - If a rule that isn't nested sets a size for a style's selector, the style is read or is not
   checked, and is never left out.
 - Accepting gives each style just the curve and the mark that it was read with, names just those

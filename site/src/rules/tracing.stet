@@ -129,17 +129,37 @@ fn slope_between(left: Handle, right: Handle) -> (Int, Int) {
 // way if they do at the two ends of what they share.
 spec fn has_sizes_of(shape: Curve, piece: Piece) -> Bool {
   every width: Width {
-    if piece.from < F64(width + 1) and F64(width) < piece.until {
-      agrees_at(shape, width, piece.line, max(piece.from, F64(width)))
-        and agrees_at(shape, width, piece.line, min(piece.until, F64(width + 1)))
-    }
+    (if piece.from <= F64(width) < piece.until {
+      (shape.seen_size(width).pixels() - piece.line.size_at(F64(width))).abs() <= 1e-6
+    })
+      and if piece.from < F64(width + 1) and F64(width) < piece.until {
+        is_near(shape, width, piece.line, max(piece.from, F64(width)))
+          and is_near(shape, width, piece.line, min(piece.until, F64(width + 1)))
+      }
   }
+}
+
+// `width` is up to a pixel past `whole`. The curve doesn't take a jump until it's there.
+spec fn is_near(shape: Curve, whole: Width, line: Line, width: F64) -> Bool {
+  start = shape.seen_size(whole).pixels()
+  arrival = if shape.handles.first_where(handle => handle.width == whole + 1) is some(next) {
+    F64(next.size_before())
+  } else {
+    shape.seen_size(min(whole + 1, 3840)).pixels()
+  }
+
+  (start + (arrival - start) * (width - F64(whole)) - line.size_at(width)).abs() <= 1e-6
 }
 
 fn is_followed(shape: Curve, piece: Piece) -> Bool {
   claim if result { has_sizes_of(shape, piece) }
 
   for width in 1..=max_width {
+    if piece.from <= F64(width) < piece.until {
+      error = (shape.seen_size(width).pixels() - piece.line.size_at(F64(width))).abs()
+      if not (error <= tolerance) { return false }
+    }
+
     if piece.from < F64(width + 1) and F64(width) < piece.until {
       if not agrees_at(shape, width, piece.line, max(piece.from, F64(width))) { return false }
       if not agrees_at(shape, width, piece.line, min(piece.until, F64(width + 1))) { return false }
