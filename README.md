@@ -8,10 +8,10 @@ server, and keeps your audit in the browser.
 
 ## Open questions
 
-- Should `:root, [data-theme=light] { --size: 1rem }` count as setting a variable outside the root?
-  It does now, though it's one value. Bootstrap 5.3 sizes `body` that way, so it can't be accepted.
-- Should an `@import` leave every style not checked? Now it isn't followed, and the page says so
-  before you accept, since most imports only load fonts.
+- Should a `clamp()` be rounded to four decimals where those aren't exact, as generators do? It
+  isn't now, since the CSS has to have the sizes that were checked, so it may hold a division. Take
+  Body at 16–20 px and a heading at 16–40 px, both from 360 to 1440. They pass, but rounded, the
+  heading is below body size at 360.
 
 ## Using it
 
@@ -71,6 +71,21 @@ All tabs share one audit, and a change in one clears Undo in the others. The pag
 example, a link or a stylesheet replaces your own work, and before it removes a style whose curve
 you made.
 
+### Writing CSS
+
+The CSS has exactly the sizes that were checked. A curve of just two handles, with different sizes
+and no jump, is one rule with one `clamp()`. A jump between equal sizes counts as none. Any other
+curve has a media query wherever its line changes.
+
+The `clamp()` has the smaller size, then a length and so many vw, then the larger size. Trailing
+zeros are left out, and so is that length if it's zero. Nothing is rounded. A number has four
+decimals or fewer where that's exact, and otherwise five or six, as a size in rem can. One that
+needs more is written as a division, in its lowest terms.
+
+    clamp(1.5rem, 0.5rem + 4vw, 5rem)                  24 px at 400, to 80 px at 1800
+    clamp(1rem, 0.984375rem + 0.078125vw, 1.0625rem)   16 px at 320, to 17 px at 1600
+    clamp(1rem, 0.5rem + 20vw / 9, 2.5rem)             16 px at 360, to 40 px at 1440
+
 ### Reading a stylesheet
 
 A sheet can have up to 500,000 characters. Each style has a selector, which no other style shares
@@ -85,7 +100,9 @@ These are read, as a browser would:
 - Sizes in px, rem, em, %, vw and vi, with `calc()`, `clamp()`, `min()`, `max()`, brackets and
   `+ - * /`. The field for one value takes the same, with 1rem as 16 px and without em or %.
 - The root's size, which is otherwise 16 px. Body inherits where it has no size.
-- `var()` and its fallback, from the root's custom properties.
+- `var()` and its fallback, from the root's custom properties. A rule that lists `html` or `:root`
+  among other selectors sets the root's, and ranks as if the others weren't there. It counts as
+  outside the root if the list also has `body`, or the selector of the style that's being read.
 
 A style is **not checked** if anything else could decide its size at some width: another unit or a
 keyword, a `font` shorthand, another media feature or at-rule, CSS nesting, or a variable that's
@@ -111,8 +128,12 @@ The limits of this reading:
 - It sees no HTML. So `.hero h1`, `body h1`, `*` and `:is(h1, h2)` are all other selectors than
   `h1`, even where they win on the site. So is `.hero { h1 { … } }`, but a rule that's nested in
   `body` or the root leaves its style not checked.
-- It doesn't see imported sheets, inline styles, scripts, `zoom`, transforms, or a reader's own
-  default size. Nor does it know which pseudo-classes make a browser drop a rule.
+- So in `:root, [data-theme=light] { --size: 1rem }`, the other selector is taken to match nothing.
+  If it does match the root, the text or something around the text, as `*` would, that value may
+  win on the site where it loses here. Only `body` and the style's own selector are noticed.
+- An `@import` isn't followed. The page says so before you accept, and still checks the styles.
+- It doesn't see inline styles, scripts, `zoom`, transforms, or a reader's own default size. Nor
+  does it know which pseudo-classes make a browser drop a rule.
 - A size or a query that a browser would drop as a mistake leaves its style not checked. So do
   `not` and `or` in a query, `all`, an `@property`, and an animation whose keyframes set a size.
 - It gives up on a style, which is then not checked, at 100 brackets inside each other, 200
