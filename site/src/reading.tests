@@ -98,6 +98,22 @@ test "the requirement is left alone, and isn't work that she could lose" {
   expect drawn_curve(tab) == "M0 30 L768 30 V40 H3840" and failing(tab) == ["768–1535 px"]
 }
 
+test "a framework's list for the root is read, unless it has body in it" {
+  set_time_limit(120s)
+  tab = open_tab("/")
+  offer(tab, sheets.themed + "\n" + `html, body { --text: 2rem; }`)
+  expect findings(tab)[4]
+    == "Not checked, because the variable --text is set outside the root on line 6."
+  expect tab.is_disabled("Accept")
+  tab.click("Close")
+
+  read(tab, sheets.themed)
+  expect verdicts(tab) == ["Passes", "Passes"] and not tab.screen().contains("approximate")
+  expect drawn_curve(tab) == "M0 36 L320 36 H3840"
+  choose(tab, "Body")
+  expect drawn_curve(tab) == "M0 18 L320 18 H3840"
+}
+
 fn named(text: Str) -> Int { text.count(" is not checked, because ") }
 
 test "the styles that aren't checked are named after a reload and from a link" {

@@ -54,6 +54,7 @@
   function rule(depth) {
     const rules = () => some(2, () => rule(depth - 1)).join(pick("", "\n"));
     const variable = () => `--${pick("a", "b", "c")}: ${pick("14px", "2rem", oddly("1em", length(1)))}${flag()}`;
+    const roots = () => pick("html", ":root", ":root, [data-theme=light]", "#a, html", ":root,:host");
     const styles = () => some(2, () => pick("h1", "H2", "h3", "h4", "figcaption", "body", ".other h1"));
     if (depth > 0 && below(3) == 0) {
       const media = `@media ${some(2, query).join(", ")}`;
@@ -64,7 +65,7 @@
       () => `${styles().join(",")} { color: red; ${some(2, size).join(";")} }`,
       () => `${styles().join(" , ")}{${size()}}${oddly("", ";", "}")}`,
       () => `${pick("html", ":root")} { ${size()} }`,
-      () => `${oddly(pick("html", ":root"), "body", "h1")} { ${some(2, variable).join(";")} }`,
+      () => `${oddly(roots(), "body", "h1", "html, body", ":root, h2")} { ${some(2, variable).join(";")} }`,
       () => pick("/* h1 { font-size: 7px } */", `a { content: "}h1{font-size:7px}"; b: url(a'/*) }`),
     )();
   }

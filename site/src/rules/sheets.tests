@@ -43,6 +43,14 @@ pub const partly_readable = joined([
   `figcaption { font-size: var(--a); }`,
 ])
 
+pub const themed = joined([
+  `:root, [data-theme=light] { --text: 1rem; }`,
+  `:root { --text: 1.125rem; }`,
+  `:root, :host { --title: 2.25rem; }`,
+  `body { font-size: var(--text); }`,
+  `h1 { font-size: var(--title); }`,
+])
+
 // Thousands of other rules, and then the one with a fluid root.
 pub fn of_length(characters: Int) -> Text {
   others = List.filled_by(11_000, i => ".é{i} h1\{font-size:{i}px;color:red}\n").join("")

@@ -105,6 +105,34 @@ test "each style that can't be read says why" {
   ]
 }
 
+test "variables that are set for the root among other selectors are the root's" {
+  subject = accept(sheets.themed)
+  expect subject.styles() == [:h1, :body] and subject.not_checked.is_empty()
+  expect subject.curve(:h1).handles == [at(320, 36)]
+    and subject.curve(:body).handles == [at(320, 18)]
+  expect subject.marks.is_empty()
+}
+
+fn set_outside(name: Str, line: Int) -> Outcome {
+  :not_checked(Obstacle { cause: :outside_variable, line, name })
+}
+
+test "another theme's rule, or a list with body in it, still sets them outside the root" {
+  dark = surveyed(sheets.themed + "\n" + `[data-theme=dark] { --title: 3rem; }`)
+  expect dark.outcome(:h1) == set_outside("--title", 6) and dark.refusal() is none
+  with_body = surveyed(sheets.themed + "\n" + `html, body { --text: 2rem; }`)
+  expect with_body.outcome(:body) == set_outside("--text", 6)
+  expect with_body.refusal() == :body_not_checked
+}
+
+test "a list with a style's own selector is outside the root for just that style" {
+  css = `:root,main>.a{--a:16px}html{font-size:var(--a)}main>.a,h1,h2{font-size:var(--a)}`
+  found = surveyed(css, heading: "MAIN > .a")
+  expect found.outcome(:h1) == set_outside("--a", 1)
+  expect found.outcome(:h2) is :traced(_, _) and found.refusal() is none and found.unit is :rem
+  expect surveyed(css).outcome(:h1) is :traced(_, _)
+}
+
 test "a sheet is refused if it's too long, if Body isn't read, or if it sizes nothing" {
   expect parse(sheets.of_length(500_001)) is none
   expect surveyed(`body { font-size: 2vmin } h1 { font-size: 2rem }`).refusal() == :body_not_checked

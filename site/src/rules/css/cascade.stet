@@ -33,7 +33,13 @@ pub fn for_root(source: Sheet, edit across: Sweep) -> List<Declaration> {
   ranked(by_tag + entrants(source, ":root", 1, edit across))
 }
 
-pub fn for_variable(source: Sheet, name: Str, edit across: Sweep) -> List<Declaration> {
+// `reading` is the selector of the style that's being read, if one is.
+pub fn for_variable(
+  source: Sheet,
+  name: Str,
+  reading: Text?,
+  edit across: Sweep,
+) -> List<Declaration> {
   var found = List<Entrant>()
   for declaration in source.variables.get(name) else return [] {
     var entrant = Entrant { declaration }
@@ -45,8 +51,7 @@ pub fn for_variable(source: Sheet, name: Str, edit across: Sweep) -> List<Declar
 
     across.spend(listed.size * steps_per_selector, declaration.line)
     if listed.has(":root") { entrant.specificity = 1 }
-    is_outside = listed.is_empty() or not listed.all(selector => selectors.is_root(selector))
-    if is_outside and not declaration.is_registration() {
+    if not is_for_root(listed, reading) and not declaration.is_registration() {
       entrant.declaration.context.doubt = Obstacle {
         cause: :outside_variable,
         line: declaration.line,
@@ -58,6 +63,13 @@ pub fn for_variable(source: Sheet, name: Str, edit across: Sweep) -> List<Declar
   }
 
   ranked(found)
+}
+
+// Whether a rule with these selectors sets the root's variables. Of its other selectors, only body
+// and the style's own are known to match, and so to hide the root's value.
+fn is_for_root(listed: [Text], reading: Text?) -> Bool {
+  listed.any(selector => selectors.is_root(selector))
+    and not listed.any(selector => selector == "body" or selector == reading)
 }
 
 const steps_per_selector = 10

@@ -8,7 +8,7 @@ fn at_width(css: Str, wanted: Str, width: F64 = 500.0) -> Text {
   var across = Sweep(from: width)
   listed = match wanted {
     "root" => for_root(source, edit across)
-    "--a" => for_variable(source, wanted, edit across)
+    "--a" => for_variable(source, wanted, "h1", edit across)
     else => for_element(source, wanted, edit across)
   }
 
@@ -56,9 +56,36 @@ test "what isn't read does harm just where it could win" {
 }
 
 test "a variable that's set outside the root is in doubt, however strong the root's is" {
-  outside = each(`.a{--a:2}`, `:root,.a{--a:2}`, `:root{.a &{--a:2}}`, `@keyframes a{to{--a:2}}`)
+  outside = each(
+    `.a{--a:2}`,
+    `:root,BODY{--a:2}`,
+    `H1,.a,html{--a:2}`,
+    `:root.a,:host{--a:2}`,
+    `:root{.a &{--a:2}}`,
+    `.a{:root,.b{--a:2}}`,
+    `@keyframes a{to{--a:2}}`,
+  )
   expect at_width(outside + `:root{--a:1!important}`, "--a") == "outside_variable"
   expect at_width("@media print\{{outside}}" + `:root{--a:1}`, "--a") == "1"
+}
+
+test "a list with the root in it ranks as if its other selectors weren't there" {
+  for (css, expected) in [
+    (`:root,.a{--a:1}`, "1"),
+    (`h2,HTML,body.a,.a h1{--a:1}`, "1"),
+    (`:root,#a{--a:1}:root{--a:2}`, "2"),
+    (`:root{--a:1}:host,:root{--a:2}`, "2"),
+    (`:root,.a{--a:1}html{--a:2}`, "1"),
+    (`:root{--a:1}html,#a{--a:2}`, "1"),
+    (`html,#a{--a:1}html{--a:2}`, "2"),
+    (`html,.a{--a:1!important}:root{--a:2}`, "1"),
+    (`:root{--a:1}@media (min-width:501px){:root,.a{--a:2}}`, "1"),
+    (`@layer a{:root,:host{--a:1}}`, "at_rule"),
+    (`@layer a{:root,:host{--a:1}}html{--a:2}`, "2"),
+    (`:root,..a{--a:1}`, "selector_list"),
+  ] {
+    expect (css, at_width(css, "--a")) == (css, expected)
+  }
 }
 
 expect at_width(`@property --a{inherits:false}:root{--a:1}`, "--a") == "at_rule"

@@ -14,6 +14,8 @@ type Element = root | body | other
 
 type Sizer {
   across: Sweep,
+  // The style's selector, or none if just the root is being read.
+  reading: Text?,
   by_element: Map<Element, List<Declaration>> = Map(),
   by_variable: Map<Text, List<Declaration>> = Map(),
   // The variables that are being filled in. One that turns up again is circular.
@@ -22,7 +24,7 @@ type Sizer {
 }
 
 pub fn of_root(source: Sheet) -> Sizes {
-  var sizer = Sizer(source)
+  var sizer = Sizer(source, none)
   sizer.follow(source, :root, inherits: true)
 }
 
@@ -31,7 +33,7 @@ pub fn of_root(source: Sheet) -> Sizes {
 pub fn of(source: Sheet, selector: Str, inherits: Bool) -> Sizes? {
   claim if succeeds and (inherits or cascade.is_sized(source, selector)) { result is not none }
 
-  var sizer = Sizer(source)
+  var sizer = Sizer(source, selector)
   element = if selector == "body" { Element.body } else { Element.other }
   own = cascade.for_element(source, selector, edit sizer.across)
   if own.is_empty() and not inherits { return none }
@@ -39,8 +41,8 @@ pub fn of(source: Sheet, selector: Str, inherits: Bool) -> Sizes? {
   sizer.follow(source, element, inherits)
 }
 
-fn Sizer.new(source: Sheet) -> Sizer {
-  var sizer = Sizer { across: Sweep() }
+fn Sizer.new(source: Sheet, reading: Text?) -> Sizer {
+  var sizer = Sizer { across: Sweep(), reading }
   sizer.by_element[:root] = cascade.for_root(source, edit sizer.across)
   sizer.by_element[:body] = cascade.for_element(source, "body", edit sizer.across)
   sizer
@@ -185,7 +187,7 @@ fn Sizer.fill_in_variable(
   @across.spend(steps_per_variable + name.size, line)
   if @open_variables.has(name) { fail Obstacle { cause: :circular_variable, line, name } }
   if not @by_variable.has(name) {
-    @by_variable[name] = cascade.for_variable(source, name, edit @across)
+    @by_variable[name] = cascade.for_variable(source, name, @reading, edit @across)
   }
 
   missing = Obstacle { cause: :missing_variable, line, name }
