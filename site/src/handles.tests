@@ -56,7 +56,7 @@ test "the CSS follows the chosen style's handles" {
   enter(tab, "Size of handle 2", "15")
   expect tab.has_text(
     css(".pair"),
-    `figcaption { font-size: calc(0.75rem + (100vw - 22.5rem) * 3 / 1080); }`,
+    `figcaption { font-size: clamp(0.75rem, 0.6875rem + 5vw / 18, 0.9375rem); }`,
   )
 }
 

@@ -84,6 +84,17 @@ test "a selector that she picks is written in px, and its correction mends the s
   expect verdicts(tab) == ["Passes", "Passes", "Passes"]
 }
 
+test "a clamp() under a small root is written in px, for her selector" {
+  set_time_limit(120s)
+  rule = `.title { font-size: clamp(20px, 10px + 2.5vw, 40px); }`
+  tab = open_tab("/")
+  offer(tab, sheets.small_root_with_clamp)
+  tab.type("Selector of Heading 1", ".title")
+  tab.press("tab")
+  tab.click("Accept")
+  expect tab.texts(css(".pair pre")) == [rule] and download_report(tab).lines().has(rule)
+}
+
 test "the requirement is left alone, and isn't work that she could lose" {
   tab = open_tab("/")
   for zoom in [250, 300, 400, 500] { toggle_zoom(tab, zoom) }

@@ -55,6 +55,18 @@ pub fn random_curve(seed: u64) -> Curve {
   curve_of(handles[0], handles[1..])
 }
 
+// Two handles, with different sizes and no jump. Every other one has a designer's round numbers.
+pub fn random_ramp(seed: u64) -> Curve {
+  var rng = random.new(seed)
+  (width_step, size_step) = [(1, 1), (80, 50)][rng.below(2)]
+  var widths = List.filled_by(3840 / width_step, i => (i + 1) * width_step)
+  var sizes = List.filled_by(23_600 / size_step + 1, i => Pixels.units(400 + i * size_step))
+  handles = [0, 1].map(
+    _ => at(widths.swap_remove(rng.below(widths.size)), sizes.swap_remove(rng.below(sizes.size)))
+  )
+  curve_of(handles[0], handles[1..])
+}
+
 pub fn random_audit(seed: u64) -> Audit {
   var rng = random.new(seed), curves = Map<Style, Curve>()
   for style in Style.all {

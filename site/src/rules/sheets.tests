@@ -21,6 +21,12 @@ pub const small_root = joined([
   `figcaption { font-size: .875em; }`,
 ])
 
+pub const small_root_with_clamp = joined([
+  `html { font-size: 62.5%; }`,
+  `body { font-size: 1.6rem; }`,
+  `.title { font-size: clamp(2rem, 1rem + 2.5vw, 4rem); }`,
+])
+
 pub const fluid_root = joined([
   `:root { font-size: clamp(16px, 12px + 1vw, 24px); --ratio: 1.5; }`,
   `html { font-size: 10px; --big: calc(1rem * var(--ratio) * var(--ratio)); }`,

@@ -1,5 +1,5 @@
-// Writes a curve as CSS. The browser does the division, so nothing is rounded on the way, and the
-// stylesheet has just the sizes that were checked.
+// Writes a curve as CSS. The browser does any division that doesn't come out even, so nothing is
+// rounded on the way, and the stylesheet has just the sizes that were checked.
 import ./audit { Unit }
 import ./curve { Curve, ExactSize, FontSize, Handle, Pixels, Zoom }
 import ./ranges { Width, max_width }
@@ -7,7 +7,7 @@ import ./wording { plain }
 
 part proofs/stylesheet
 
-type Rems = Decimal(6)
+type Millionths = Decimal(6)
 type Length = Pixels where -max_width * 100 <= it.units <= max_width * 100
 
 // A font-size. A fluid one is `start` at the width `from`, and gains `rise` in each `run` pixels.
@@ -16,12 +16,67 @@ type Value = fixed(FontSize) | fluid(start: FontSize, from: Width, rise: Length,
 data Query { min_width: Width, value: Value }
 data Sheet { base: FontSize, queries: List<Query> }
 
+// Between its limits, the size is `(offset + rise × 100vw) / run`.
+data Clamp { low: FontSize, offset: Pixels, rise: Length, run: Width, high: FontSize }
+
 pub fn write(selector: Str, shape: Curve, unit: Unit) -> Text {
-  claim any meant: Sheet {
-    result.bytes == spelled(selector, meant, unit) and has_sizes_of(meant, shape)
+  claim if is_plainly_fluid(shape) {
+    any meant: Clamp {
+      result.bytes == spelled_clamp(selector, meant, unit) and clamps_to_sizes_of(meant, shape)
+    }
+  } else {
+    any meant: Sheet {
+      result.bytes == spelled(selector, meant, unit) and has_sizes_of(meant, shape)
+    }
   }
 
-  write_sheet(selector, sheet_of(shape), unit)
+  match clamp_of(shape) {
+    some(found) => write_clamp(selector, found, unit)
+    none => write_sheet(selector, sheet_of(shape), unit)
+  }
+}
+
+// It has just two handles, with different sizes and no jump.
+spec fn is_plainly_fluid(shape: Curve) -> Bool {
+  shape.handles.size == 2
+    and shape.handles[0].size != shape.handles[1].size
+    and every handle in shape.handles {
+      handle.jump_from is none or handle.jump_from == handle.size
+    }
+}
+
+spec fn clamps_to_sizes_of(value: Clamp, shape: Curve) -> Bool {
+  value.low < value.high and every window: Width {
+    every zoom: Zoom {
+      clamps_to(value, window, zoom, shape.seen_size(window, zoom))
+    }
+  }
+}
+
+// The size is zoom × max(low, min(line, high)). Each side is multiplied by `run` here.
+spec fn clamps_to(value: Clamp, window: Width, zoom: Zoom, size: ExactSize) -> Bool {
+  line = value.offset.units * zoom + value.rise.units * window * 100
+  (low, high) = (value.low.units * value.run * zoom, value.high.units * value.run * zoom)
+  size.numerator * value.run == size.denominator * max(low, min(line, high))
+}
+
+// This shares the code's way of writing a quotient, so a test reads those back exactly.
+spec fn spelled_clamp(selector: Str, value: Clamp, unit: Unit) -> [u8] {
+  length = match unit {
+    :rem => quotient(value.offset.units, 1600 * value.run, "rem")
+    :px => quotient(value.offset.units, 100 * value.run, "px")
+  }
+
+  vw = quotient(value.rise.units.abs(), value.run, "vw")
+  line = if value.rise < 0 {
+    "{length} - {vw}"
+  } else if value.offset != 0 {
+    "{length} + {vw}"
+  } else {
+    vw
+  }
+
+  "{selector} \{ font-size: clamp({length_in(unit, value.low)}, {line}, {length_in(unit, value.high)}); }".bytes
 }
 
 // In every window and at every zoom, a browser gets the size that the check uses.
@@ -74,6 +129,47 @@ spec fn spelled_value(value: Value, unit: Unit) -> [u8] {
     :fluid(start, from, rise, run) if rise > 0 => "calc({length_in(unit, start)} + (100vw - {width_in(unit, from)}) * {plain(rise.abs())} / {run})".bytes
     :fluid(start, from, rise, run) => "calc({length_in(unit, start)} - (100vw - {width_in(unit, from)}) * {plain(rise.abs())} / {run})".bytes
   }
+}
+
+fn clamp_of(shape: Curve) -> Clamp? {
+  claim (result is not none) == is_plainly_fluid(shape)
+  claim if result is some(found) { clamps_to_sizes_of(found, shape) }
+
+  [left, right] = shape.handles else return none
+  has_jump = left.size_before() != left.size or right.size_before() != right.size
+  if has_jump or left.size == right.size { return none }
+  Clamp {
+    low: min(left.size, right.size),
+    offset: Pixels.units(left.size.units * right.width - right.size.units * left.width),
+    rise: right.size - left.size,
+    run: right.width - left.width,
+    high: max(left.size, right.size),
+  }
+}
+
+fn write_clamp(selector: Str, value: Clamp, unit: Unit) -> Text {
+  claim result.bytes == spelled_clamp(selector, value, unit)
+
+  hundredths_per_unit = if unit is :rem { 1600 } else { 100 }
+  length = quotient(value.offset.units, hundredths_per_unit * value.run, unit.name)
+  vw = quotient(value.rise.units.abs(), value.run, "vw")
+  sign = if value.rise < 0 { "-" } else { "+" }
+  line = if value.offset == 0 and sign == "+" { vw } else { "{length} {sign} {vw}" }
+  "{selector} \{ font-size: clamp({length_in(unit, value.low)}, {line}, {length_in(unit, value.high)}); }"
+}
+
+// It's a decimal if six places are enough, and otherwise a division in its lowest terms. Rounding
+// it could make a style fail that passed the check.
+fn quotient(dividend: Int, divisor: Int, unit: Str) -> Text {
+  require divisor > 0
+
+  millionths = dividend * 1_000_000
+  if millionths % divisor == 0 {
+    return Millionths.units(millionths / divisor).text().without_trailing_zeros() + unit
+  }
+
+  common = dividend.gcd(divisor)
+  "{dividend / common}{unit} / {divisor / common}"
 }
 
 fn sheet_of(shape: Curve) -> Sheet {
@@ -152,7 +248,7 @@ fn width_in(unit: Unit, width: Width) -> Text { length_in(unit, Pixels.units(wid
 // A hundredth of a pixel is exactly 625 millionths of a 16 px rem.
 fn length_in(unit: Unit, length: Length) -> Text {
   match unit {
-    :rem => Rems.units(length.units * 625).text().without_trailing_zeros() + "rem"
+    :rem => Millionths.units(length.units * 625).text().without_trailing_zeros() + "rem"
     :px => plain(length) + "px"
   }
 }

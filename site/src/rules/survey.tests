@@ -5,7 +5,7 @@ import ./examples { Example }
 import ./links
 import ./ranges { Range, max_width }
 import ./report
-import ./samples { at, curve_of, jump, random_curve, through }
+import ./samples { at, curve_of, heading_and_body, jump, random_curve, random_ramp, through }
 import ./sheets
 import ./stylesheet
 import ./wording
@@ -189,6 +189,16 @@ test "an example's CSS reads back with its sizes and its failing ranges" (exampl
   }
 }
 
+// Rounded to four decimals, body text would be 16.0006 px at 360, and so larger than the heading.
+test "a heading that only just passes still does once its clamp() is read back" {
+  before =
+    heading_and_body(through([at(360, 16), at(1440, 40)]), through([at(360, 16), at(1440, 20)]))
+  blocks =
+    before.styles().map(style => stylesheet.write(style.first_selector, before.curve(style), :rem))
+  after = surveyed(blocks.join("\n")).accepted(before)
+  expect after.curves == before.curves and after.marks.is_empty() and check.passes(after, :h1)
+}
+
 test "any curve's CSS reads back with the same sizes, and no mark" (
   first: Handle,
   others: List<Handle>,
@@ -196,7 +206,7 @@ test "any curve's CSS reads back with the same sizes, and no mark" (
   unit: Unit,
 ) {
   set_time_limit(120s)
-  for shape in [curve_of(first, others), random_curve(seed)] {
+  for shape in [curve_of(first, others), random_curve(seed), random_ramp(seed)] {
     subject = accept(stylesheet.write("h2", shape, unit))
     expect subject.marks.is_empty()
     expect_same_sizes(subject.curve(:h2), shape)
@@ -208,6 +218,11 @@ test "so do the steepest lines, the slightest bend, and jumps at both ends" {
     [jump(1, 240, 4), at(2, 240), at(3838, 4), at(3839, 240), jump(3840, 4, 240)],
     [at(1, 4), at(3839, 42.38), at(3840, 42.4)],
     [at(1, 239.98), at(1920, 239.99), at(3840, 240)],
+    [at(3839, 4), at(3840, 240)],
+    [at(3836, 240), at(3839, 4.01)],
+    [at(1, 240), at(2, 4)],
+    [at(1, 239.99), at(3840, 240)],
+    [at(2, 240), at(3839, 239.99)],
   ]
 
   for handles in curves {
