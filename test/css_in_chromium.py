@@ -1,6 +1,7 @@
 #!/usr/bin/env python3
 """Takes the CSS that the built page shows, and has Chromium apply it at every width, zoomed too."""
 import base64
+import itertools
 import json
 import struct
 import sys
@@ -18,6 +19,14 @@ HANDLES = [
     {"width": 3840, "size": 100},
 ]
 
+# Each of these is one clamp(): with decimals, with divisions, falling, and as steep as can be.
+RAMPS = [
+    [{"width": 400, "size": 24}, {"width": 1800, "size": 80}],
+    [{"width": 361, "size": 16.01}, {"width": 700, "size": 96}],
+    [{"width": 1, "size": 240}, {"width": 3840, "size": 12.01}],
+    [{"width": 3836, "size": 12}, {"width": 3839, "size": 239.99}],
+]
+
 # Chromium prints a size to six digits.
 TOLERANCE = 0.001
 
@@ -28,14 +37,14 @@ def size_before(handle):
     return handle.get("jump_from", handle["size"])
 
 
-def expected_size(width):
-    if width < HANDLES[0]["width"]:
-        return size_before(HANDLES[0])
-    for left, right in zip(HANDLES, HANDLES[1:]):
+def expected_size(handles, width):
+    if width < handles[0]["width"]:
+        return size_before(handles[0])
+    for left, right in zip(handles, handles[1:]):
         if width < right["width"]:
             share = (width - left["width"]) / (right["width"] - left["width"])
             return left["size"] + share * (size_before(right) - left["size"])
-    return HANDLES[-1]["size"]
+    return handles[-1]["size"]
 
 
 def page_width(window, zoom):
@@ -43,9 +52,9 @@ def page_width(window, zoom):
     return struct.unpack("f", struct.pack("f", window * 100 / zoom))[0]
 
 
-def measure(zoom):
+def measure(handles, zoom):
     audit = {
-        "curves": [["body", {"handles": HANDLES}]],
+        "curves": [["body", {"handles": handles}]],
         "requirement": {"enlargement": 200, "zooms": [500], "widths": {"from": 1, "to": 3840}},
     }
     encoded = base64.b64encode(json.dumps(audit).encode()).decode()
@@ -56,12 +65,14 @@ def measure(zoom):
 
 
 def main():
-    for zoom in ZOOMS:
-        measured = measure(zoom)
+    for handles, zoom in itertools.product([HANDLES, *RAMPS], ZOOMS):
+        measured = measure(handles, zoom)
         if round(measured["zoom"]) != zoom:
             chromium.skip(f"This Chromium can't be zoomed to {zoom}%.")
+        if ("clamp(" in measured["css"]) != (handles in RAMPS):
+            sys.exit(f"This has the wrong form for {handles}:\n{measured['css']}")
         for window, size in zip(range(1, 3841), measured["sizes"], strict=True):
-            expected = expected_size(page_width(window, zoom))
+            expected = expected_size(handles, page_width(window, zoom))
             if abs(size - expected) > TOLERANCE:
                 sys.exit(f"At {window} px and {zoom}%, the size is {size} and not {expected}:\n"
                          + measured["css"])
