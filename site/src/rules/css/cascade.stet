@@ -40,6 +40,7 @@ pub fn for_variable(
   reading: Text?,
   edit across: Sweep,
 ) -> List<Declaration> {
+  steps_per_search = (reading?.size else 0) / 20
   var found = List<Entrant>()
   for declaration in source.variables.get(name) else return [] {
     var entrant = Entrant { declaration }
@@ -49,7 +50,7 @@ pub fn for_variable(
       []
     }
 
-    across.spend(listed.size * steps_per_selector, declaration.line)
+    across.spend(listed.size * (steps_per_selector + steps_per_search), declaration.line)
     if listed.has(":root") { entrant.specificity = 1 }
     if not is_for_root(listed, reading) and not declaration.is_registration() {
       entrant.declaration.context.doubt = Obstacle {

@@ -110,3 +110,12 @@ test "variables that double, or that chain on and on, are given up on" {
     ..,
   }
 }
+
+test "so is a huge selector, if it has to be looked for at each of many variables" {
+  long = ".{"a".repeat(50_000)}"
+  css = ":root,{long}b\{{"--a:1px;".repeat(20_000)}}{long}c\{font-size:var(--a)}"
+  expect of(sheet.parse(css), "{long}c", inherits: false) fails Obstacle {
+    cause: :too_intricate,
+    ..,
+  }
+}
