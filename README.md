@@ -203,6 +203,9 @@ Reading a stylesheet, once it's been split into rules:
 - The cascade only chooses a declaration for widths where all its media queries hold, and where
   none that was ranked above it can. Reading the queries, the ranking, and working out the chosen
   value are only tested.
+- The cascade can only choose a variable's value from a rule that lists `html` or `:root`, and
+  neither `body` nor the selector that it's given as the style's. That it's given the right one, and
+  that it does take such a rule, are only tested.
 - If a rule that isn't nested sets a size for a style's selector, the style is read or is not
   checked, and is never left out.
 - Accepting gives each style just the curve and the mark that it was read with, names just those
@@ -213,8 +216,10 @@ Reading a stylesheet, once it's been split into rules:
 CSS and curves:
 
 - The CSS that's written has the checked size in every window, at every zoom. That rests on our own
-  statement of what `min-width` and `calc()` mean, and how its numbers are spelled, in rem or px, is
-  only tested.
+  statement of what `min-width`, `calc()` and `clamp()` mean. How its numbers are spelled, in rem or
+  px and as decimals or divisions, is only tested.
+- A curve is written as one `clamp()`, with the smaller size first and no media query, just when it
+  has two handles with different sizes and no jump.
 - No code makes a curve of more than 16 handles. A handle is added just when there's room for one
   and its width is free.
 
@@ -235,8 +240,9 @@ CSS and curves:
 - All that the page draws and says: the chart, the map, the tables and the report. Generated reports
   are read back, and their verdicts, ranges, corrections and cautions are judged by the CSS that
   they print.
-- The CSS's text. Every number that it can hold is read back, and so is the CSS of generated curves.
-  Chromium also applies the built page's CSS for one curve, at every width and four zooms.
+- The CSS's text. Every size, rise and width that it can hold is read back. So are generated numbers
+  for the middle of a `clamp()`, exactly, and the CSS of generated curves. Chromium also applies the
+  built page's CSS for five curves, four of them a `clamp()`, at every width and four zooms.
 - Dragging, typing, undo, saving and links, and that an edit outlasts a killed browser.
 - Reading CSS: its syntax, selectors, variables and arithmetic. The built page reads generated
   sheets, and its curves are compared with Chromium's own sizes, at whole and half widths.

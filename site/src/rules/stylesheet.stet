@@ -133,18 +133,28 @@ spec fn spelled_value(value: Value, unit: Unit) -> [u8] {
 
 fn clamp_of(shape: Curve) -> Clamp? {
   claim (result is not none) == is_plainly_fluid(shape)
-  claim if result is some(found) { clamps_to_sizes_of(found, shape) }
+  claim if result is some(value) { clamps_to_sizes_of(value, shape) }
 
   [left, right] = shape.handles else return none
   has_jump = left.size_before() != left.size or right.size_before() != right.size
   if has_jump or left.size == right.size { return none }
-  Clamp {
+  found = Clamp {
     low: min(left.size, right.size),
     offset: Pixels.units(left.size.units * right.width - right.size.units * left.width),
     rise: right.size - left.size,
     run: right.width - left.width,
     high: max(left.size, right.size),
   }
+
+  prove every window: Width {
+    every zoom: Zoom {
+      clamps_to(found, window, zoom, shape.seen_size(window, zoom))
+    }
+  } by {
+    clamp_is_right(shape, found, window, zoom)
+  }
+
+  found
 }
 
 fn write_clamp(selector: Str, value: Clamp, unit: Unit) -> Text {

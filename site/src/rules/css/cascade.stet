@@ -40,9 +40,24 @@ pub fn for_variable(
   reading: Text?,
   edit across: Sweep,
 ) -> List<Declaration> {
+  // No value is trusted unless it's set on the root, and on neither body nor the style itself.
+  claim if succeeds {
+    every declaration in result {
+      if declaration.context.doubt is none and not declaration.is_registration() {
+        is_only_on_root(source, declaration, reading)
+      }
+    }
+  }
+
   steps_per_search = (reading?.size else 0) / 20
   var found = List<Entrant>()
   for declaration in source.variables.get(name) else return [] {
+    invariant every each in found {
+      if each.declaration.context.doubt is none and not each.declaration.is_registration() {
+        is_only_on_root(source, each.declaration, reading)
+      }
+    }
+
     var entrant = Entrant { declaration }
     listed = if declaration.context.rule is some(rule) {
       source.rules[rule].selectors[..]
@@ -64,6 +79,14 @@ pub fn for_variable(
   }
 
   ranked(found)
+}
+
+spec fn is_only_on_root(source: Sheet, declaration: Declaration, reading: Text?) -> Bool {
+  declaration.context.rule is some(index)
+    and source.rules.get(index) is some(rule)
+    and (rule.selectors.has("html") or rule.selectors.has(":root"))
+    and not rule.selectors.has("body")
+    and if reading is some(own) { not rule.selectors.has(own) }
 }
 
 // Whether a rule with these selectors sets the root's variables. Of its other selectors, only body
@@ -128,6 +151,11 @@ fn parts_of(
 }
 
 fn ranked(found: [Entrant]) -> List<Declaration> {
+  claim result.size == found.size
+  claim every declaration in result {
+    any entrant in found { entrant.declaration == declaration }
+  }
+
   weakest_first = found.sorted_by(entrant => {
     declaration = entrant.declaration
     specificity = if declaration.context.may_outrank { 2 } else { entrant.specificity }
