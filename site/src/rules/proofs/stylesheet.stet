@@ -90,7 +90,6 @@ proof fn slope_is_right(
 
   claim clamps_to(value, window, zoom, size)
 
-  line_from_each_end(value, left, right, window, zoom)
   spec line = value.offset.units * zoom + value.rise.units * window * 100
   prove value.low.units * value.run * zoom <= line <= value.high.units * value.run * zoom
   prove size.numerator * value.run == size.denominator * line
