@@ -203,9 +203,9 @@ Reading a stylesheet, once it's been split into rules:
 - The cascade only chooses a declaration for widths where all its media queries hold, and where
   none that was ranked above it can. Reading the queries, the ranking, and working out the chosen
   value are only tested.
-- The cascade can only choose a variable's value from a rule that lists `html` or `:root`, and
-  neither `body` nor the selector that it's given as the style's. That it's given the right one, and
-  that it does take such a rule, are only tested.
+- An `@property` aside, the cascade can only choose a variable's value from a rule that lists `html`
+  or `:root`, and neither `body` nor the selector that it's given as the style's. That it's given
+  the right one, and that it does take such a rule, are only tested.
 - If a rule that isn't nested sets a size for a style's selector, the style is read or is not
   checked, and is never left out.
 - Accepting gives each style just the curve and the mark that it was read with, names just those
