@@ -145,37 +145,43 @@ The limits of this reading:
 
 ### Proved
 
-These hold for every audit, of the functions in site/src/rules. The proofs stop at what those
-return. They don't cover the views, or show that a call ends without a panic.
+These rules are proved for every audit. They cover the answers that site/src/rules works out, and
+three things limit them all:
+
+- They're about the audit's curves. That a curve has the sizes of the CSS it was read from is only
+  tested, even if it has no mark. A style that's not checked has no curve, and so no verdict.
+- How the page and the report draw and word those answers is only tested.
+- They don't rule out a crash in place of an answer.
 
 The check:
 
-- Sizes follow the description above exactly, even where W / Z isn't a whole width.
+- Sizes are exactly as "Its rules" describes, even where zoom leaves the page a fractional width.
 - An enlargement is rounded down, so 199.99% never counts as 200%.
-- A whole-pixel width is in a zoom failure just when it's in the chosen range and no allowed zoom
-  reaches the required enlargement there. Likewise for a heading that's below body size.
-- A style's ranges for each of those two problems are in order, and never overlap or touch. A width
-  that has both problems is listed under each.
+- A style's failures are just the whole widths in the chosen range where no allowed zoom reaches the
+  required enlargement, and those where a heading is below body size.
+- The ranges for each of those two problems are in order, and never overlap or touch. A width that
+  has both problems is listed under each.
 - A style passes just when it has neither problem at any width in the range.
 - Text of a fixed size grows by exactly the zoom, and no text grows without one.
 
 What's reported:
 
 - The lists behind the verdict, the table and the report have just those ranges, and the table's
-  has every style's. Their wording is only tested.
-- A row of the map puts each checked width at one level, which is that of its real enlargement. It's
-  a passing level just when that zoom is enough there.
+  list leaves out no style.
+- In each zoom's row of the map, a checked width gets the one color for its real enlargement. It's a
+  passing color just when that zoom is enough there.
 - The best zoom is an allowed one, its enlargement is what it really gives, and no other gives more.
 - A range's worst width is inside it, and no other width there does worse, by any fraction. The
   same goes for a passing style's closest call.
 
 Marks:
 
-- A paste leaves a mark just when it wasn't read as exact, and the mark says why. Setting a style's
-  curve removes its mark just when the curve differs, and leaves the other styles' marks alone.
-- A verdict counts as approximate just when its style is marked, or is a heading while Body is. Any
-  other verdict is the same at every width, whatever the marked styles' real sizes are. That the
-  page and the report then print the word is only tested.
+- A paste leaves a mark just when it wasn't read as exact. That the mark gives the right reason,
+  rounded or cut off, is only tested.
+- Changing a style's curve removes its mark. Setting the same curve again doesn't, and neither
+  touches another style's mark.
+- A verdict is approximate just when its style is marked, or it's a heading and Body is marked. No
+  other verdict depends on a marked style's sizes.
 
 The limit on zoom:
 
@@ -194,30 +200,29 @@ Corrections:
   suggestion, and Correct all makes every style pass.
 - The corrections of Correct all, which are also the report's, pass when they're taken together.
   They leave the requirement and the passing styles alone, and drop no style.
-- The list behind a caution has just the checked widths where a heading is newly smaller than a
-  lesser one, in ranges that never overlap or touch. Which correction it's given, and its wording,
-  are only tested.
+- A caution lists just the checked widths where a change newly makes a heading smaller than a lesser
+  one, in ranges that never overlap or touch. That it's about the right correction is only tested.
 
-Reading a stylesheet, once it's been split into rules:
+Reading a stylesheet is mostly only tested. That includes finding the declarations that could size a
+style, ranking them, and noticing what should leave it not checked. These parts are proved:
 
-- The cascade only chooses a declaration for widths where all its media queries hold, and where
-  none that was ranked above it can. Reading the queries, the ranking, and working out the chosen
-  value are only tested.
-- An `@property` aside, the cascade can only choose a variable's value from a rule that lists `html`
-  or `:root`, and neither `body` nor the selector that it's given as the style's. That it's given
-  the right one, and that it does take such a rule, are only tested.
-- If a rule that isn't nested sets a size for a style's selector, the style is read or is not
-  checked, and is never left out.
+- Of the declarations that were found, one is only used at widths where every `@media` around it
+  holds, and where none that was ranked above it could apply.
+- A variable's value only comes from a rule that lists `html` or `:root`, and doesn't list `body` or
+  the style's selector. That such a rule does count, that the right style's selector is used, and
+  what an `@property` does, are only tested.
+- If a rule gives a style's selector a size, the style is either read or named as not checked. This
+  leaves out a rule that's nested in another selector's. That no style is skipped is only tested.
 - Accepting gives each style just the curve and the mark that it was read with, names just those
   that weren't checked, and leaves the requirement, the browser and the limit on zoom alone.
 - A sheet is too long just when it has over 500,000 characters.
-- Adding or removing a style stops it being named as not checked, and no other.
+- Adding or removing a style takes it off the list of those not checked, and leaves the others on.
 
 CSS and curves:
 
-- The CSS that's written has the checked size in every window, at every zoom. That rests on our own
-  statement of what `min-width`, `calc()` and `clamp()` mean. How its numbers are spelled, in rem or
-  px and as decimals or divisions, is only tested.
+- The CSS that's written has the checked size in every window and at every zoom, by our own
+  statement of what `min-width`, `calc()` and `clamp()` mean. Printing its numbers, in rem or px and
+  as decimals or divisions, is only tested. So is choosing the unit that suits the site's root.
 - A curve is written as one `clamp()`, with the smaller size first and no media query, just when it
   has two handles with different sizes and no jump.
 - No code makes a curve of more than 16 handles. A handle is added just when there's room for one
@@ -225,10 +230,9 @@ CSS and curves:
 
 ### Checked at run time
 
-- A value or a sheet is worked out as straight pieces. Its curve is only called exact if it's within
-  a millionth of a pixel of each piece, at that piece's ends and on both sides of every whole width,
-  and so everywhere between. That's checked on every reading, and it's proved that the check isn't
-  skipped. That the pieces are the CSS's sizes is only tested.
+- A pasted value or sheet is worked out as straight lines, and a curve is fitted to those. It's only
+  called exact if it's within a millionth of a pixel of them at every width. It's proved that the
+  fitting never skips this check. That the lines are the CSS's sizes is only tested.
 - No two styles share a selector, and a style that's in the audit isn't named as not checked.
 - Widths, sizes and zooms stay within their limits, and a curve's handles stay in order.
 - A link or a saved audit that breaks one of those limits, or has too many handles, isn't opened,
