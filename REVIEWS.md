@@ -91,3 +91,83 @@ I saw each of these. They follow README.md, or an owner could fairly want them, 
    `html { font-size: clamp(8px, 2vw, 32px) }`, then `h1 { font-size: 3rem }` passes as a fixed 48 px.
 7. **A sheet that sizes Body only inside an `@layer` can't be accepted,** as with
    `@layer theme { :root, :host { --t: 1rem } } body { font-size: var(--t) }`. The page does say why.
+
+## 2027-01-08, a second look, at bc0193a
+
+The code is the same as above, so those findings still stand. I drove the built page in Chromium 156,
+and tried what that review didn't:
+
+- Links after a killed browser, two links in a row, Back, and links that are cut short or re-encoded.
+  Also full storage, and a saved audit that's cut short.
+- 40 generated audits, with up to six styles and random browsers, zooms and ranges. The table, each
+  zoom's row of the map and the reader's percentages matched a separate model in exact fractions. So
+  did 15 applied suggestions, with their cautions and Undo.
+- Numbers in six locales, double clicks, keys, touch, a 320 px window and forced colors.
+- 64 more odd stylesheets and seven real ones, compared with Chromium's sizes wherever they could be
+  accepted.
+
+I found nothing wrong in the check or the map. The second bug needs a crash, and the others need
+mistaken or unusual CSS. Each case starts from the first screen, and `clamp(24px, 6vw, 96px)` still
+fails at 1001–2560 px.
+
+### Bugs, worst first
+
+**1. A rule that a browser drops for a bad attribute selector is read, so a failing heading passes.**
+Read and accept this, where the `1` lacks its quotes:
+
+```css
+h1 { font-size: clamp(24px, 6vw, 96px) }
+h1, [aria-level=1] { font-size: 2rem }
+```
+
+- Right: Heading 1 fails, or is not checked, as it is with `h1, #1a`. Chromium drops line 2, and
+  gives it 24 px at 320 and 96 px at 1600. README.md says that the cascade is read "as a browser
+  would", and the only dropped rules that it excepts are for pseudo-classes.
+- Seen: "Decided by line 2", a fixed 32 px, and "Passes", with no mark or warning. It also passes
+  with `h1, a[href=/x]`.
+
+**2. After a crash, a link is dropped without a word, and another audit is shown in its place.** In
+another browser, copy a link to "A careful scale that passes" with an enlargement of 150. In this
+one, type 31 as the size of handle 1, and kill the browser a second later. Start it again, and open
+the link.
+
+- Right: it asks "Replace your audit?", as it does after a normal quit, and opens the link if she
+  agrees. README.md says that the page asks before a link replaces her work.
+- Seen: no question and no message. The link's audit shows for about a tenth of a second. Then her
+  earlier one is back, at 200%, and the link is gone from the address. So she may take those verdicts
+  for the link's. Her own work isn't lost.
+- It also happened with SIGTERM, and with a kill 30 seconds after her first edit to an example that
+  she had chosen. It didn't when she had made an edit 10 seconds before the last one.
+
+**3. A size that's nested under `&&` is ignored, so a failing heading passes.** People write `&&` to
+raise a rule's specificity. Read and accept:
+
+```css
+h1 { font-size: 2rem; && { font-size: clamp(24px, 6vw, 96px) } }
+```
+
+- Right: Heading 1 is not checked, which README.md says of CSS nesting, and as it is with one `&`.
+  The nested rule is for every `h1`, and Chromium gives 24 px at 320 and 96 px at 1600.
+- Seen: "Decided by line 1", a fixed 32 px, and "Passes", with no mark or warning.
+
+**4. A selector loses the space before a `*` in `:nth-child()`, so its CSS does nothing.** Type
+`h1:nth-child(1 of main *)` as Heading 1's selector.
+
+- Right: the CSS is for her selector, which in Chromium matches `<main><h1>`.
+- Seen: the field and the panel have `h1:nth-child(1 of main*)`, which Chromium doesn't apply.
+
+### For the owner to decide
+
+1. **A correction can make body text too small to read, with no caution.** Accept
+   `body { font-size: 1.5vw } h1 { font-size: 4vw } h2 { font-size: 2vw }`. Body's only suggestion is
+   "At 3840: 57.6 → 16.5 px". Correct all takes it, and says "Every style passes now". In a 1440 px
+   window, Body has then gone from 21.6 px to 8.1 px. Should there be a least size, or a caution?
+2. **Adding a handle takes "approximate" off a wrong verdict, though no size changes.** This follows
+   README.md. Paste `clamp(100px, 20vw, 400px)`, which is cut off, and passes as approximate. The
+   real CSS reaches only 128% at 2560. Add a handle at 2000, and the tab and the report just say that
+   it passes. Should the mark stay until a size changes?
+3. **`vi` is always taken as a width, and README.md doesn't name that limit.** With
+   `html { writing-mode: vertical-rl } h1 { font-size: clamp(24px, 6vi, 96px) }`, Chromium's size
+   doesn't change with the width. The page has it rise from 24 to 96 px, with no mark.
+4. **With forced colors, the map's legend has no swatches,** so nothing says what its colors mean.
+   The chart's failing bands also lose their hatching. An accessibility auditor may use that mode.
