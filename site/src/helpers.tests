@@ -32,6 +32,17 @@ pub fn paste(tab: BrowserTab, style: Str, font_size: Str) {
   enter(tab, "Paste a site's font-size", font_size)
 }
 
+pub fn offer(tab: BrowserTab, sheet: Str) {
+  tab.click("Read a stylesheet")
+  tab.press_in("Stylesheet", "ctrl+a")
+  tab.paste("Stylesheet", sheet)
+}
+
+pub fn read(tab: BrowserTab, sheet: Str) {
+  offer(tab, sheet)
+  tab.click("Accept")
+}
+
 pub fn download_report(tab: BrowserTab) -> Text {
   tab.click("Download report")
   (tab.downloads().last() else panic("nothing was downloaded")).text()

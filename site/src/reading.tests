@@ -1,22 +1,11 @@
 import test_tabs { BrowserTab, css, open_tab, role }
 import ./helpers {
-  choose, download_report, drawn_curve, enter, first_curve, paste, saved_audit, send_link,
-  toggle_zoom, verdicts,
+  choose, download_report, drawn_curve, enter, first_curve, offer, paste, read, saved_audit,
+  send_link, toggle_zoom, verdicts,
 }
 import ./rules/sheets
 
 with test_tabs
-
-fn offer(tab: BrowserTab, sheet: Str) {
-  tab.click("Read a stylesheet")
-  tab.press_in("Stylesheet", "ctrl+a")
-  tab.paste("Stylesheet", sheet)
-}
-
-fn read(tab: BrowserTab, sheet: Str) {
-  offer(tab, sheet)
-  tab.click("Accept")
-}
 
 fn findings(tab: BrowserTab) -> List<Text> { tab.texts(css(".finding p")) }
 

@@ -27,6 +27,9 @@ pub const small_root_with_clamp = joined([
   `.title { font-size: clamp(2rem, 1rem + 2.5vw, 4rem); }`,
 ])
 
+pub const small_heading =
+  `html { font-size: 62.5% } body { font-size: 1.6rem } h1 { font-size: 1.4rem }`
+
 pub const fluid_root = joined([
   `:root { font-size: clamp(16px, 12px + 1vw, 24px); --ratio: 1.5; }`,
   `html { font-size: 10px; --big: calc(1rem * var(--ratio) * var(--ratio)); }`,

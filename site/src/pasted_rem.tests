@@ -1,0 +1,43 @@
+import test_tabs { BrowserTab, css, open_tab }
+import ./helpers { drawn_curve, paste, read, saved_audit, send_link }
+import ./rules/sheets
+
+with test_tabs
+
+fn note(tab: BrowserTab) -> Text { tab.texts(css(".inline-form [role=status]")).join("") }
+
+const refusal =
+  "That has a rem in it, and 1rem may not be 16 px on this site. Use px, or read a stylesheet."
+
+test "under a site's own root a rem is refused, after a reload and from a link too" {
+  set_time_limit(120s)
+  tab = open_tab("/")
+  read(tab, sheets.small_heading)
+  work = saved_audit(tab)
+  for visit in 0..3 {
+    if visit == 1 { tab.reload() }
+    open = if visit == 2 { send_link(tab) } else { tab }
+    for value in ["1.4rem", "clamp(20px, 1REM + 2vw, 40px)"] {
+      paste(open, "Heading 1", value)
+      expect drawn_curve(open) == "M0 14 L320 14 H3840" and saved_audit(open) == work
+      expect open.texts(css(".failure strong")) == ["320–2560 px"] and note(open) == refusal
+    }
+  }
+
+  paste(tab, "Heading 1", "clamp(24px, 6vw, 96px)")
+  expect tab.texts(css(".failure strong")) == ["1001–2560 px"]
+}
+
+test "1rem is 16 px once that sheet is undone, and under a sheet with the usual root" {
+  set_time_limit(120s)
+  tab = open_tab("/")
+  if each(true, false) {
+    read(tab, sheets.small_heading)
+    tab.click("Undo")
+  } else {
+    read(tab, `body { font-size: 1rem } h1 { font-size: 2rem }`)
+  }
+
+  paste(tab, "Heading 1", "1.4rem")
+  expect drawn_curve(tab) == "M0 22.4 L320 22.4 H3840" and not tab.screen().contains("approximate")
+}
