@@ -135,6 +135,13 @@ pub fn Audit.with_curve(self, style: Style, shape: Curve) -> Audit {
   changed
 }
 
+pub type PasteRefusal = unreadable
+
+// Reads one font-size of the site that's being audited.
+pub fn Audit.read_paste(self, css: Str) -> Imported {
+  font_size.read(css) else fail PasteRefusal.unreadable
+}
+
 pub fn Audit.with_paste(self, style: Style, pasted: Imported) -> Audit {
   claim result.curves.get(style) == pasted.shape
   claim (result.marks.get(style) else Fit.exact) == pasted.fit

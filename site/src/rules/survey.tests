@@ -159,6 +159,34 @@ test "the CSS is in px unless the root is known to be 16 px at every width" {
   }
 }
 
+test "a value that's pasted after a sheet is read as it would be in that sheet, or refused" (
+  seed: u64,
+) {
+  var rng = random.new(seed)
+  roots = ["100%", "16px", "62.5%", "20px", "clamp(8px, 2vw, 32px)", "12pt"]
+  units = ["px", "PX", "vw", "vi", "rem", "REM", `r\65m`]
+  lengths = List.filled_by(3, _ => "{1 + rng.below(9)}{units[rng.below(units.size)]}")
+  values: List<Text> = [
+    lengths[0],
+    "calc({lengths[0]} + 2 * {lengths[1]}) /* 1rem */",
+    "clamp({lengths.join(", ")})",
+  ]
+
+  root = roots[rng.below(roots.size)]
+  site = "html\{font-size:{root}}body\{font-size:16px}"
+  for value in values {
+    pasted = accept(site).read_paste(value) catch _ {
+      // Only a size that depends on another root may be refused.
+      expect root is not "100%" | "16px"
+      expect surveyed("h1\{font-size:{value}}html\{font-size:12pt}").outcome(:h1) is :not_checked(_)
+      continue
+    }
+
+    in_sheet = surveyed("{site}h1\{font-size:{value}}").outcome(:h1)
+    expect in_sheet is :traced(imported, _) and imported == pasted
+  }
+}
+
 test "sixteen steps are read, and seventeen are not checked" {
   subject = accept(sheets.with_steps(16))
   expect subject.curve(:h1).handles.count(handle => handle.jump_from is not none) == 16

@@ -68,12 +68,13 @@ view ImportForm() {
   var refused: Text? = none
 
   fn read_typed() {
-    if font_size.read(@typed) is some(imported) {
-      @latest_pastes[workspace.style] = imported
-      workspace.set_audit(workspace.kept.with_paste(workspace.style, imported))
-    } else {
+    imported = workspace.kept.read_paste(@typed) catch _ {
       @refused = @typed
+      return
     }
+
+    @latest_pastes[workspace.style] = imported
+    workspace.set_audit(workspace.kept.with_paste(workspace.style, imported))
   }
 
   <form class="inline-form" on.submit={read_typed()}>
