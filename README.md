@@ -98,7 +98,8 @@ These are read, as a browser would:
 - Media queries, nested too, with `screen`, `all`, `only`, `min-width`, `max-width`, comparisons of
   `width`, `and` and commas. Their em and rem are 16 px. Rules for print or other media are skipped.
 - Sizes in px, rem, em, %, vw and vi, with `calc()`, `clamp()`, `min()`, `max()`, brackets and
-  `+ - * /`. The field for one value takes the same, with 1rem as 16 px and without em or %.
+  `+ - * /`. The field for one value takes the same, without em or %. It refuses a rem while the
+  page writes its CSS in px to suit the site's root, and otherwise takes 1rem as 16 px.
 - The root's size, which is otherwise 16 px. Body inherits where it has no size.
 - `var()` and its fallback, from the root's custom properties. A rule that lists `html` or `:root`
   among other selectors sets the root's, and ranks as if the others weren't there. It counts as
@@ -250,6 +251,8 @@ CSS and curves:
 - Dragging, typing, undo, saving and links, and that an edit outlasts a killed browser.
 - Reading CSS: its syntax, selectors, variables and arithmetic. The built page reads generated
   sheets, and its curves are compared with Chromium's own sizes, at whole and half widths.
+- That a value which is pasted after a sheet is read as it would be in that sheet, or is refused for
+  its rem. Roots and values are generated.
 - How well a marked curve fits. Its corners are rounded to whole widths, and its sizes to 0.01 px
   within the limits above. Any curve is level on a page under 1 px wide, which only a window under
   5 px can give.

@@ -41,3 +41,20 @@ test "1rem is 16 px once that sheet is undone, and under a sheet with the usual 
   paste(tab, "Heading 1", "1.4rem")
   expect drawn_curve(tab) == "M0 22.4 L320 22.4 H3840" and not tab.screen().contains("approximate")
 }
+
+test "the refusal goes with the sheet, and no hint offers rem while it's refused" {
+  set_time_limit(120s)
+  tab = open_tab("/")
+  read(tab, sheets.small_heading)
+  paste(tab, "Heading 1", "2em")
+  expect note(tab).starts_with("That couldn't be read. Use px and vw,")
+  expect tab.attribute("Paste a site's font-size", "placeholder") == "clamp(24px, 8px + 4vw, 80px)"
+  paste(tab, "Heading 1", "calc(2em + 0rem)")
+  expect note(tab) == refusal
+
+  paste(tab, "Heading 1", "1.4rem")
+  tab.click("Undo")
+  expect note(tab) == ""
+  tab.click("Replace the curve")
+  expect note(tab) == "The curve now follows that CSS."
+}

@@ -135,10 +135,12 @@ pub fn Audit.with_curve(self, style: Style, shape: Curve) -> Audit {
   changed
 }
 
-pub type PasteRefusal = unreadable
+pub type PasteRefusal = unreadable | rem
 
-// Reads one font-size of the site that's being audited.
+// Reads one font-size of the site that's being audited. The audit doesn't keep the root's size, so
+// a rem can only be read where that's 16 px.
 pub fn Audit.read_paste(self, css: Str) -> Imported {
+  if @unit is :px and font_size.has_rem(css) { fail PasteRefusal.rem }
   font_size.read(css) else fail PasteRefusal.unreadable
 }
 

@@ -18,6 +18,10 @@ Fit is Json
 
 pub data Imported { shape: Curve, fit: Fit }
 
+pub fn has_rem(css: Str) -> Bool {
+  tokens.split(css).any(token => token.kind is :dimension and token.text == "rem")
+}
+
 pub fn read(css: Str) -> Imported? {
   lowered = css.lower_ascii()
   declaration = lowered.trim().strip_suffix(";") else lowered.trim()

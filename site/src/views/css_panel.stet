@@ -1,7 +1,7 @@
 // The chosen curve as CSS, and a field that reads a curve from CSS.
 import extra/code_view
 import widgets/toasts
-import ../rules/audit { Style }
+import ../rules/audit { PasteRefusal, Style, Unit }
 import ../rules/font_size { Fit, Imported }
 import ../rules/stylesheet
 import ../rules/wording
@@ -60,19 +60,35 @@ claim every fit: Fit {
   describe(fit).contains("verdict may differ") == (fit is not :exact)
 }
 
+table explain(refusal: PasteRefusal, unit: Unit) -> Str {
+  :rem | _ => "That has a rem in it, and 1rem may not be 16 px on this site. Use px, or read a stylesheet."
+  :unreadable | :rem => "That couldn't be read. Use px, rem and vw, with calc(), clamp(), min(), max() and + - * /, for a curve of up to 16 handles."
+  :unreadable | :px => "That couldn't be read. Use px and vw, with calc(), clamp(), min(), max() and + - * /, for a curve of up to 16 handles."
+}
+
+table example_in(unit: Unit) -> Str {
+  :rem => "clamp(1.5rem, 0.5rem + 4vw, 5rem)"
+  :px => "clamp(24px, 8px + 4vw, 80px)"
+}
+
 // An exact paste leaves no mark in the audit, so its note goes by these.
 var latest_pastes = Map<Style, Imported>()
 
 view ImportForm() {
   var typed = ""
-  var refused: Text? = none
+
+  // What was refused under one root may be read under another.
+  var refused: (Text, Unit, PasteRefusal)? = none
+
+  live unit = workspace.kept.unit
 
   fn read_typed() {
-    imported = workspace.kept.read_paste(@typed) catch _ {
-      @refused = @typed
+    imported = workspace.kept.read_paste(@typed) catch refusal {
+      @refused = (@typed, @unit, refusal)
       return
     }
 
+    @refused = none
     @latest_pastes[workspace.style] = imported
     workspace.set_audit(workspace.kept.with_paste(workspace.style, imported))
   }
@@ -80,18 +96,12 @@ view ImportForm() {
   <form class="inline-form" on.submit={read_typed()}>
     <label>
       "Paste a site's font-size"
-      <input
-        placeholder="clamp(1.5rem, 0.5rem + 4vw, 5rem)"
-        spellcheck="false"
-        value={edit @typed}
-      />
+      <input placeholder={example_in(@unit)} spellcheck="false" value={edit @typed}/>
     </label>
     <button>"Replace the curve"</button>
     <p class="hint" role="status">
-      if @refused == @typed {
-        <span class="fails">
-          "That couldn't be read. Use px, rem and vw, with calc(), clamp(), min(), max() and + - * /, for a curve of up to 16 handles."
-        </span>
+      if @refused is some((text, unit, refusal)) and text == @typed and unit == @unit {
+        <span class="fails">{explain(refusal, unit)}</span>
       } else if workspace.kept.marks.get(workspace.style) is some(mark) {
         {describe(mark)}
       } else if @latest_pastes.get(workspace.style) is some(imported)
