@@ -162,6 +162,39 @@ test "a sheet that can't be accepted says why, and changes nothing" {
   expect styles(tab) == ["Heading 1", "Heading 3", "Body"] and failing(tab) == ["1600–2533 px"]
 }
 
+const fluid_rem = `html { font-size: clamp(8px, 2vw, 32px) } h1 { font-size: 3rem }`
+
+test "a sheet can't be accepted until its style tags are taken out" {
+  set_time_limit(120s)
+  tab = open_tab("/")
+  tagged: List<(Text, Int)> = [
+    ("<style> {fluid_rem} </style>", 1),
+    (`body { font-size: 1rem } <STYLE media="screen"> h1 { font-size: 3rem }`, 1),
+    (`h1 { font-size: 3rem } </style>`, 1),
+    ("\n\n<style>\nh1 \{ font-size: 3rem }\n</style>", 3),
+  ]
+
+  for (sheet, line) in tagged {
+    offer(tab, sheet)
+    expect tab.is_disabled("Accept")
+    expect tab.texts(css("dialog footer p"))
+      == ["This can't be accepted, since it has a style tag on line {line}. Take the tags out."]
+    tab.click("Close")
+  }
+
+  read(tab, fluid_rem)
+  for style in ["Heading 1", "Body"] {
+    choose(tab, style)
+    expect failing(tab) == ["1001–2560 px"]
+  }
+}
+
+test "a style tag does no harm in a comment, a string or a url()" {
+  tab = open_tab("/")
+  read(tab, sheets.with_hidden_tags)
+  expect drawn_curve(tab) == "M0 48 L320 48 H3840"
+}
+
 test "she's asked before her own curve is replaced, and keeps another tab's requirement" {
   (tab, other) = (open_tab("/"), open_tab("/"))
   choose(tab, "Caption")

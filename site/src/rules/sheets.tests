@@ -60,6 +60,13 @@ pub const themed = joined([
   `h1 { font-size: var(--title); }`,
 ])
 
+pub const with_hidden_tags = joined([
+  `/* From the <style> in the head */`,
+  `.a { background: url("data:image/svg+xml,<svg><style></style></svg>") }`,
+  `.b { background: url(data:image/svg+xml,<style></style>) }`,
+  `h1 { font-size: 3rem }`,
+])
+
 // Thousands of other rules, and then the one with a fluid root.
 pub fn of_length(characters: Int) -> Text {
   others = List.filled_by(11_000, i => ".é{i} h1\{font-size:{i}px;color:red}\n").join("")
