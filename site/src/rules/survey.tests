@@ -142,6 +142,41 @@ test "a sheet is refused if it's too long, if Body isn't read, or if it sizes no
 
 expect surveyed(each(`html{font-size:16px}`, `h1{font-size:1vh}`)).refusal() is none
 
+const tags: List<Text> = [
+  "<style>", "</style>", "<STYLE>", "</Style >", "<style\nmedia=screen>", "<style/>",
+  `<style type="text/css"><!--`, "--></style>",
+]
+
+test "a style tag is refused wherever it is, unless it's in a comment, a string or a url()" (
+  seed: u64,
+) {
+  var rng = random.new(seed)
+  tag = tags[rng.below(tags.size)]
+
+  // These have no comment, string or url() of their own.
+  for whole in [sheets.small_root, sheets.fluid_root, sheets.partly_readable, sheets.themed] {
+    place = rng.below(whole.size + 1)
+    expect surveyed(whole[..place] + tag + whole[place..]).refusal() is not none
+
+    (bare, flat) =
+      (tag.replace(" ", "").replace(`"`, "").replace("\n", "/"), tag.replace("\n", " "))
+    hidden: List<Text> = [
+      "/*{flat}*/",
+      "'{flat}'",
+      "url({bare})",
+      "URL( '{flat}' )",
+      "url('a'{bare})",
+    ]
+    for value in hidden { expect accept(".a\{b:{value}}{whole}") == accept(whole) }
+  }
+}
+
+test "nothing else is taken for a style tag" {
+  other =
+    each(`.a\<style{}`, `a>style{}`, `@container (1px <style(--a)){}`, `a{--b:<styles>< style>}`)
+  expect accept(other + sheets.fluid_root) == accept(sheets.fluid_root)
+}
+
 test "the later of two styles with one selector is refused, and the sheet with it" {
   found = surveyed(`h2{font-size:9px}`, heading: " H2")
   expect found.outcome(:h1) is :traced(_, _) and found.outcome(:h2) == :refused(:taken(:h1))
