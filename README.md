@@ -117,6 +117,7 @@ width that's past it. A style is marked unless it has the sheet's size at every 
 
 Accepting replaces all the styles in one step of Undo, and leaves the requirement alone. You can't
 accept if Body is not checked, if no rule sizes the root or any style, or if the sheet is too long.
+Nor can you while it has an opening or closing `style` tag outside a comment, a string or a `url()`.
 The table of failures, Correct all and the report name each style that's not checked, until you add
 that style or replace the audit.
 
@@ -251,6 +252,7 @@ CSS and curves:
 - Dragging, typing, undo, saving and links, and that an edit outlasts a killed browser.
 - Reading CSS: its syntax, selectors, variables and arithmetic. The built page reads generated
   sheets, and its curves are compared with Chromium's own sizes, at whole and half widths.
+- That a `style` tag is refused. Its spelling and its place in the sheet are generated.
 - That a value which is pasted after a sheet is read as it would be in that sheet, or is refused for
   its rem. Roots and values are generated.
 - How well a marked curve fits. Its corners are rounded to whole widths, and its sizes to 0.01 px

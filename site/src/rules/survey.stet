@@ -20,9 +20,14 @@ pub type Outcome =
   | not_checked(Obstacle)
   | refused(SelectorRefusal)
 
-pub data Survey { selectors: Map<Style, Text>, outcomes: Map<Style, Outcome>, unit: Unit }
+pub data Survey {
+  selectors: Map<Style, Text>,
+  outcomes: Map<Style, Outcome>,
+  unit: Unit,
+  style_tag_line: Int?,
+}
 
-pub type Refusal = selector | body_not_checked | no_sizes
+pub type Refusal = style_tag(line: Int) | selector | body_not_checked | no_sizes
 
 // It's none if the sheet is too long.
 pub fn parse(css: Str) -> Sheet? {
@@ -57,7 +62,7 @@ pub fn of(source: Sheet, typed: Map<Style, Text>) -> Survey {
     selectors[style] = selector
   }
 
-  Survey { selectors, outcomes, unit: unit_for(source) }
+  Survey { selectors, outcomes, unit: unit_for(source), style_tag_line: source.style_tag_line }
 }
 
 fn outcome_of(source: Sheet, style: Style, selector: Str) -> Outcome {
@@ -100,6 +105,7 @@ pub fn Survey.outcome(self, style: Style) -> Outcome { @outcomes.get(style) else
 
 // Why she can't accept it. Body has a decider wherever the root has one, or else one of its own.
 pub fn Survey.refusal(self) -> Refusal? {
+  if @style_tag_line is some(line) { return :style_tag(line) }
   if Style.all.any(style => @outcome(style) is :refused(_)) { return :selector }
   if @outcome(:body) is not :traced(_, _) { return :body_not_checked }
   if Style.all.all(style => @outcome(style) is :no_rule | :traced(_, [])) {

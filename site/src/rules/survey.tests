@@ -156,7 +156,7 @@ test "a style tag is refused wherever it is, unless it's in a comment, a string 
   // These have no comment, string or url() of their own.
   for whole in [sheets.small_root, sheets.fluid_root, sheets.partly_readable, sheets.themed] {
     place = rng.below(whole.size + 1)
-    expect surveyed(whole[..place] + tag + whole[place..]).refusal() is not none
+    expect surveyed(whole[..place] + tag + whole[place..]).refusal() is some(:style_tag(_))
 
     (bare, flat) =
       (tag.replace(" ", "").replace(`"`, "").replace("\n", "/"), tag.replace("\n", " "))

@@ -18,7 +18,8 @@ pub view SheetButton() {
   if @is_open { <SheetDialog on.close={@is_open = false}/> }
 }
 
-table explain(refusal: Refusal) -> Str {
+table explain(refusal: Refusal) -> Text {
+  :style_tag(line)  => "This can't be accepted, since it has a style tag on line {line}. Take the tags out."
   :selector         => "This can't be accepted until each style has a selector of its own."
   :body_not_checked => "This can't be accepted, since Body is not checked and headings are compared with it."
   :no_sizes         => "This can't be accepted, since no rule sizes the root or any style."
@@ -32,7 +33,7 @@ view SheetDialog(on.close) {
   live sized: List<Text> = @source?.sized_selectors() else []
   live refusal: Text? = match @found {
     none => "This can't be accepted, since the sheet has over {survey.max_characters.with_commas()} characters."
-    some(found) => found.refusal().map(refusal => Text(explain(refusal)))
+    some(found) => found.refusal().map(explain)
   }
 
   // The latest comes last, so it's the one that's refused if two are the same.

@@ -40,12 +40,13 @@ pub data Sheet {
   sizes: List<Declaration> = [],
   variables: Map<Text, List<Declaration>> = Map(),
   import_line: Int? = none,
+  style_tag_line: Int? = none,
 }
 
 pub fn parse(text: Str) -> Sheet {
   css = text.trim_prefix("\u{feff}")
   all = tokens.split(css)
-  var found = Sheet { css, tokens: [] }
+  var found = Sheet { css, tokens: [], style_tag_line: find_style_tag(css, all)?.line }
 
   // Each open block's end and context. A recursion would overflow on a sheet of opening braces.
   var open: List<(Size, Context)> = [(all.size, Context {})], at: Size = 0
@@ -78,6 +79,30 @@ pub fn parse(text: Str) -> Sheet {
   found.tokens = all
   found.drop_harmless_animations()
   found
+}
+
+// CSS that's copied from a page's HTML may bring its tags, which would spoil the rule after them.
+fn find_style_tag(css: Str, all: [Token]) -> Token? {
+  var at: Size = 0
+  while all.get(at) is some(token) {
+    if token.is_symbol("<") and starts_with_style(css[token.end..].trim_prefix("/")) {
+      return token
+    }
+
+    at = if token.kind is :function and token.text == "url" {
+      tokens.after(all, at)
+    } else {
+      at + 1
+    }
+  }
+
+  none
+}
+
+// A tag's name ends as it does in HTML.
+fn starts_with_style(rest: Str) -> Bool {
+  rest.first_bytes(5).equals_no_case_ascii("style")
+    and rest.get(5) is none | some('>' | '/' | ' ' | '\t' | '\n' | '\r' | '\u{c}')
 }
 
 // Among rules, a stray semicolon spoils the next selector. A custom property's value may have
