@@ -1,5 +1,5 @@
 import test_tabs { BrowserTab, css, open_tab, wait }
-import ./helpers { choose, download_report, enter, paste, toasts, verdicts }
+import ./helpers { choose, download_report, enter, paste, read, toasts, verdicts }
 
 with test_tabs
 
@@ -49,4 +49,45 @@ test "the report and Correct all leave out the widths that were already out of o
   expect verdicts(tab) == ["Passes", "Passes", "Passes", "Passes"]
   choose(tab, "Heading 1")
   expect [1, 2].map(handle => tab.value("Size of handle {handle}")) == ["32.00", "80.00"]
+}
+
+fn report_cautions(tab: BrowserTab) -> List<Text> {
+  download_report(tab).lines().filter_map(line => {
+    Text(try line.strip_prefix("Caution: with this report's corrections taken together, "))
+  })
+}
+
+test "a correction that shrinks text to under 12 px says where, wherever it's offered" {
+  set_time_limit(120s)
+  tab = open_tab("/")
+  read(tab, `body { font-size: 1.5vw } h1 { font-size: 4vw } h2 { font-size: 2vw }`)
+  choose(tab, "Body")
+  wait(1s)
+  expect tab.texts(css(".offer :is(li, .caveat)"))
+    == ["At 3840: 57.6 → 16.5 px", "Body would be under 12 px at 320–2553 px."]
+
+  // Heading 2 ends up under 12 px at 320–351 px, but larger there than it was.
+  caution = "Body shrinks to under 12 px at 320–2553 px."
+  expect report_cautions(tab).filter(said => said.contains("12 px")) == [caution]
+  tab.click("Correct all")
+  wait(20s)
+  [said] = toasts(tab) else panic("there should be one message")
+  expect said.starts_with("Every style passes now.") and said.contains(caution)
+  expect said.count("12 px") == 1 and verdicts(tab).all(verdict => verdict.starts_with("Passes"))
+}
+
+test "there's no caution where the size is unchanged, exactly 12 px or larger than it was" {
+  tab = open_tab("/")
+  paste(tab, "Caption", "clamp(6px, 1.5vw, 24px)")
+  wait(1s)
+  for (offer, said) in [
+    ("Lower sizes", "At 1600: 24 → 15 px|Caption would be under 12 px at 401–1199 px."),
+    ("Meet in the middle", "At 400: 6 → 8 px|At 1600: 24 → 20 px"),
+    ("Raise sizes", "At 400: 6 → 10 px"),
+  ] {
+    tab.hover("Apply: {offer}")
+    expect tab.texts(css(".previewed :is(li, .caveat)")).join("|") == said
+  }
+
+  expect not report_cautions(tab).any(said => said.contains("12 px"))
 }
