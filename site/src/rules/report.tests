@@ -92,11 +92,11 @@ fn is_smaller(one: Css, other: Css, width: Int) -> Bool {
   one.seen_size(width, 100) < other.seen_size(width, 100) - rounding
 }
 
-test "the report cautions at just the widths where its corrections put headings out of order" (
+test "the report cautions just where its corrections disorder headings or shrink text to under 12 px" (
   seed: u64,
 ) {
   set_time_limit(120s)
-  subject = random_audit(seed)
+  subject = random_audit(seed, least: each(12, 10, 4))
   report = write(subject)
   sections = report.split_text("\n## ").list()[1..].map(text => read_section(text))
   headings = sections.filter(section => section.selector.starts_with("h"))
@@ -113,6 +113,17 @@ test "the report cautions at just the widths where its corrections put headings 
       if found.is_empty() { continue }
       expected.push("{upper.label} becomes smaller than {lower.label} at {found.join(", ")}.")
     }
+  }
+
+  for section in sections {
+    shipped = section.shipped()
+    found = ranges_where(subject.requirement, width => {
+      shipped.seen_size(width, 100) < 12.0 - rounding
+        and is_smaller(shipped, section.sheets[0], width)
+    })
+
+    if found.is_empty() { continue }
+    expected.push("{section.label} shrinks to under 12 px at {found.join(", ")}.")
   }
 
   expect report.lines().filter(line => line.starts_with("Caution")).map(line => Text(line))

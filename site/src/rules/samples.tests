@@ -38,13 +38,13 @@ pub fn heading_and_body(
 }
 
 // Generated values lean toward their limits. These two spread theirs as a real site's would be.
-pub fn random_curve(seed: u64) -> Curve {
+pub fn random_curve(seed: u64, least: FontSize = 12) -> Curve {
   var rng = random.new(seed), handles = List<Handle>()
   spread = [300, 3000, 22_800][rng.below(3)]
   for _ in 0..=rng.below(5) {
-    size = Pixels.units(1200 + rng.below(spread))
+    size = Pixels.units(least.units + rng.below(spread))
     jump_from: FontSize? = if rng.below(3) == 0 {
-      Pixels.units(1200 + rng.below(spread))
+      Pixels.units(least.units + rng.below(spread))
     } else {
       none
     }
@@ -67,11 +67,11 @@ pub fn random_ramp(seed: u64) -> Curve {
   curve_of(handles[0], handles[1..])
 }
 
-pub fn random_audit(seed: u64) -> Audit {
+pub fn random_audit(seed: u64, least: FontSize = 12) -> Audit {
   var rng = random.new(seed), curves = Map<Style, Curve>()
   for style in Style.all {
     if style == :body or rng.below(3) > 0 {
-      curves[style] = random_curve(u64(rng.below(1_000_000)))
+      curves[style] = random_curve(u64(rng.below(1_000_000)), least: least)
     }
   }
 
