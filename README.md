@@ -63,9 +63,10 @@ Marks and the limit are saved, travel in links, and follow Undo and Redo. An ear
 or link opens with no marks, and with the limit that its zooms show.
 
 A suggestion cautions you if it would leave a heading smaller than any lesser heading, and gives the
-checked widths where that's new. They're compared with no zoom, and equal sizes are in order.
-Correct all and the report say the same of their corrections taken together. A caution fails no
-style.
+checked widths where that's new. They're compared with no zoom, and equal sizes are in order. It
+also cautions you at the checked widths where, with no zoom, it leaves any style both under 12 px
+and smaller than it was. Correct all and the report say the same of their corrections taken
+together. A caution fails no style, and changes no suggestion.
 
 All tabs share one audit, and a change in one clears Undo in the others. The page asks before an
 example, a link or a stylesheet replaces your own work, and before it removes a style whose curve
@@ -203,7 +204,8 @@ Corrections:
 - The corrections of Correct all, which are also the report's, pass when they're taken together.
   They leave the requirement and the passing styles alone, and drop no style.
 - A caution lists just the checked widths where a change newly makes a heading smaller than a lesser
-  one, in ranges that never overlap or touch. That it's about the right correction is only tested.
+  one, or just those where it leaves a style both under 12 px and smaller than it was. Its ranges
+  never overlap or touch. That it's about the right correction is only tested.
 
 Reading a stylesheet is mostly only tested. That includes finding the declarations that could size a
 style, ranking them, and noticing what should leave it not checked. These parts are proved:

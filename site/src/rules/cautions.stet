@@ -1,5 +1,7 @@
-// Where corrections would newly put headings out of order. That fails no style.
+// Where corrections would newly put headings out of order, or make text too small to read. Neither
+// fails a style.
 import ./audit { Audit, Style }
+import ./curve { FontSize }
 import ./ranges { Range, Width, are_apart, covers }
 
 // At these widths, `heading` becomes smaller than `lesser`.
@@ -72,4 +74,49 @@ fn is_smaller(subject: Audit, style: Style, other: Style, window: Width) -> Bool
   subject.curves.has(style)
     and subject.curves.has(other)
     and subject.curve(style).seen_size(window).is_below(subject.curve(other).seen_size(window))
+}
+
+pub const least_readable: FontSize = 12
+
+// At these widths, the style's text ends up too small to read, and smaller than it was.
+pub data SmallText { style: Style, widths: List<Range> }
+
+pub fn small_text(before: Audit, after: Audit) -> List<SmallText> {
+  claim every style: Style {
+    every width: Width {
+      (any caution in result { caution.style == style and covers(caution.widths, width) })
+        == (before.requirement.widths.has(width) and is_shrunk(before, after, style, width))
+    }
+  }
+
+  claim every caution in result { not caution.widths.is_empty() and are_apart(caution.widths) }
+
+  Style.all
+    .map(style => shrunk_widths(before, after, style))
+    .filter(caution => not caution.widths.is_empty())
+}
+
+fn shrunk_widths(before: Audit, after: Audit, style: Style) -> SmallText {
+  claim result.style == style and are_apart(result.widths)
+  claim every width: Width {
+    covers(result.widths, width)
+      == (before.requirement.widths.has(width) and is_shrunk(before, after, style, width))
+  }
+
+  widths = before.requirement.widths.parts_where(width => is_shrunk(before, after, style, width))
+  SmallText { style, widths }
+}
+
+fn is_shrunk(before: Audit, after: Audit, style: Style, window: Width) -> Bool {
+  // A size counts ten-thousandths of a pixel.
+  claim result
+    == (before.curves.get(style)?.seen_size(window) is some(was)
+      and after.curves.get(style)?.seen_size(window) is some(now)
+      and now.numerator < 12 * 10_000 * now.denominator
+      and now.numerator * was.denominator < was.numerator * now.denominator)
+
+  if not before.curves.has(style) or not after.curves.has(style) { return false }
+  size = after.curve(style).seen_size(window)
+  size.is_below(curve.magnified(least_readable, 100))
+    and size.is_below(before.curve(style).seen_size(window))
 }

@@ -90,7 +90,7 @@ fn is_past(handle: Handle, window: Width, zoom: Zoom) -> Bool {
   window * 100 >= handle.width * zoom
 }
 
-fn magnified(size: FontSize, zoom: Zoom) -> ExactSize {
+pub fn magnified(size: FontSize, zoom: Zoom) -> ExactSize {
   ExactSize { numerator: size.units * zoom, denominator: 1 }
 }
 

@@ -1,6 +1,5 @@
 // The whole audit as Markdown, for a ticket or a client.
 import ./audit { Audit, Style }
-import ./cautions
 import ./corrections
 import ./failures
 import ./stylesheet
@@ -22,7 +21,7 @@ pub fn write(subject: Audit) -> Text {
   // The corrections are made together, so that they still pass when all of them are taken.
   var corrected = copy subject
   corrections.correct_all(edit corrected)
-  for caution in wording.out_of_order(cautions.list(subject, corrected), "becomes") {
+  for caution in wording.all_cautions(subject, corrected, :made) {
     opening.push("Caution: with this report's corrections taken together, {caution}")
   }
 

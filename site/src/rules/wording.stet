@@ -58,13 +58,29 @@ pub fn approximations(subject: Audit, styles: [Style]) -> List<Text> {
   styles.filter_map(style => "{style.label}'s verdict is {try approximation(subject, style)}.")
 }
 
+// Whether a change is only suggested, or is spoken of as made.
+pub table Stage | order_verb: Str | size_verb: Str {
+  suggested | "would be" | "would be"
+  made | "becomes" | "shrinks to"
+}
+
+// A sentence for each caution about a change.
+pub fn all_cautions(before: Audit, after: Audit, stage: Stage) -> List<Text> {
+  out_of_order(cautions.list(before, after), stage.order_verb)
+    + cautions.small_text(before, after).map(caution => {
+      least = plain(cautions.least_readable)
+      "{caution.style.label} {stage.size_verb} under {least} px at {places(caution.widths)}."
+    })
+}
+
 // A sentence for each pair of headings, with a verb such as "becomes".
 pub fn out_of_order(found: [Caution], verb: Str) -> List<Text> {
   found.map(caution => {
-    places = caution.widths.map(widths).join(", ")
-    "{caution.heading.label} {verb} smaller than {caution.lesser.label} at {places}."
+    "{caution.heading.label} {verb} smaller than {caution.lesser.label} at {places(caution.widths)}."
   })
 }
+
+fn places(found: [Range]) -> Text { found.map(widths).join(", ") }
 
 // This follows "because".
 pub fn reason(obstacle: Obstacle) -> Text {

@@ -1,5 +1,4 @@
 // The corrections for a failing style, each with the handles that it would move.
-import ../rules/cautions
 import ../rules/corrections { Correction }
 import ../rules/wording
 import ../state/suggestions
@@ -35,8 +34,8 @@ view StillApproximate(offer: Correction) {
 }
 
 view Offer(offer: Correction) {
-  live reordered =
-    cautions.list(workspace.kept, workspace.kept.with_curve(workspace.style, offer.shape))
+  live after = workspace.kept.with_curve(workspace.style, offer.shape)
+  live cautions = wording.all_cautions(workspace.kept, @after, :suggested)
 
   fn apply() {
     workspace.set_shape(offer.shape)
@@ -56,9 +55,7 @@ view Offer(offer: Correction) {
       <ul>
         for change in wording.changes(workspace.shape, offer.shape) { <li>{change}</li> }
       </ul>
-      for caution in wording.out_of_order(@reordered, "would be") {
-        <p class="caveat">{caution}</p>
-      }
+      for caution in @cautions { <p class="caveat">{caution}</p> }
     </div>
     <button
       class="small"

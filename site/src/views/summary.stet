@@ -4,7 +4,6 @@ import fields
 import icons { Icon }
 import extra/data_table
 import widgets/toasts
-import ../rules/cautions
 import ../rules/check
 import ../rules/corrections
 import ../rules/failures
@@ -90,15 +89,15 @@ fn followed_by(first: Str, sentences: [Text]) -> Text {
 fn correct_all() {
   var corrected = copy workspace.kept
   corrections.correct_all(edit corrected)
-  reordered = wording.out_of_order(cautions.list(workspace.kept, corrected), "becomes")
+  cautions = wording.all_cautions(workspace.kept, corrected, :made)
   workspace.set_audit(corrected)
   not_checked = wording.not_checked(corrected)
   if corrected.styles().all(style => check.passes(corrected, style)) {
     caveats = wording.approximations(corrected, corrected.styles())
     outcome =
-      followed_by("{wording.every_style(corrected)} passes now.", caveats + not_checked + reordered)
+      followed_by("{wording.every_style(corrected)} passes now.", caveats + not_checked + cautions)
     message = "{outcome} Undo puts the handles back."
-    if reordered.is_empty() and not_checked.is_empty() {
+    if cautions.is_empty() and not_checked.is_empty() {
       toasts.show(message, kind: :success)
     } else {
       toasts.show(message, kind: :warning, duration: 30s)
