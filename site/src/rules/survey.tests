@@ -105,6 +105,21 @@ test "each style that can't be read says why" {
   ]
 }
 
+test "a size that's nested in the root and then body is not checked" {
+  css = each(
+    `h1 { font-size: 2rem } html { body { h1 { font-size: clamp(24px, 6vw, 96px) } } }`,
+    `html { body { h1 { font-size: clamp(24px, 6vw, 96px) } } }`,
+    `h1 { font-size: 2rem } :root { @media screen { body { & h1 { font-size: 6vw } } } }`,
+  )
+
+  expect accept(css).not_checked.get(:h1) == Obstacle { cause: :nesting, line: 1 }
+}
+
+test "one that's nested in the root and then a class has another selector" {
+  subject = accept(`h1 { font-size: 2rem } html { .hero { h1 { font-size: 6vw } } }`)
+  expect subject.curve(:h1).handles == [at(320, 32)] and subject.marks.is_empty()
+}
+
 test "variables that are set for the root among other selectors are the root's" {
   subject = accept(sheets.themed)
   expect subject.styles() == [:h1, :body] and subject.not_checked.is_empty()
