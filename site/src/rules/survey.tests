@@ -120,6 +120,42 @@ test "one that's nested in the root and then a class has another selector" {
   expect subject.curve(:h1).handles == [at(320, 32)] and subject.marks.is_empty()
 }
 
+// The style's own rule comes later, but is less specific.
+test "however a size is nested in the root and body, it's not checked unless it can't apply" (
+  seed: u64,
+) {
+  var rng = random.new(seed), blocks = List<Text>()
+  (in_root, in_body) = [(true, false), (false, true), (true, true)][rng.below(3)]
+  roots: List<Text> = ["html", ":root", ".a, HTML"]
+  bodies: List<Text> = ["body", "& BODY", ">body", "& > body, .a"]
+  steady: List<Text> = ["&", "&, .a", "@media screen", "@media (width > 9px)"]
+  var ancestors = List<Text>()
+  if in_root { ancestors.push(roots[rng.below(3)]) }
+  if in_body {
+    ancestors.push(if in_root { bodies[rng.below(4)] } else { "body" })
+  }
+
+  for ancestor in ancestors {
+    blocks.push(ancestor)
+    for _ in 0..rng.below(3) { blocks.push(steady[rng.below(4)]) }
+  }
+
+  // A class makes it another selector, and there's no second html or body.
+  stray = each("", ".hero", if in_body { "body" } else { "html" })
+  if not stray.is_empty() { blocks.push(stray) }
+
+  (selector, inner) =
+    each(("h1", "h1"), ("h1", "& h1\{&"), (".b h1", ".b\{h1"), ("h1.b", "h1\{&.b"))
+  opening = blocks.join("\{") + "\{{inner}\{"
+  css = "{opening}font-size:6vw{"}".repeat(opening.count("\{"))}{selector}\{font-size:2rem}"
+  subject = accept(css, heading: selector)
+  if stray.is_empty() {
+    expect (css, subject.not_checked.get(:h1)?.cause) == (css, some(:nesting))
+  } else {
+    expect (css, subject.curves.get(:h1)) == (css, some(through([at(320, 32)])))
+  }
+}
+
 test "variables that are set for the root among other selectors are the root's" {
   subject = accept(sheets.themed)
   expect subject.styles() == [:h1, :body] and subject.not_checked.is_empty()
