@@ -130,7 +130,7 @@ The limits of this reading:
 
 - It sees no HTML. So `.hero h1`, `body h1`, `*` and `:is(h1, h2)` are all other selectors than
   `h1`, even where they win on the site. So is `.hero { h1 { … } }`, but a rule that's nested in
-  `body` or the root leaves its style not checked.
+  the root, in `body` or in both leaves its style not checked.
 - So in `:root, [data-theme=light] { --size: 1rem }`, the other selector is taken to match nothing.
   If it does match the root, the text or something around the text, as `*` would, that value may
   win on the site where it loses here. Only `body` and the style's own selector are noticed.
@@ -254,6 +254,7 @@ CSS and curves:
 - Dragging, typing, undo, saving and links, and that an edit outlasts a killed browser.
 - Reading CSS: its syntax, selectors, variables and arithmetic. The built page reads generated
   sheets, and its curves are compared with Chromium's own sizes, at whole and half widths.
+- That a size which is nested in the root and `body` is noticed. Chains of them are generated.
 - That a `style` tag is refused. Its spelling and its place in the sheet are generated.
 - That a value which is pasted after a sheet is read as it would be in that sheet, or is refused for
   its rem. Roots and values are generated.

@@ -135,9 +135,9 @@ fn parts_of(
   parent = rule.parent else return Set.of(rule.selectors.filter(own => wanted.contains(own)))
   var parts = Set<Text>()
   for own in rule.selectors {
-    if rules[parent].is_for_ancestor and own.trim_prefix("& ").trim_prefix("> ") == wanted {
-      parts.add(wanted)
-    }
+    // Every element is in the root and body, so being nested in those leaves a selector as it is.
+    alone = own.trim_prefix("& ").trim_prefix("> ")
+    if rules[parent].is_for_ancestor() and wanted.contains(alone) { parts.add(alone) }
 
     if own.size > wanted.size { continue }
     across.spend(resolved[parent].size * (steps_per_selector + steps_per_search), rule.line)

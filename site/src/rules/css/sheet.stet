@@ -4,10 +4,19 @@ import ./obstacles { Obstacle }
 import ./selectors
 import ./tokens { Token }
 
-// A style rule, and a media rule. Each may be nested in an earlier one of its kind. The ancestors
-// of every element are the root and body.
-pub data Rule { selectors: List<Text>, parent: Size?, line: Int, is_for_ancestor: Bool }
+// A style rule, and a media rule. Each may be nested in an earlier one of its kind.
+pub data Rule {
+  selectors: List<Text>,
+  parent: Size?,
+  line: Int,
+  is_for_root: Bool,
+  is_for_body: Bool,
+}
+
 pub data Condition { queries: List<Query>, parent: Size?, line: Int }
+
+// The ancestors of every element are the root and body.
+pub fn Rule.is_for_ancestor(self) -> Bool { @is_for_root or @is_for_body }
 
 pub data Context {
   rule: Size? = none,
@@ -155,13 +164,21 @@ fn Sheet.enter_rule(edit self, css: Str, prelude: [Token], take context: Context
   // A browser may drop the whole rule for one of them.
   if spelled.size < listed.size { context.add_doubt(Obstacle { cause: :selector_list, line }) }
   if context.rule is some(parent)
-      and (@rules[parent].selectors.size > 1 or @rules[parent].is_for_ancestor) {
+      and (@rules[parent].selectors.size > 1 or @rules[parent].is_for_ancestor()) {
     context.may_outrank = true
   }
 
   own: List<Text> = if context.keyframes is none { spelled } else { [] }
-  is_for_ancestor = own.any(selector => selector == "body" or selectors.is_root(selector))
-  @rules.push(Rule { selectors: own, parent: context.rule, line, is_for_ancestor })
+  (is_in_root, is_in_body) = match context.rule {
+    some(parent) => (@rules[parent].is_for_root, @rules[parent].is_for_body)
+    none => (false, false)
+  }
+
+  is_for_root = own.any(selector => selectors.is_root(selector) or (is_in_root and selector == "&"))
+  is_for_body = own.has("body")
+    or (is_in_body and own.has("&"))
+    or (is_in_root and own.any(selector => selector is "& body" | "& > body"))
+  @rules.push(Rule { selectors: own, parent: context.rule, line, is_for_root, is_for_body })
   Context { ..context, rule: @rules.size - 1, holds_declarations: true }
 }
 
