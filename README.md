@@ -72,6 +72,10 @@ All tabs share one audit, and a change in one clears Undo in the others. The pag
 example, a link or a stylesheet replaces your own work, and before it removes a style whose curve
 you made.
 
+After a crash, your latest work comes back a moment after the page opens. A link may show first, and
+is then opened again over that work, with the usual question. If you reload within that moment, your
+work is safe, but you have to follow the link again.
+
 ### Writing CSS
 
 The CSS has exactly the sizes that were checked. A curve of just two handles, with different sizes
@@ -251,7 +255,8 @@ CSS and curves:
 - The CSS's text. Every size, rise and width that it can hold is read back. So are generated numbers
   for the middle of a `clamp()`, exactly, and the CSS of generated curves. Chromium also applies the
   built page's CSS for five curves, four of them a `clamp()`, at every width and four zooms.
-- Dragging, typing, undo, saving and links, and that an edit outlasts a killed browser.
+- Dragging, typing, undo, saving and links, and that an edit outlasts a killed browser. So is the
+  question before a link, after a real kill and for each kind of audit that a crash can leave.
 - Reading CSS: its syntax, selectors, variables and arithmetic. The built page reads generated
   sheets, and its curves are compared with Chromium's own sizes, at whole and half widths.
 - That a size which is nested in the root and `body` is noticed. Chains of them are generated.

@@ -20,13 +20,17 @@ pub fn copy_link() {
   }
 }
 
+// The latest link's audit as it was encoded, if that link was opened.
+var opened_link: Text? = none
+
 task open_link {
   restart on router.fragment()
 
   fragment = router.fragment()
   encoded = fragment.strip_prefix(link_prefix) else return
+  @opened_link = none
   match links.decode(encoded) {
-    some(shared) => await open(shared)
+    some(shared) => if await open(shared) { @opened_link = encoded }
     none => toasts.show("That link is damaged, so it wasn't opened.", kind: :error)
   }
 
@@ -34,17 +38,27 @@ task open_link {
   router.replace("#")
 }
 
+// Nothing says whether a recovery is still to come, so a link can't wait for it. If one takes the
+// link's place, the link goes back in the address and is opened over what's really her work.
+task reopen_link {
+  restart on workspace.recoveries
+
+  if @opened_link is some(encoded) { router.replace("#{link_prefix}{encoded}") }
+}
+
 pub action open_example(example: Example) {
   skip if running
 
-  await open(example.audit())
+  _ = await open(example.audit())
 }
 
-fn open(other: Audit) {
+// Returns false if she keeps her own.
+fn open(other: Audit) -> Bool {
   is_own_work =
     workspace.kept != other and Example.all.all(example => example.audit() != workspace.kept)
-  if is_own_work and not await workspace.confirm_loss("Replace your audit?", "Replace") { return }
+  if is_own_work and not await workspace.confirm_loss("Replace your audit?", "Replace") { return false }
 
   workspace.set_audit(other)
   workspace.choose(other.styles()[0])
+  true
 }

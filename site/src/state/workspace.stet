@@ -1,4 +1,5 @@
 // The audit that's open, the style that's being worked on, and what the check finds.
+import page
 import storage
 import extra/undo { History }
 import widgets/dialog
@@ -19,7 +20,15 @@ var draft: Curve? = none
 
 // Of the browser's areas, only this one outlasts a crash.
 live saved =
-  storage.slot("audit", Example.magazine.audit(), area: :unsent, on.outside_change: forget_steps())
+  storage.slot("audit", Example.magazine.audit(), area: :unsent, on.outside_change: note_outside_change())
+
+// What a crash took comes back a moment after the page opens, over whatever was saved meanwhile.
+pub var recoveries = 0
+
+// Every tab leaves a new stamp when it saves, which is how a recovery is told from another tab's
+// change. This is the stamp as of this tab's last save, or of its opening.
+const stamp_key = "last-save"
+var own_stamp = Storage.get(:local, stamp_key)
 
 // Earlier versions of the page saved here. It stands in until the first change.
 live saved_earlier = storage.slot("audit", Example.magazine.audit())
@@ -50,7 +59,7 @@ pub fn set_audit(next: Audit) {
   drop_draft()
   if next == @kept { return }
   @history.record(@kept)
-  @saved.set(next)
+  save(next)
 }
 
 pub fn set_shape(next: Curve) { set_audit(@kept.with_curve(@style, next)) }
@@ -85,13 +94,13 @@ pub fn drop_draft() { @draft = none }
 pub fn step_back() {
   if @draft.take() is not none { return }
   var restored = copy @kept
-  if @history.undo(edit restored) { @saved.set(restored) }
+  if @history.undo(edit restored) { save(restored) }
 }
 
 pub fn step_forward() {
   drop_draft()
   var restored = copy @kept
-  if @history.redo(edit restored) { @saved.set(restored) }
+  if @history.redo(edit restored) { save(restored) }
 }
 
 pub fn is_own_work(of: Style) -> Bool {
@@ -106,8 +115,15 @@ pub fn confirm_loss(question: Str, accept: Str) -> Bool {
   await dialog.confirm(question, detail: detail, accept: accept)
 }
 
-// Once another tab has changed the audit, Undo here would erase its work.
-fn forget_steps() {
+fn save(next: Audit) {
+  _ = Storage.set(:local, stamp_key, page.uuid())
+  @own_stamp = Storage.get(:local, stamp_key)
+  @saved.set(next)
+}
+
+// Once the audit has changed from outside this tab, Undo here would erase that work.
+fn note_outside_change() {
   drop_draft()
   @history.clear()
+  if Storage.get(:local, stamp_key) == @own_stamp { @recoveries += 1 }
 }
