@@ -60,8 +60,8 @@ pub fn approximations(subject: Audit, styles: [Style]) -> List<Text> {
 
 // Whether a change is only suggested, or is spoken of as made.
 pub table Stage | order_verb: Str | size_verb: Str {
-  suggested | "would be" | "would be"
-  made | "becomes" | "shrinks to"
+  suggested     | "would be"      | "would be"
+  made          | "becomes"       | "shrinks to"
 }
 
 // A sentence for each caution about a change.

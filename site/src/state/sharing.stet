@@ -56,7 +56,9 @@ pub action open_example(example: Example) {
 fn open(other: Audit) -> Bool {
   is_own_work =
     workspace.kept != other and Example.all.all(example => example.audit() != workspace.kept)
-  if is_own_work and not await workspace.confirm_loss("Replace your audit?", "Replace") { return false }
+  if is_own_work and not await workspace.confirm_loss("Replace your audit?", "Replace") {
+    return false
+  }
 
   workspace.set_audit(other)
   workspace.choose(other.styles()[0])

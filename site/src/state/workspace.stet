@@ -19,8 +19,12 @@ var chosen_style = Style.h1
 var draft: Curve? = none
 
 // Of the browser's areas, only this one outlasts a crash.
-live saved =
-  storage.slot("audit", Example.magazine.audit(), area: :unsent, on.outside_change: note_outside_change())
+live saved = storage.slot(
+  "audit",
+  Example.magazine.audit(),
+  area: :unsent,
+  on.outside_change: note_outside_change(),
+)
 
 // What a crash took comes back a moment after the page opens, over whatever was saved meanwhile.
 pub var recoveries = 0

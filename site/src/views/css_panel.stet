@@ -61,14 +61,14 @@ claim every fit: Fit {
 }
 
 table explain(refusal: PasteRefusal, unit: Unit) -> Str {
-  :rem | _ => "That has a rem in it, and 1rem may not be 16 px on this site. Use px, or read a stylesheet."
+  :rem        | _    => "That has a rem in it, and 1rem may not be 16 px on this site. Use px, or read a stylesheet."
   :unreadable | :rem => "That couldn't be read. Use px, rem and vw, with calc(), clamp(), min(), max() and + - * /, for a curve of up to 16 handles."
-  :unreadable | :px => "That couldn't be read. Use px and vw, with calc(), clamp(), min(), max() and + - * /, for a curve of up to 16 handles."
+  :unreadable | :px  => "That couldn't be read. Use px and vw, with calc(), clamp(), min(), max() and + - * /, for a curve of up to 16 handles."
 }
 
 table example_in(unit: Unit) -> Str {
   :rem => "clamp(1.5rem, 0.5rem + 4vw, 5rem)"
-  :px => "clamp(24px, 8px + 4vw, 80px)"
+  :px  => "clamp(24px, 8px + 4vw, 80px)"
 }
 
 // An exact paste leaves no mark in the audit, so its note goes by these.
