@@ -268,7 +268,7 @@ CSS and curves:
   5 px can give.
 - That the CSS which the page writes reads back with the same sizes and no mark.
 - That no text freezes or crashes the page. Damaged sheets are generated, and the built page is
-  timed on 25 of the longest and worst that we could think of.
+  timed on 27 of the longest and worst that we could think of.
 
 ## The code
 

@@ -9,7 +9,8 @@ MAX_SECONDS = 20
 
 GIVEN_UP = ["open brackets", "open variables", "long sum", "many corners", "many steps",
             "long query", "doubling", "chain", "long variable"]
-OTHERS = {"nested lists": "It has no rule", "too long": "over 500,000 characters"}
+OTHERS = {"nested lists": "It has no rule", "nested ancestors": "It has no rule",
+          "too long": "over 500,000 characters"}
 
 
 def main():

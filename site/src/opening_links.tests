@@ -73,6 +73,10 @@ test "a reload doesn't lose the question" {
 }
 
 test "what she does in another tab doesn't bring a link back" {
+  set_time_limit(120s)
+
+  // Opening the link saves nothing if its audit is already hers.
+  if each(false, true) { open_tab(link).close() }
   (tab, other) = (open_tab(link), open_tab("/"))
   enter(other, "Required enlargement", "160")
   expect is_open(tab, requiring(160, example: :careful)) and not tab.is_visible(question)

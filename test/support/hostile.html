@@ -41,6 +41,8 @@
     "long variable": filled(`html{--${long}:;--a:var(--${long})}${every}{font-size:`, () => "var(--a)"),
     "long keyframes": filled(`h1{animation:a;font-size:2rem}@keyframes ${long}{to{`, () => "font:a;"),
     "nested lists": filled("f,i,g,c,a,p,t,o,n,h,b,d,y,fi,ig,gc,ca{", () => "&,&a,&i,&o{", "font-size:1px"),
+    "nested ancestors": filled("h2{font-size:2rem}html{body{", () => "&,h,i,.a{", "font-size:1px"),
+    "near tags": filled("h1{font-size:2rem}", () => "<</<styl"),
     "too long": "h1{font-size:2rem}\n".repeat(1_000_000),
   };
 
