@@ -6,13 +6,6 @@ page finds the window widths where a reader can't enlarge it enough, and suggest
 It's written in Stet, whose pages are experimental, and has been tried only in Chromium. It has no
 server, and keeps your audit in the browser.
 
-## Open questions
-
-- Should a `clamp()` be rounded to four decimals where those aren't exact, as generators do? It
-  isn't now, since the CSS has to have the sizes that were checked, so it may hold a division. Take
-  Body at 16–20 px and a heading at 16–40 px, both from 360 to 1440. They pass, but rounded, the
-  heading is below body size at 360.
-
 ## Using it
 
 1. Set the requirement at the top: the enlargement, the widths to check and the allowed zooms.
@@ -35,7 +28,8 @@ its jump, and Delete removes it. Escape cancels a drag, and Ctrl+Z undoes a chan
 In a window of width W, zoom Z lays the page out at W / Z, and magnifies the curve's size there by
 Z. The enlargement is that over the size at W. Straight lines join the handles, the curve is level
 beyond them, and a jump applies from its own width on. Scrollbars, pinch zoom, and a browser's own
-rounding and minimum font size are left out.
+rounding and minimum font size are left out. With forced colors, the map's legend has no swatches,
+and the chart's failing bands lose their hatching.
 
 Only the zoom steps that are on count. If none is as high as the required enlargement, no suggestion
 is owed, and there are none, even where a falling curve could pass.
@@ -51,8 +45,9 @@ An enlargement is a whole number from 110 to 500, a width is one from 1 to 3840,
 A verdict is the curve's. A paste that had to be rounded, or cut off at 4 or 240 px, marks its
 style, since the site's verdict may differ. That style's verdict is then called approximate wherever
 it's given, and while Body is marked, so is every heading's. The mark goes with an exact paste, or
-any other change to that curve, which for a drag is when you let go. Figures for a single window, as
-on the map and in the reader's view, don't get the word.
+any other change to that curve, which for a drag is when you let go. So adding a handle takes it off
+a verdict that may still be wrong, though no size changes. Figures for a single window, as on the
+map and in the reader's view, don't get the word.
 
 Your limit on zoom is the highest step that was on just after you last switched one, or opened an
 example. If that was the browser's top step or higher, there's no limit. Choosing a browser switches
@@ -97,7 +92,7 @@ A sheet can have up to 500,000 characters. Each style has a selector, which no o
 and which isn't the root's. A rule counts if its list has that very selector, spacing and a tag's
 case aside. Every element is taken to sit directly in `body`.
 
-These are read, as a browser would:
+These are read as a browser would, within the limits below:
 
 - The cascade: `!important`, then `:root` over `html`, then the later declaration.
 - Media queries, nested too, with `screen`, `all`, `only`, `min-width`, `max-width`, comparisons of
@@ -110,11 +105,11 @@ These are read, as a browser would:
   among other selectors sets the root's, and ranks as if the others weren't there. It counts as
   outside the root if the list also has `body`, or the selector of the style that's being read.
 
-A style is **not checked** if anything else could decide its size at some width: another unit or a
-keyword, a `font` shorthand, another media feature or at-rule, CSS nesting, or a variable that's
-missing with no fallback, circular or also set outside the root. So is a heading or caption that's
-sized at only some widths, whole or not, and a style that needs over 16 handles. What's always
-overridden, or concerns other selectors, does no harm.
+Within those limits too, a style is **not checked** if anything else could decide its size at some
+width: another unit or a keyword, a `font` shorthand, another media feature or at-rule, CSS nesting,
+or a variable that's missing with no fallback, circular or also set outside the root. So is a
+heading or caption that's sized at only some widths, whole or not, and a style that needs over 16
+handles. What's always overridden, or concerns other selectors, is ignored.
 
 Corners become handles, at the nearest whole width. A breakpoint becomes a jump, at the first whole
 width that's past it. A style is marked unless it has the sheet's size at every page width from 1 to
@@ -130,23 +125,36 @@ The page writes its CSS for your selectors, and in px unless the sheet's root is
 16 px. The selectors, that unit and what's not checked are saved, travel in links, and follow Undo
 and Redo. The sheet itself is kept only while the page is open.
 
-The limits of this reading:
+The limits of this reading follow. Where it misses something, a style that fails on the site can
+pass here, with no mark or warning.
 
 - It sees no HTML. So `.hero h1`, `body h1`, `*` and `:is(h1, h2)` are all other selectors than
   `h1`, even where they win on the site. So is `.hero { h1 { … } }`, but a rule that's nested in
   the root, in `body` or in both leaves its style not checked.
-- So in `:root, [data-theme=light] { --size: 1rem }`, the other selector is taken to match nothing.
+- `:where(html)` isn't taken for the root, so a size that it sets makes every rem wrong, in what's
+  read and in what's written.
+- In `:root, [data-theme=light] { --size: 1rem }`, the other selector is taken to match nothing.
   If it does match the root, the text or something around the text, as `*` would, that value may
   win on the site where it loses here. Only `body` and the style's own selector are noticed.
 - An `@import` isn't followed. The page says so before you accept, and still checks the styles.
-- It doesn't see inline styles, scripts, `zoom`, transforms, or a reader's own default size. Nor
-  does it know which pseudo-classes make a browser drop a rule.
+- It doesn't see inline styles, scripts, `zoom`, transforms, or a reader's own default size. The
+  default is always 16 px, though Chromium's is 13 px for `monospace`. And `vi` is always a width,
+  even in vertical writing.
+- It reads a rule that a browser drops for an unknown pseudo-class or pseudo-element, as in
+  `h1, ::-moz-selection`, or for a bad attribute selector, as in `h1, [aria-level=1]`.
+- It misses a size that's nested under `&&`, or set directly in an `@scope (h1) { … }`. Of HTML,
+  only a `style` tag is noticed, and any other spoils the rule after it.
 - A size or a query that a browser would drop as a mistake leaves its style not checked. So do
-  `not` and `or` in a query, `all`, an `@property`, and an animation whose keyframes set a size.
+  `not` and `or` in a query, `all`, an `@property`, and an animation whose keyframes set a size. But
+  that animation is missed if a variable names it, or if its name is in quotes.
 - It gives up on a style, which is then not checked, at 100 brackets inside each other, 200
   variables that each use the next, or some million tokens to work through at all its breakpoints
   together. That keeps any sheet to a few seconds.
-- The CSS that the page writes has no `!important`, so it won't override a size that has.
+- The CSS that the page writes has no `!important`, so it won't override a size that has. Neither
+  the dialog nor the report says when a size has it.
+- Two kinds of selector lose a space, so the CSS that's written for them does nothing. One is like
+  `h1:nth-child(1 of main *)`. The other has a class that's one escaped digit and then a descendant,
+  like `.\32  h1`, and also gives a link that won't open.
 - A sheet of over 50,000 lines is read, but isn't shown. The list of selectors shows the first 200
   that match what you've typed, and a style shows all its line numbers but only 50 declarations.
 
