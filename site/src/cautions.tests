@@ -91,3 +91,22 @@ test "there's no caution where the size is unchanged, exactly 12 px or larger th
 
   expect not report_cautions(tab).any(said => said.contains("12 px"))
 }
+
+test "a suggestion with both kinds of caution gives the one about order first" {
+  set_time_limit(120s)
+  tab = open_tab("/")
+  read(
+    tab,
+    `body { font-size: 6px } h1 { font-size: clamp(6px, 1.5vw, 24px) } h2 { font-size: clamp(6px, 1vw, 15px) }`,
+  )
+  expect tab.texts(css(".failure strong")) == ["1001–2560 px"]
+  wait(1s)
+  tab.hover("Apply: Lower sizes")
+  expect tab.texts(css(".previewed :is(li, .caveat)")) == [
+    "At 1600: 24 → 15 px",
+    "Heading 1 would be smaller than Heading 2 at 1201–1599 px.",
+    "Heading 1 would be under 12 px at 401–1199 px.",
+  ]
+
+  expect tab.count(css(".offer")) == 3 and tab.count(css(".offer .caveat")) == 2
+}

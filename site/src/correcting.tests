@@ -1,5 +1,5 @@
 import test_tabs { css, open_tab, wait }
-import ./helpers { choose, drawn_curve, enter, first_curve, verdicts }
+import ./helpers { choose, drawn_curve, enter, first_curve, read, toasts, verdicts }
 
 with test_tabs
 
@@ -76,6 +76,19 @@ test "Correct all doesn't report a success that it didn't have" {
   tab.click("Correct all")
   expect tab.is_visible("No allowed zoom is as high as the required enlargement.")
   expect drawn_curve(tab) == first_curve
+}
+
+test "Correct all's one message has what's approximate, what's not checked and then its cautions" {
+  set_time_limit(120s)
+  tab = open_tab("/")
+  read(
+    tab,
+    `body { font-size: 1.5vw } h1 { font-size: 4vw } h2 { font-size: 2vh } figcaption { font-size: 14.004px }`,
+  )
+  tab.click("Correct all")
+  expect toasts(tab) == [
+    "Every checked style passes now. Caption's verdict is approximate. Heading 2 is not checked. Body shrinks to under 12 px at 320–2553 px. Undo puts the handles back.",
+  ]
 }
 
 test "the report has the requirement, each verdict and range, and the corrected CSS" {

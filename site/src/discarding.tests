@@ -1,5 +1,5 @@
 import test_tabs { BrowserTab, css, open_tab, role }
-import ./helpers { choose, drawn_curve, enter, saved_audit }
+import ./helpers { choose, drawn_curve, enter, first_curve, read, saved_audit }
 import ./rules/audit { Style }
 import ./rules/examples { Example }
 
@@ -68,4 +68,32 @@ test "no item of either menu takes her work until she agrees, and Undo brings it
   for example in Example.all {
     expect_to_be_asked(tab, "Examples", example.label, "Replace")
   }
+}
+
+test "a sheet only asks if it would change her curves, and the same one twice is one step of Undo" {
+  set_time_limit(120s)
+  tab = open_tab("/")
+  for _ in 0..2 {
+    read(tab, `h1 { font-size: 2rem }`)
+    expect tab.count(css("dialog")) == 0 and drawn_curve(tab) == "M0 32 L320 32 H3840"
+  }
+
+  tab.click("Undo")
+  expect tab.texts(css(".name")) == ["Heading 1", "Heading 2", "Body", "Caption"]
+  expect drawn_curve(tab) == first_curve and tab.is_disabled("Undo")
+  tab.click("Redo")
+  read(tab, `h1 { font-size: 3rem }`)
+  expect tab.is_visible("Replace the curves that you have?")
+}
+
+test "a requirement of her own is work that an example would take, but unticking a style wouldn't" {
+  tab = open_tab("/")
+  enter(tab, "Required enlargement", "150")
+  tab.click("Styles")
+  tab.click(role(:menuitemcheckbox, "Caption"))
+  expect tab.count(css("dialog")) == 0
+  expect tab.texts(css(".name")) == ["Heading 1", "Heading 2", "Body"]
+  tab.press("escape")
+  for target in ["Undo", "Examples", "A careful scale that passes"] { tab.click(target) }
+  expect tab.is_visible("Replace your audit?")
 }

@@ -58,3 +58,15 @@ test "the refusal goes with the sheet, and no hint offers rem while it's refused
   tab.click("Replace the curve")
   expect note(tab) == "The curve now follows that CSS."
 }
+
+test "1rem is 16 px again once an example has replaced the audit" {
+  set_time_limit(120s)
+  tab = open_tab("/")
+  read(tab, `html { font-size: 62.5% } body { font-size: 1.6rem } h1 { font-size: 2.4rem }`)
+  paste(tab, "Heading 1", "1.5rem")
+  expect note(tab) == refusal
+  for target in ["Examples", "A careful scale that passes", "Replace"] { tab.click(target) }
+  paste(tab, "Heading 1", "1.5rem")
+  expect drawn_curve(tab) == "M0 24 L320 24 H3840"
+  expect tab.texts(css(".pair pre")) == [`h1 { font-size: 1.5rem; }`]
+}

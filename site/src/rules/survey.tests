@@ -105,6 +105,39 @@ test "each style that can't be read says why" {
   ]
 }
 
+fn reasons(subject: Audit) -> List<Text> {
+  subject.styles_not_checked().map(((style, obstacle)) => wording.why_not_checked(style, obstacle))
+}
+
+test "an animation beats a size, unless that's !important" {
+  subject = accept(
+    `@keyframes grow { to { font-size: 9px } } h1 { animation: grow 1s; font-size: 2rem !important } h2 { animation: grow 1s; font-size: 2rem }`
+  )
+  expect subject.curve(:h1).handles == [at(320, 32)]
+  expect reasons(subject)
+    == ["Heading 2 is not checked, because the animation on line 1 could decide its size."]
+}
+
+test "an @property beats the fallback of just its own variable" {
+  subject = accept(
+    `@property --s { syntax: "<length>"; inherits: false; initial-value: 10px } h1 { font-size: var(--t, 2rem) } h2 { font-size: var(--s, 2rem) }`
+  )
+  expect subject.curve(:h1).handles == [at(320, 32)]
+  expect reasons(subject)
+    == ["Heading 2 is not checked, because the @property on line 1 could decide its size."]
+}
+
+test "a rule that's nested in a list may beat a later :root, which only matters to a rem" {
+  subject = accept(
+    `html, #a { & { font-size: 10px } } :root { font-size: 20px } body { font-size: 16px } h1 { font-size: 2rem } h2 { font-size: 2em }`
+  )
+  expect reasons(subject)
+    == ["Heading 1 is not checked, because the nested CSS on line 1 could decide its size."]
+  expect check.passes(subject, :h2)
+  expect stylesheet.write(subject.selector(:h2), subject.curve(:h2), subject.unit)
+    == `h2 { font-size: 32px; }`
+}
+
 test "a size that's nested in the root and then body is not checked" {
   css = each(
     `h1 { font-size: 2rem } html { body { h1 { font-size: clamp(24px, 6vw, 96px) } } }`,
