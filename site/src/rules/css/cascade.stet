@@ -49,7 +49,7 @@ pub fn for_variable(
     }
   }
 
-  steps_per_search = (reading?.size else 0) / 20
+  steps_each = steps_per_selector + steps_to_look_for(reading else "")
   var found = List<Entrant>()
   for declaration in source.variables.get(name) else return [] {
     invariant every each in found {
@@ -65,9 +65,9 @@ pub fn for_variable(
       []
     }
 
-    across.spend(listed.size * (steps_per_selector + steps_per_search), declaration.line)
+    across.spend(listed.size * steps_each, declaration.line)
     if listed.has(":root") { entrant.specificity = 1 }
-    if not is_for_root(listed, reading) and not declaration.is_registration() {
+    if not sets_root_variables(listed, reading) and not declaration.is_registration() {
       entrant.declaration.context.doubt = Obstacle {
         cause: :outside_variable,
         line: declaration.line,
@@ -91,12 +91,19 @@ spec fn is_only_on_root(source: Sheet, declaration: Declaration, reading: Text?)
 
 // Whether a rule with these selectors sets the root's variables. Of its other selectors, only body
 // and the style's own are known to match, and so to hide the root's value.
-fn is_for_root(listed: [Text], reading: Text?) -> Bool {
+fn sets_root_variables(listed: [Text], reading: Text?) -> Bool {
   listed.any(selector => selectors.is_root(selector))
     and not listed.any(selector => selector == "body" or selector == reading)
 }
 
+// The work on a sheet's selectors counts against a sweep's steps.
 const steps_per_selector = 10
+
+// A style's selector can be as long as the sheet, and is looked for in each of many others. Text is
+// compared quickly, so this many bytes count as one step, and a usual selector costs nothing.
+const bytes_per_step = 20
+
+fn steps_to_look_for(selector: Str) -> Size { selector.size / bytes_per_step }
 
 fn entrants(source: Sheet, selector: Str, specificity: Int, edit across: Sweep) -> List<Entrant> {
   claim if succeeds and is_sized(source, selector) { not result.is_empty() }
@@ -130,14 +137,14 @@ fn parts_of(
 ) -> Set<Text> {
   claim if succeeds and rule.parent is none and rule.selectors.has(wanted) { result.has(wanted) }
 
-  steps_per_search = wanted.size / 20
+  steps_per_search = steps_to_look_for(wanted)
   across.spend(rule.selectors.size * steps_per_search, rule.line)
   parent = rule.parent else return Set.of(rule.selectors.filter(own => wanted.contains(own)))
   var parts = Set<Text>()
   for own in rule.selectors {
     // Every element is in the root and body, so being nested in those leaves a selector as it is.
     alone = own.trim_prefix("& ").trim_prefix("> ")
-    if rules[parent].is_for_ancestor() and wanted.contains(alone) { parts.add(alone) }
+    if rules[parent].matches_an_ancestor() and wanted.contains(alone) { parts.add(alone) }
 
     if own.size > wanted.size { continue }
     across.spend(resolved[parent].size * (steps_per_selector + steps_per_search), rule.line)

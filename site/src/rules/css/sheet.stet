@@ -4,19 +4,14 @@ import ./obstacles { Obstacle }
 import ./selectors
 import ./tokens { Token }
 
-// A style rule, and a media rule. Each may be nested in an earlier one of its kind.
-pub data Rule {
-  selectors: List<Text>,
-  parent: Size?,
-  line: Int,
-  is_for_root: Bool,
-  is_for_body: Bool,
-}
+// Which of every element's two ancestors a rule is known to match.
+pub data Ancestors { has_root: Bool = false, has_body: Bool = false }
 
+// A style rule, and a media rule. Each may be nested in an earlier one of its kind.
+pub data Rule { selectors: List<Text>, parent: Size?, line: Int, ancestors: Ancestors }
 pub data Condition { queries: List<Query>, parent: Size?, line: Int }
 
-// The ancestors of every element are the root and body.
-pub fn Rule.is_for_ancestor(self) -> Bool { @is_for_root or @is_for_body }
+pub fn Rule.matches_an_ancestor(self) -> Bool { @ancestors.has_root or @ancestors.has_body }
 
 pub data Context {
   rule: Size? = none,
@@ -132,54 +127,75 @@ fn Sheet.enter(edit self, css: Str, prelude: [Token], outer: Context) -> Context
     inner.add_doubt(Obstacle { cause: :nesting, line: first.line })
   }
 
-  if first.kind is not :at_word { return @enter_rule(css, prelude, inner) }
+  if first.kind is :at_word { return @enter_at_rule(prelude, inner) }
+  if outer.rule is some(parent) and @rules[parent].may_lend_specificity() {
+    inner.may_outrank = true
+  }
 
-  name = first.text.lower_ascii()
+  spelled = read_selectors(css, prelude, edit inner)
+  @enter_rule(spelled, first.line, inner)
+}
+
+// A nested rule is as specific as the strongest of its parent's selectors, and an ancestor's adds
+// to its own.
+fn Rule.may_lend_specificity(self) -> Bool { @selectors.size > 1 or @matches_an_ancestor() }
+
+// A browser may drop the whole rule for one selector that can't be read, so that's a doubt.
+fn read_selectors(css: Str, prelude: [Token], edit context: Context) -> List<Text> {
+  listed = tokens.between_commas(prelude)
+  spelled = listed.filter_map(one => selectors.spelled(css, one, context.rule is not none))
+  if spelled.size < listed.size {
+    context.add_doubt(Obstacle { cause: :selector_list, line: prelude[0].line })
+  }
+
+  // A keyframe's `from` or `to` only looks like a tag.
+  if context.keyframes is none { spelled } else { [] }
+}
+
+fn Sheet.enter_rule(
+  edit self,
+  take listed: List<Text>,
+  line: Int,
+  take context: Context,
+) -> Context {
+  outer = if context.rule is some(parent) { @rules[parent].ancestors } else { Ancestors {} }
+  ancestors = ancestors_matched(listed, outer)
+  @rules.push(Rule { selectors: listed, parent: context.rule, line, ancestors })
+  Context { ..context, rule: @rules.size - 1, holds_declarations: true }
+}
+
+// `outer` has those that the parent rule matches, which is what & stands for.
+fn ancestors_matched(listed: [Text], outer: Ancestors) -> Ancestors {
+  Ancestors {
+    has_root: listed.any(selector => selectors.is_root(selector))
+      or (outer.has_root and listed.has("&")),
+    has_body: listed.has("body")
+      or (outer.has_body and listed.has("&"))
+      or (outer.has_root and listed.any(selector => selector is "& body" | "& > body")),
+  }
+}
+
+fn Sheet.enter_at_rule(edit self, prelude: [Token], take context: Context) -> Context? {
+  (name, line) = (prelude[0].text.lower_ascii(), prelude[0].line)
   if name == "media" {
     queries = media.read(prelude[1..])
     if queries.is_empty() { return none }
-    @conditions.push(Condition { queries, parent: outer.condition, line: first.line })
-    return Context { ..inner, condition: @conditions.size - 1 }
+    @conditions.push(Condition { queries, parent: context.condition, line })
+    return Context { ..context, condition: @conditions.size - 1 }
   }
 
   subject = tokens.trimmed(prelude[1..]).first()?.text else ""
-  inner.doubt = Obstacle { cause: :at_rule, line: first.line, name }
-  inner.holds_declarations = true
-  if name == "layer" { inner.is_layered = true }
-  if name == "scope" { inner.may_outrank = true }
-  if name.ends_with("keyframes") { inner.keyframes = subject }
-  if name != "property" { return inner }
+  context.doubt = Obstacle { cause: :at_rule, line, name }
+  context.holds_declarations = true
+  if name == "layer" { context.is_layered = true }
+  if name == "scope" { context.may_outrank = true }
+  if name.ends_with("keyframes") { context.keyframes = subject }
+  if name != "property" { return context }
 
   // A property that's registered has its own first value, and its own way to inherit.
-  registration = Declaration { context: inner, line: first.line, start: 0, from: 0, to: 0 }
+  registration = Declaration { context, line, start: 0, from: 0, to: 0 }
   @variables.get_or_insert(subject, []).push(registration)
   none
-}
-
-fn Sheet.enter_rule(edit self, css: Str, prelude: [Token], take context: Context) -> Context {
-  line = prelude[0].line
-  listed = tokens.between_commas(prelude)
-  spelled = listed.filter_map(one => selectors.spelled(css, one, context.rule is not none))
-
-  // A browser may drop the whole rule for one of them.
-  if spelled.size < listed.size { context.add_doubt(Obstacle { cause: :selector_list, line }) }
-  if context.rule is some(parent)
-      and (@rules[parent].selectors.size > 1 or @rules[parent].is_for_ancestor()) {
-    context.may_outrank = true
-  }
-
-  own: List<Text> = if context.keyframes is none { spelled } else { [] }
-  (is_in_root, is_in_body) = match context.rule {
-    some(parent) => (@rules[parent].is_for_root, @rules[parent].is_for_body)
-    none => (false, false)
-  }
-
-  is_for_root = own.any(selector => selectors.is_root(selector) or (is_in_root and selector == "&"))
-  is_for_body = own.has("body")
-    or (is_in_body and own.has("&"))
-    or (is_in_root and own.any(selector => selector is "& body" | "& > body"))
-  @rules.push(Rule { selectors: own, parent: context.rule, line, is_for_root, is_for_body })
-  Context { ..context, rule: @rules.size - 1, holds_declarations: true }
 }
 
 fn Context.add_doubt(edit self, doubt: Obstacle) {
