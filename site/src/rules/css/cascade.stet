@@ -2,14 +2,29 @@
 import ./media { Query }
 import ./obstacles { Obstacle }
 import ./selectors
-import ./sheet { Condition, Declaration, Rule, Sheet }
+import ./sheet { Condition, Context, Declaration, Definition, Rule, Sheet }
 import ./sweep { Sweep }
 
-// From weakest to strongest. A variable that's set nearer to an element hides the root's.
-type Tier = layered | normal | animated | important | important_and_layered | outside_root
+// Something that may decide a size or a variable, wherever the media rules around it hold.
+pub type Candidate { effect: Effect, condition: Size?, pub readonly line: Int }
+  // A declaration only sets anything if it can be read, and under its own media rules.
+  claim if @effect is :sets(declaration) {
+    is_readable(declaration) and declaration.context.condition == @condition
+  }
 
-// `specificity` is 1 for :root, which beats html.
-data Entrant { declaration: Declaration, specificity: Int = 0 }
+type Effect = sets(Declaration) | unread(Obstacle)
+
+spec fn is_readable(declaration: Declaration) -> Bool {
+  declaration.property is :font_size | :variable and declaration.context.doubt is none
+}
+
+// Both go from weakest to strongest. A variable that's set nearer to an element hides the root's.
+// `:root` is a pseudo-class, so it beats `html`. What's `unknown` is taken to beat both.
+type Tier = layered | normal | animated | important | important_and_layered | outside_root
+type Specificity = usual | pseudo_class | unknown
+
+// Candidates are ranked by tier, then by specificity, and then by their place in the sheet.
+data Entrant { candidate: Candidate, tier: Tier, specificity: Specificity, place: Size }
 
 // A rule that isn't nested has that very selector, and sets a size.
 pub spec fn is_sized(source: Sheet, selector: Str) -> Bool {
@@ -21,16 +36,16 @@ pub spec fn is_sized(source: Sheet, selector: Str) -> Bool {
   }
 }
 
-// These three list the declarations that may apply, with the strongest first.
-pub fn for_element(source: Sheet, selector: Str, edit across: Sweep) -> List<Declaration> {
+// These three list the candidates, with the strongest first.
+pub fn for_element(source: Sheet, selector: Str, edit across: Sweep) -> List<Candidate> {
   claim if succeeds and is_sized(source, selector) { not result.is_empty() }
 
-  ranked(entrants(source, selector, 0, edit across))
+  ranked(entrants(source, selector, :usual, edit across))
 }
 
-pub fn for_root(source: Sheet, edit across: Sweep) -> List<Declaration> {
-  by_tag = entrants(source, "html", 0, edit across)
-  ranked(by_tag + entrants(source, ":root", 1, edit across))
+pub fn for_root(source: Sheet, edit across: Sweep) -> List<Candidate> {
+  by_tag = entrants(source, "html", :usual, edit across)
+  ranked(by_tag + entrants(source, ":root", :pseudo_class, edit across))
 }
 
 // `reading` is the selector of the style that's being read, if one is.
@@ -39,46 +54,74 @@ pub fn for_variable(
   name: Str,
   reading: Text?,
   edit across: Sweep,
-) -> List<Declaration> {
+) -> List<Candidate> {
   // No value is trusted unless it's set on the root, and on neither body nor the style itself.
   claim if succeeds {
-    every declaration in result {
-      if declaration.context.doubt is none and not declaration.is_registration() {
+    every candidate in result {
+      if candidate.effect is :sets(declaration) { is_only_on_root(source, declaration, reading) }
+    }
+  }
+
+  var found = List<Entrant>()
+  for definition in source.variables.get(name) else return [] {
+    invariant every each in found {
+      if each.candidate.effect is :sets(declaration) {
         is_only_on_root(source, declaration, reading)
       }
     }
-  }
 
-  steps_each = steps_per_selector + steps_to_look_for(reading else "")
-  var found = List<Entrant>()
-  for declaration in source.variables.get(name) else return [] {
-    invariant every each in found {
-      if each.declaration.context.doubt is none and not each.declaration.is_registration() {
-        is_only_on_root(source, each.declaration, reading)
-      }
-    }
-
-    var entrant = Entrant { declaration }
-    listed = if declaration.context.rule is some(rule) {
-      source.rules[rule].selectors[..]
-    } else {
-      []
-    }
-
-    across.spend(listed.size * steps_each, declaration.line)
-    if listed.has(":root") { entrant.specificity = 1 }
-    if not sets_root_variables(listed, reading) and not declaration.is_registration() {
-      entrant.declaration.context.doubt = Obstacle {
-        cause: :outside_variable,
-        line: declaration.line,
-        name,
-      }
-    }
-
-    found.push(entrant)
+    found.push(variable_entrant(source, name, definition, reading, edit across))
   }
 
   ranked(found)
+}
+
+fn variable_entrant(
+  source: Sheet,
+  name: Str,
+  definition: Definition,
+  reading: Text?,
+  edit across: Sweep,
+) -> Entrant {
+  claim if succeeds and result.candidate.effect is :sets(declaration) {
+    is_only_on_root(source, declaration, reading)
+  }
+
+  (context, line) = match definition {
+    :declared(declaration) => (declaration.context, declaration.line)
+    :registered(registration) => (registration.context, registration.line)
+  }
+
+  listed = if context.rule is some(rule) { source.rules[rule].selectors[..] } else { [] }
+  across.spend(listed.size * (steps_per_selector + steps_to_look_for(reading else "")), line)
+  own: Specificity = if listed.has(":root") { :pseudo_class } else { :usual }
+  match definition {
+    :declared(declaration) if sets_root_variables(listed, reading) => entrant_of(declaration, own)
+    :declared(declaration) => over_the_root(
+      Obstacle { cause: :outside_variable, line, name },
+      context,
+      own,
+      declaration.start,
+    )
+
+    // Its place is the sheet's start, so that a declaration which ranks alike is named instead.
+    :registered(_) =>
+      over_the_root(Obstacle { cause: :at_rule, line, name: "property" }, context, own, 0)
+  }
+}
+
+// This may take the place of the root's value, however strong that is.
+fn over_the_root(obstacle: Obstacle, context: Context, own: Specificity, place: Size) -> Entrant {
+  Entrant {
+    candidate: Candidate {
+      effect: :unread(obstacle),
+      condition: context.condition,
+      line: obstacle.line,
+    },
+    tier: :outside_root,
+    specificity: specificity_in(context, own),
+    place,
+  }
 }
 
 spec fn is_only_on_root(source: Sheet, declaration: Declaration, reading: Text?) -> Bool {
@@ -105,7 +148,7 @@ const bytes_per_step = 20
 
 fn steps_to_look_for(selector: Str) -> Size { selector.size / bytes_per_step }
 
-fn entrants(source: Sheet, selector: Str, specificity: Int, edit across: Sweep) -> List<Entrant> {
+fn entrants(source: Sheet, selector: Str, own: Specificity, edit across: Sweep) -> List<Entrant> {
   claim if succeeds and is_sized(source, selector) { not result.is_empty() }
 
   var resolved = List<Set<Text>>()
@@ -123,7 +166,7 @@ fn entrants(source: Sheet, selector: Str, specificity: Int, edit across: Sweep) 
 
   source.sizes
     .filter(declaration => declaration.context.rule is some(rule) and resolved[rule].has(selector))
-    .map(declaration => Entrant { declaration, specificity })
+    .map(declaration => entrant_of(declaration, own))
 }
 
 // A rule's selectors, with its parent's in place of each &. Nesting multiplies them, so this keeps
@@ -157,25 +200,31 @@ fn parts_of(
   parts
 }
 
-fn ranked(found: [Entrant]) -> List<Declaration> {
-  claim result.size == found.size
-  claim every declaration in result {
-    any entrant in found { entrant.declaration == declaration }
+// `own` is the specificity of the selector that it was found by.
+fn entrant_of(declaration: Declaration, own: Specificity) -> Entrant {
+  effect: Effect = match declaration.obstacle() {
+    some(obstacle) => :unread(obstacle)
+    none => :sets(declaration)
   }
 
-  weakest_first = found.sorted_by(entrant => {
-    declaration = entrant.declaration
-    specificity = if declaration.context.may_outrank { 2 } else { entrant.specificity }
-    (Int(tier_of(declaration)), specificity, declaration.start)
-  })
+  Entrant {
+    candidate: Candidate {
+      effect,
+      condition: declaration.context.condition,
+      line: declaration.line,
+    },
+    tier: tier_of(declaration),
+    specificity: specificity_in(declaration.context, own),
+    place: declaration.start,
+  }
+}
 
-  weakest_first.reversed().map(entrant => entrant.declaration)
+fn specificity_in(context: Context, own: Specificity) -> Specificity {
+  if context.may_outrank { :unknown } else { own }
 }
 
 fn tier_of(declaration: Declaration) -> Tier {
-  is_outside = declaration.context.doubt?.cause == :outside_variable
-  if is_outside or declaration.is_registration() { return :outside_root }
-  if declaration.is_animation() { return :animated }
+  if declaration.property is :animation { return :animated }
   match (declaration.is_important, declaration.context.is_layered) {
     (false, true) => :layered
     (false, false) => :normal
@@ -184,17 +233,28 @@ fn tier_of(declaration: Declaration) -> Tier {
   }
 }
 
-// It fails if the strongest declaration that may apply is one that isn't read.
-pub fn winner(source: Sheet, strongest_first: [Declaration], edit across: Sweep) -> Declaration? {
+fn ranked(found: [Entrant]) -> List<Candidate> {
+  claim result.size == found.size
+  claim every candidate in result {
+    any entrant in found { entrant.candidate == candidate }
+  }
+
+  weakest_first =
+    found.sorted_by(entrant => (Int(entrant.tier), Int(entrant.specificity), entrant.place))
+  weakest_first.reversed().map(entrant => entrant.candidate)
+}
+
+// It fails if the strongest candidate that may apply is one that isn't read.
+pub fn winner(source: Sheet, strongest_first: [Candidate], edit across: Sweep) -> Declaration? {
   // At each width that the sweep still covers, it's sure to apply and nothing stronger can.
   claim if succeeds {
     every width: F64 {
       if across.covers(width) {
         match result {
           none => are_ruled_out(source, strongest_first, width)
-          some(found) => any i, declaration in strongest_first {
-            declaration == found
-              and found.context.doubt is none
+          some(found) => any i, candidate in strongest_first {
+            candidate.effect == :sets(found)
+              and is_readable(found)
               and are_met(source, found.context.condition, width, true)
               and are_ruled_out(source, strongest_first[..i], width)
           }
@@ -203,28 +263,23 @@ pub fn winner(source: Sheet, strongest_first: [Declaration], edit across: Sweep)
     }
   }
 
-  for i, declaration in strongest_first {
+  for i, candidate in strongest_first {
     invariant every width: F64 {
       if across.covers(width) { are_ruled_out(source, strongest_first[..i], width) }
     }
 
-    match answer(source, declaration, edit across) {
-      :no => continue
-      :maybe(doubt) => fail declaration.context.doubt else doubt
-      :yes => {
-        if declaration.context.doubt is some(doubt) { fail doubt }
-        return declaration
-      }
+    match (answer(source, candidate.condition, edit across), candidate.effect) {
+      (:no, _) => continue
+      (_, :unread(obstacle)) | (:maybe(obstacle), _) => fail obstacle
+      (:yes, :sets(declaration)) => return declaration
     }
   }
 
   none
 }
 
-spec fn are_ruled_out(source: Sheet, declarations: [Declaration], width: F64) -> Bool {
-  every declaration in declarations {
-    not are_met(source, declaration.context.condition, width, false)
-  }
+spec fn are_ruled_out(source: Sheet, candidates: [Candidate], width: F64) -> Bool {
+  every candidate in candidates { not are_met(source, candidate.condition, width, false) }
 }
 
 // A media rule and those around it each have a query that may hold, or that surely does.
@@ -253,9 +308,8 @@ spec fn Answer.is_true(self, may_hold: Bool, surely_holds: Bool) -> Bool {
   }
 }
 
-// Whether all the media rules around a declaration hold.
-fn answer(source: Sheet, declaration: Declaration, edit across: Sweep) -> Answer {
-  spec innermost = declaration.context.condition
+// Whether a media rule holds, and all those around it.
+fn answer(source: Sheet, innermost: Size?, edit across: Sweep) -> Answer {
   claim if succeeds {
     every width: F64 {
       if across.covers(width) {
@@ -268,7 +322,7 @@ fn answer(source: Sheet, declaration: Declaration, edit across: Sweep) -> Answer
     }
   }
 
-  var so_far = Answer.yes, next = declaration.context.condition
+  var so_far = Answer.yes, next = innermost
   while next is some(index) {
     invariant every width: F64 {
       if across.covers(width) {

@@ -1,5 +1,8 @@
-fn spelled_winner(source: Sheet, listed: [Declaration], edit across: Sweep) -> Text {
-  found = winner(source, listed, edit across) catch Obstacle(doubt) { return doubt.cause.name }
+fn spelled_winner(source: Sheet, listed: [Candidate], edit across: Sweep) -> Text {
+  found = winner(source, listed, edit across) catch Obstacle(obstacle) {
+    return obstacle.cause.name
+  }
+
   found.map(declaration => Text(source.written(declaration).cut(':').1 else "")) else "none"
 }
 
@@ -89,3 +92,8 @@ test "a list with the root in it ranks as if its other selectors weren't there" 
 }
 
 expect at_width(`@property --a{inherits:false}:root{--a:1}`, "--a") == "at_rule"
+
+test "of an @property and a variable that's set outside the root, it's the variable that's named" {
+  css = each(`@property --a{inherits:false}.a{--a:1}`, `.a{--a:1}@property --a{inherits:false}`)
+  expect at_width(css, "--a") == "outside_variable"
+}

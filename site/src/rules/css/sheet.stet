@@ -25,24 +25,42 @@ pub data Context {
   holds_declarations: Bool = false,
 }
 
+// What a declaration sets. A shorthand is `font` or `all`.
+pub type Property = font_size | shorthand(name: Text) | animation | variable
+
 // Its name is the token at `start`, and its value is from `from` up to `to`.
 pub data Declaration {
+  property: Property,
   context: Context,
   line: Int,
   start: Size,
   from: Size,
   to: Size,
-  is_important: Bool = false,
+  is_important: Bool,
 }
+
+// What keeps it from being read, if anything does.
+pub fn Declaration.obstacle(self) -> Obstacle? {
+  match @property {
+    :font_size | :variable => @context.doubt
+    :shorthand(name) => Obstacle { cause: :shorthand, line: @line, name }
+    :animation => Obstacle { cause: :animation, line: @line }
+  }
+}
+
+// An @property gives a variable its own first value and its own way to inherit, which aren't read.
+pub data Registration { context: Context, line: Int }
+
+pub type Definition = declared(Declaration) | registered(Registration)
 
 pub data Sheet {
   css: Text,
   tokens: List<Token>,
   rules: List<Rule> = [],
   conditions: List<Condition> = [],
-  // These set a font size, and those a custom property of that name. Both are in the sheet's order.
+  // These may set a font size, and those the variable of that name. Both are in the sheet's order.
   sizes: List<Declaration> = [],
-  variables: Map<Text, List<Declaration>> = Map(),
+  variables: Map<Text, List<Definition>> = Map(),
   import_line: Int? = none,
   style_tag_line: Int? = none,
 }
@@ -185,17 +203,17 @@ fn Sheet.enter_at_rule(edit self, prelude: [Token], take context: Context) -> Co
   }
 
   subject = tokens.trimmed(prelude[1..]).first()?.text else ""
+  if name == "property" {
+    @variables.get_or_insert(subject, []).push(:registered(Registration { context, line }))
+    return none
+  }
+
   context.doubt = Obstacle { cause: :at_rule, line, name }
   context.holds_declarations = true
   if name == "layer" { context.is_layered = true }
   if name == "scope" { context.may_outrank = true }
   if name.ends_with("keyframes") { context.keyframes = subject }
-  if name != "property" { return context }
-
-  // A property that's registered has its own first value, and its own way to inherit.
-  registration = Declaration { context, line, start: 0, from: 0, to: 0 }
-  @variables.get_or_insert(subject, []).push(registration)
-  none
+  context
 }
 
 fn Context.add_doubt(edit self, doubt: Obstacle) {
@@ -213,43 +231,39 @@ fn Sheet.add_statement(edit self, source: [Token], start: Size, take context: Co
   if not context.holds_declarations or name.kind is not :word { return }
   if not (source.get(colon) is some(token) and token.is_symbol(":")) { return }
 
+  property = property_named(name.text) else return
   from = past_spaces(source, colon + 1)
   bang = tokens.find(source, from, "!")
   is_important = bang < source.size
     and tokens.trimmed(source[bang + 1..]) is [word]
     and word.is_word("important")
   to = from + tokens.trimmed(source[from..if is_important { bang } else { source.size }]).size
-  var declaration = Declaration { context, line: name.line, start, from, to, is_important }
-  if name.text.starts_with("--") {
-    return @variables.get_or_insert(name.text, []).push(declaration)
+  declaration = Declaration { property, context, line: name.line, start, from, to, is_important }
+  if property is :variable {
+    @variables.get_or_insert(name.text, []).push(:declared(declaration))
+  } else {
+    @sizes.push(declaration)
   }
+}
 
-  property = name.text.lower_ascii()
-  if property.trim_prefix("-webkit-") is "animation" | "animation-name" {
-    declaration.context.doubt = Obstacle { cause: :animation, line: name.line }
-  } else if property is "font" | "all" {
-    declaration.context.doubt = Obstacle { cause: :shorthand, line: name.line, name: property }
-  } else if property != "font-size" {
-    return
-  }
-
-  @sizes.push(declaration)
+// It's none for a property that has no bearing on a size.
+fn property_named(name: Str) -> Property? {
+  if name.starts_with("--") { return :variable }
+  lowered = name.lower_ascii()
+  if lowered == "font-size" { return :font_size }
+  if lowered is "font" | "all" { return :shorthand(lowered) }
+  if lowered.trim_prefix("-webkit-") is "animation" | "animation-name" { :animation } else { none }
 }
 
 fn past_spaces(source: [Token], from: Size) -> Size {
   from + (source[from..].find_where(token => token.kind is not :space) else source.size - from)
 }
 
-pub fn Declaration.is_animation(self) -> Bool { @context.doubt?.cause == :animation }
-
-// An @property has no name and value of its own.
-pub fn Declaration.is_registration(self) -> Bool { @from == @start }
-
 // An animation only matters if its keyframes set a size, and they can come anywhere in the sheet.
 fn Sheet.drop_harmless_animations(edit self) {
   resizing = Set.of(@sizes.filter_map(declaration => declaration.context.keyframes))
   @sizes = @sizes.filter(declaration => {
-    not declaration.is_animation() or @value(declaration)
+    declaration.property is not :animation or @value(declaration)
       .any(token => { token.kind is :word | :string and resizing.has(token.text) })
   })
 }

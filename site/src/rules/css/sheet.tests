@@ -10,8 +10,8 @@ fn sizes(css: Str) -> List<Text> {
   })
 }
 
-fn doubts(css: Str) -> List<Obstacle?> {
-  parse(css).sizes.map(declaration => declaration.context.doubt)
+fn obstacles_in(css: Str) -> List<Obstacle?> {
+  parse(css).sizes.map(declaration => declaration.obstacle())
 }
 
 expect sizes("\u{feff}H1,.a\{color:red;\nFONT-SIZE : 2rem ! IMPORTANT ;;font-size:1px")
@@ -64,7 +64,7 @@ test "what isn't read about a declaration is kept with it" {
     (`h1 { all: unset }`, :shorthand, 1, "all"),
     (`h1, { font-size: 1px }`, :selector_list, 1, ""),
   ] {
-    expect doubts(css) == [Obstacle { cause, line, name }]
+    expect obstacles_in(css) == [Obstacle { cause, line, name }]
   }
 }
 

@@ -1,6 +1,6 @@
 // The size that a stylesheet gives an element at every page width.
 import ./arithmetic { Bases, initial_size }
-import ./cascade
+import ./cascade { Candidate }
 import ./obstacles { Obstacle }
 import ./sheet { Declaration, Sheet }
 import ./sweep { Line, Piece, Sweep }
@@ -16,8 +16,8 @@ type Sizer {
   across: Sweep,
   // The style's selector, or none if just the root is being read.
   reading: Text?,
-  by_element: Map<Element, List<Declaration>> = Map(),
-  by_variable: Map<Text, List<Declaration>> = Map(),
+  by_element: Map<Element, List<Candidate>> = Map(),
+  by_variable: Map<Text, List<Candidate>> = Map(),
   // The variables that are being filled in. One that turns up again is circular.
   open_variables: Set<Text> = Set(),
   deciders: Map<Size, Declaration> = Map(),
