@@ -5,6 +5,7 @@ import widgets/toasts
 import ../rules/audit { Audit }
 import ../rules/examples { Example }
 import ../rules/links
+import ./recovery
 import ./workspace
 
 // The audit goes after the #, which a browser never sends to the site's host.
@@ -20,30 +21,19 @@ pub fn copy_link() {
   }
 }
 
-// The latest link's audit as it was encoded, if that link was opened.
-var opened_link: Text? = none
-
 task open_link {
   restart on router.fragment()
 
   fragment = router.fragment()
   encoded = fragment.strip_prefix(link_prefix) else return
-  @opened_link = none
+  recovery.forget_link()
   match links.decode(encoded) {
-    some(shared) => if await open(shared) { @opened_link = encoded }
+    some(shared) => if await open(shared) { recovery.remember_link(fragment) }
     none => toasts.show("That link is damaged, so it wasn't opened.", kind: :error)
   }
 
   // Otherwise a reload would offer the link again, in place of the work done since.
   router.replace("#")
-}
-
-// Nothing says whether a recovery is still to come, so a link can't wait for it. If one takes the
-// link's place, the link goes back in the address and is opened over what's really her work.
-task reopen_link {
-  restart on workspace.recoveries
-
-  if @opened_link is some(encoded) { router.replace("#{link_prefix}{encoded}") }
 }
 
 pub action open_example(example: Example) {

@@ -1,6 +1,4 @@
 // The audit that's open, the style that's being worked on, and what the check finds.
-import page
-import storage
 import extra/undo { History }
 import widgets/dialog
 import widgets/toasts
@@ -10,6 +8,7 @@ import ../rules/curve { Curve }
 import ../rules/examples { Example }
 import ../rules/grips
 import ../rules/ranges { Width }
+import ./saving
 
 var history = History<Audit>.new()
 var chosen_style = Style.h1
@@ -18,31 +17,12 @@ var chosen_style = Style.h1
 // any other change drops it.
 var draft: Curve? = none
 
-// Of the browser's areas, only this one outlasts a crash.
-live saved = storage.slot(
-  "audit",
-  Example.magazine.audit(),
-  area: :unsent,
-  on.outside_change: note_outside_change(),
-)
-
-// What a crash took comes back a moment after the page opens, over whatever was saved meanwhile.
-pub var recoveries = 0
-
-// Every tab leaves a new stamp when it saves, which is how a recovery is told from another tab's
-// change. This is the stamp as of this tab's last save, or of its opening.
-const stamp_key = "last-save"
-var own_stamp = Storage.get(:local, stamp_key)
-
-// Earlier versions of the page saved here. It stands in until the first change.
-live saved_earlier = storage.slot("audit", Example.magazine.audit())
-
-pub live is_unreadable =
-  @saved.is_unreadable or (@saved.found is none and @saved_earlier.is_unreadable)
+live saved = saving.saved_audit(on.outside_change: end_history())
+pub live is_unreadable = @saved.is_unreadable
 
 // `kept` is the audit without the draft, and `subject` is with it. The tables and the CSS follow
 // `kept`, since laying them out at each move would slow a drag.
-pub live kept: Audit = @saved.found else @saved_earlier.value
+pub live kept: Audit = @saved.value
 pub live style = if @kept.curves.has(@chosen_style) { @chosen_style } else { Style.body }
 pub live subject = if @draft is some(draft) { @kept.with_curve(@style, draft) } else { @kept }
 pub live shape: Curve = @subject.curve(@style)
@@ -63,7 +43,7 @@ pub fn set_audit(next: Audit) {
   drop_draft()
   if next == @kept { return }
   @history.record(@kept)
-  save(next)
+  @saved.set(next)
 }
 
 pub fn set_shape(next: Curve) { set_audit(@kept.with_curve(@style, next)) }
@@ -98,13 +78,13 @@ pub fn drop_draft() { @draft = none }
 pub fn step_back() {
   if @draft.take() is not none { return }
   var restored = copy @kept
-  if @history.undo(edit restored) { save(restored) }
+  if @history.undo(edit restored) { @saved.set(restored) }
 }
 
 pub fn step_forward() {
   drop_draft()
   var restored = copy @kept
-  if @history.redo(edit restored) { save(restored) }
+  if @history.redo(edit restored) { @saved.set(restored) }
 }
 
 pub fn is_own_work(of: Style) -> Bool {
@@ -119,15 +99,8 @@ pub fn confirm_loss(question: Str, accept: Str) -> Bool {
   await dialog.confirm(question, detail: detail, accept: accept)
 }
 
-fn save(next: Audit) {
-  _ = Storage.set(:local, stamp_key, page.uuid())
-  @own_stamp = Storage.get(:local, stamp_key)
-  @saved.set(next)
-}
-
 // Once the audit has changed from outside this tab, Undo here would erase that work.
-fn note_outside_change() {
+fn end_history() {
   drop_draft()
   @history.clear()
-  if Storage.get(:local, stamp_key) == @own_stamp { @recoveries += 1 }
 }
