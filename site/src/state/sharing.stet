@@ -5,6 +5,7 @@ import widgets/toasts
 import ../rules/audit { Audit }
 import ../rules/examples { Example }
 import ../rules/links
+import ./discarding
 import ./recovery
 import ./workspace
 
@@ -44,12 +45,7 @@ pub action open_example(example: Example) {
 
 // Returns false if she keeps her own.
 fn open(other: Audit) -> Bool {
-  is_own_work =
-    workspace.kept != other and Example.all.all(example => example.audit() != workspace.kept)
-  if is_own_work and not await workspace.confirm_loss("Replace your audit?", "Replace") {
-    return false
-  }
-
+  if not await discarding.may_open(other) { return false }
   workspace.set_audit(other)
   workspace.choose(other.styles()[0])
   true

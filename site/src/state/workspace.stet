@@ -1,11 +1,9 @@
 // The audit that's open, the style that's being worked on, and what the check finds.
 import extra/undo { History }
-import widgets/dialog
 import widgets/toasts
 import ../rules/audit { Audit, Style }
 import ../rules/check
 import ../rules/curve { Curve }
-import ../rules/examples { Example }
 import ../rules/grips
 import ../rules/ranges { Width }
 import ./saving
@@ -85,18 +83,6 @@ pub fn step_forward() {
   drop_draft()
   var restored = copy @kept
   if @history.redo(edit restored) { @saved.set(restored) }
-}
-
-pub fn is_own_work(of: Style) -> Bool {
-  made = @kept.curves.get(of) else return false
-  made != @kept.first_curve(of)
-    and Example.all.all(example => example.audit().curves.get(of) != made)
-}
-
-// Asks before her own work is thrown away.
-pub fn confirm_loss(question: Str, accept: Str) -> Bool {
-  detail = "Undo can bring it back for now, but not once you close or reload this page, or change the audit in another tab."
-  await dialog.confirm(question, detail: detail, accept: accept)
 }
 
 // Once the audit has changed from outside this tab, Undo here would erase that work.

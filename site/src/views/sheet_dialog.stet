@@ -6,6 +6,7 @@ import widgets/dialog
 import ../rules/audit { Style }
 import ../rules/survey { Outcome, Refusal, Survey }
 import ../rules/wording
+import ../state/discarding
 import ../state/workspace
 
 // The sheet is kept while the page is open, so that she can change it and read it again.
@@ -44,15 +45,7 @@ view SheetDialog(on.close) {
 
   fn accept() {
     read = copy (@found else return)
-    curves = read.accepted(workspace.kept).curves
-    is_loss = Style.all.any(style => {
-      workspace.is_own_work(style) and curves.get(style) != workspace.kept.curves.get(style)
-    })
-
-    if is_loss
-        and not await workspace.confirm_loss("Replace the curves that you have?", "Replace") {
-      return
-    }
+    if not await discarding.may_accept(read.accepted(workspace.kept)) { return }
 
     // Another tab may have changed the requirement meanwhile.
     workspace.set_audit(read.accepted(workspace.kept))

@@ -4,6 +4,7 @@ import widgets/menus
 import widgets/tabs
 import ../rules/audit { Style }
 import ../rules/wording
+import ../state/discarding
 import ../state/workspace
 
 pub view StyleTabs() {
@@ -47,8 +48,8 @@ pub view StyleTabs() {
 action toggle(style: Style) {
   skip if running
 
-  if workspace.is_own_work(style) {
-    if not await workspace.confirm_loss("Remove {style.label} and its curve?", "Remove") { return }
+  if workspace.kept.curves.has(style) {
+    if not await discarding.may_remove(style) { return }
 
     // Another tab may have removed it meanwhile.
     if not workspace.kept.curves.has(style) { return }
