@@ -4,27 +4,43 @@ import ./audit { Audit, Style }
 import ./curve { FontSize }
 import ./ranges { Range, Width, are_apart, covers }
 
-// At these widths, `heading` becomes smaller than `lesser`.
-pub data Caution { heading: Style, lesser: Style, widths: List<Range> }
+pub const least_readable: FontSize = 12
 
-const heading_pairs: List<(Style, Style)> = [
-  (:h1, :h2), (:h1, :h3), (:h1, :h4), (:h2, :h3), (:h2, :h4), (:h3, :h4),
+// A heading becomes smaller than a lesser one, or text ends up too small to read and smaller than
+// it was.
+pub type Concern = out_of_order(lesser: Style) | too_small
+
+pub data Caution { style: Style, concern: Concern, widths: List<Range> }
+
+// In the order that they're given.
+const possible: List<(Style, Concern)> = [
+  (:h1, :out_of_order(:h2)), (:h1, :out_of_order(:h3)), (:h1, :out_of_order(:h4)),
+  (:h2, :out_of_order(:h3)), (:h2, :out_of_order(:h4)), (:h3, :out_of_order(:h4)),
+  (:h1, :too_small), (:h2, :too_small), (:h3, :too_small), (:h4, :too_small),
+  (:body, :too_small), (:caption, :too_small),
 ]
 
 pub fn list(before: Audit, after: Audit) -> List<Caution> {
   claim every heading: Style {
     every lesser: Style {
       every width: Width {
-        is_listed(result, heading, lesser, width)
+        is_listed(result, heading, :out_of_order(lesser), width)
           == (outranks(heading, lesser) and is_newly_smaller(before, after, heading, lesser, width))
       }
     }
   }
 
+  claim every style: Style {
+    every width: Width {
+      is_listed(result, style, :too_small, width)
+        == (before.requirement.widths.has(width) and is_shrunk(before, after, style, width))
+    }
+  }
+
   claim every caution in result { not caution.widths.is_empty() and are_apart(caution.widths) }
 
-  heading_pairs
-    .map(((heading, lesser)) => compare(before, after, heading, lesser))
+  possible
+    .map(((style, concern)) => look_for(before, after, style, concern))
     .filter(caution => not caution.widths.is_empty())
 }
 
@@ -46,23 +62,30 @@ spec fn is_newly_smaller(
     and not is_smaller(before, style, other, width)
 }
 
-spec fn is_listed(found: [Caution], heading: Style, lesser: Style, width: Width) -> Bool {
+spec fn is_listed(found: [Caution], style: Style, concern: Concern, width: Width) -> Bool {
   any caution in found {
-    caution.heading == heading and caution.lesser == lesser and covers(caution.widths, width)
+    caution.style == style and caution.concern == concern and covers(caution.widths, width)
   }
 }
 
-fn compare(before: Audit, after: Audit, heading: Style, lesser: Style) -> Caution {
-  claim result.heading == heading and result.lesser == lesser and are_apart(result.widths)
+fn look_for(before: Audit, after: Audit, style: Style, concern: Concern) -> Caution {
+  claim result.style == style and result.concern == concern and are_apart(result.widths)
   claim every width: Width {
-    covers(result.widths, width) == is_newly_smaller(before, after, heading, lesser, width)
+    covers(result.widths, width) == match concern {
+      :out_of_order(lesser) => is_newly_smaller(before, after, style, lesser, width)
+      :too_small => before.requirement.widths.has(width) and is_shrunk(before, after, style, width)
+    }
   }
 
-  widths = before.requirement.widths.parts_where(width => {
-    is_smaller(after, heading, lesser, width) and not is_smaller(before, heading, lesser, width)
-  })
+  checked = before.requirement.widths
+  widths = match concern {
+    :out_of_order(lesser) => checked.parts_where(width => {
+      is_smaller(after, style, lesser, width) and not is_smaller(before, style, lesser, width)
+    })
+    :too_small => checked.parts_where(width => is_shrunk(before, after, style, width))
+  }
 
-  Caution { heading, lesser, widths }
+  Caution { style, concern, widths }
 }
 
 fn is_smaller(subject: Audit, style: Style, other: Style, window: Width) -> Bool {
@@ -74,37 +97,6 @@ fn is_smaller(subject: Audit, style: Style, other: Style, window: Width) -> Bool
   subject.curves.has(style)
     and subject.curves.has(other)
     and subject.curve(style).seen_size(window).is_below(subject.curve(other).seen_size(window))
-}
-
-pub const least_readable: FontSize = 12
-
-// At these widths, the style's text ends up too small to read, and smaller than it was.
-pub data SmallText { style: Style, widths: List<Range> }
-
-pub fn small_text(before: Audit, after: Audit) -> List<SmallText> {
-  claim every style: Style {
-    every width: Width {
-      (any caution in result { caution.style == style and covers(caution.widths, width) })
-        == (before.requirement.widths.has(width) and is_shrunk(before, after, style, width))
-    }
-  }
-
-  claim every caution in result { not caution.widths.is_empty() and are_apart(caution.widths) }
-
-  Style.all
-    .map(style => shrunk_widths(before, after, style))
-    .filter(caution => not caution.widths.is_empty())
-}
-
-fn shrunk_widths(before: Audit, after: Audit, style: Style) -> SmallText {
-  claim result.style == style and are_apart(result.widths)
-  claim every width: Width {
-    covers(result.widths, width)
-      == (before.requirement.widths.has(width) and is_shrunk(before, after, style, width))
-  }
-
-  widths = before.requirement.widths.parts_where(width => is_shrunk(before, after, style, width))
-  SmallText { style, widths }
 }
 
 fn is_shrunk(before: Audit, after: Audit, style: Style, window: Width) -> Bool {

@@ -7,9 +7,9 @@ test "every lesser heading is compared, and a width where they're equal is in or
     .with_curve(:h4, through([at(1, 20.01)]))
     .with_curve(:caption, through([at(1, 35)]))
   after = before.with_curve(:h1, through([at(400, 30), at(500, 20), at(700, 40), at(850, 25)]))
-  expect wording.out_of_order(list(before, after), "is") == [
-    "Heading 1 is smaller than Heading 3 at 401–599 px, 801–2560 px.",
-    "Heading 1 is smaller than Heading 4 at 500 px.",
+  expect wording.all_cautions(before, after, :made) == [
+    "Heading 1 becomes smaller than Heading 3 at 401–599 px, 801–2560 px.",
+    "Heading 1 becomes smaller than Heading 4 at 500 px.",
   ]
 
   expect list(after, before).is_empty() and list(after, after).is_empty()
@@ -27,5 +27,5 @@ test "small text is listed for any style, in separate ranges within the checked 
     "Caption shrinks to under 12 px at 2560 px.",
   ]
 
-  expect small_text(after, before).is_empty() and small_text(after, after).is_empty()
+  expect list(after, before).is_empty() and list(after, after).is_empty()
 }

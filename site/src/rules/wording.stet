@@ -1,6 +1,6 @@
 // How sizes, ranges and verdicts are written.
 import ./audit { Audit, SelectorRefusal, Style }
-import ./cautions { Caution }
+import ./cautions
 import ./check { Findings }
 import ./css/obstacles { Obstacle }
 import ./curve { Curve, Pixels }
@@ -66,21 +66,39 @@ pub table Stage | order_verb: Str | size_verb: Str {
 
 // A sentence for each caution about a change.
 pub fn all_cautions(before: Audit, after: Audit, stage: Stage) -> List<Text> {
-  out_of_order(cautions.list(before, after), stage.order_verb)
-    + cautions.small_text(before, after).map(caution => {
-      least = plain(cautions.least_readable)
-      "{caution.style.label} {stage.size_verb} under {least} px at {places(caution.widths)}."
-    })
-}
+  cautions.list(before, after).map(caution => {
+    change = match caution.concern {
+      :out_of_order(lesser) => "{stage.order_verb} smaller than {lesser.label}"
+      :too_small => "{stage.size_verb} under {plain(cautions.least_readable)} px"
+    }
 
-// A sentence for each pair of headings, with a verb such as "becomes".
-pub fn out_of_order(found: [Caution], verb: Str) -> List<Text> {
-  found.map(caution => {
-    "{caution.heading.label} {verb} smaller than {caution.lesser.label} at {places(caution.widths)}."
+    "{caution.style.label} {change} at {caution.widths.map(widths).join(", ")}."
   })
 }
 
-fn places(found: [Range]) -> Text { found.map(widths).join(", ") }
+// Correct all may do its whole job, do it with something to warn of, or find no zoom high enough.
+pub type Ending = clean | with_warnings | uncorrected
+
+pub data Message { text: Text, ending: Ending }
+
+pub fn after_correcting_all(before: Audit, after: Audit) -> Message {
+  unchecked = after.styles_not_checked().map(((style, _)) => "{style.label} is not checked.")
+  if not after.styles().all(style => check.passes(after, style)) {
+    refusal = "No allowed zoom is as high as the required enlargement."
+    return Message { text: followed_by(refusal, unchecked), ending: :uncorrected }
+  }
+
+  warnings = unchecked + all_cautions(before, after, :made)
+  caveats = approximations(after, after.styles()) + warnings
+  Message {
+    text: followed_by("{every_style(after)} passes now.", caveats) + " Undo puts the handles back.",
+    ending: if warnings.is_empty() { :clean } else { :with_warnings },
+  }
+}
+
+pub fn followed_by(first: Str, sentences: [Text]) -> Text {
+  first + sentences.map(sentence => " {sentence}").join("")
+}
 
 // This follows "because".
 pub fn reason(obstacle: Obstacle) -> Text {
@@ -102,11 +120,6 @@ pub fn reason(obstacle: Obstacle) -> Text {
     :too_many_handles => "it needs over {curve.max_handles} handles, with the size {place}"
     :too_intricate => "the CSS {place} is nested too deeply, or takes too long to work out"
   }
-}
-
-// A sentence for each style that's not checked.
-pub fn not_checked(subject: Audit) -> List<Text> {
-  subject.styles_not_checked().map(((style, _)) => "{style.label} is not checked.")
 }
 
 pub fn why_not_checked(style: Style, obstacle: Obstacle) -> Text {

@@ -4,7 +4,6 @@ import fields
 import icons { Icon }
 import extra/data_table
 import widgets/toasts
-import ../rules/check
 import ../rules/corrections
 import ../rules/failures
 import ../rules/ranges { Range, Width }
@@ -66,7 +65,7 @@ pub view Summary() {
     table={@table}
     id="failures"
     label="Failures"
-    empty={followed_by(@all_clear, @caveats)}
+    empty={wording.followed_by(@all_clear, @caveats)}
     style.max-height="40rem"
   >
     view cell(row, field) {
@@ -82,28 +81,14 @@ pub view Summary() {
   if not @rows.is_empty() and not @caveats.is_empty() { <p class="caveat">{@caveats.join(" ")}</p> }
 }
 
-fn followed_by(first: Str, sentences: [Text]) -> Text {
-  first + sentences.map(sentence => " {sentence}").join("")
-}
-
 fn correct_all() {
   var corrected = copy workspace.kept
   corrections.correct_all(edit corrected)
-  cautions = wording.all_cautions(workspace.kept, corrected, :made)
+  message = wording.after_correcting_all(workspace.kept, corrected)
   workspace.set_audit(corrected)
-  not_checked = wording.not_checked(corrected)
-  if corrected.styles().all(style => check.passes(corrected, style)) {
-    caveats = wording.approximations(corrected, corrected.styles())
-    outcome =
-      followed_by("{wording.every_style(corrected)} passes now.", caveats + not_checked + cautions)
-    message = "{outcome} Undo puts the handles back."
-    if cautions.is_empty() and not_checked.is_empty() {
-      toasts.show(message, kind: :success)
-    } else {
-      toasts.show(message, kind: :warning, duration: 30s)
-    }
-  } else {
-    refusal = "No allowed zoom is as high as the required enlargement."
-    toasts.show(followed_by(refusal, not_checked), kind: :warning)
+  match message.ending {
+    :clean => toasts.show(message.text, kind: :success)
+    :with_warnings => toasts.show(message.text, kind: :warning, duration: 30s)
+    :uncorrected => toasts.show(message.text, kind: :warning)
   }
 }
