@@ -4,7 +4,7 @@ import ./browsers { Browser }
 import ./css/obstacles { Obstacle }
 import ./css/selectors
 import ./curve { Curve, FontSize, Handle, Zoom }
-import ./font_size { Fit, Imported }
+import ./from_css/tracing { Fit, Traced }
 import ./ranges { Range }
 
 pub table Style | label: Str  | first_selector: Str | is_heading: Bool | first_size: FontSize {
@@ -27,7 +27,7 @@ pub data Requirement { enlargement: Enlargement, zooms: List<Zoom>, widths: Rang
 
 Requirement is Json
 
-// A style has one for as long as its curve is that of a paste that wasn't exact.
+// A style has one for as long as its curve is one that was traced from CSS, but not exactly.
 pub type Mark = Fit where it != :exact
 
 // The selectors that she has changed. No two styles share one, whether they're in the audit or not.
@@ -135,24 +135,15 @@ pub fn Audit.with_curve(self, style: Style, shape: Curve) -> Audit {
   changed
 }
 
-pub type PasteRefusal = unreadable | rem
-
-// Reads one font-size of the site that's being audited. The audit doesn't keep the root's size, so
-// a rem can only be read where that's 16 px.
-pub fn Audit.read_paste(self, css: Str) -> Imported {
-  if @unit is :px and font_size.has_rem(css) { fail PasteRefusal.rem }
-  font_size.read(css) else fail PasteRefusal.unreadable
-}
-
-pub fn Audit.with_paste(self, style: Style, pasted: Imported) -> Audit {
-  claim result.curves.get(style) == pasted.shape
-  claim (result.marks.get(style) else Fit.exact) == pasted.fit
+pub fn Audit.with_traced(self, style: Style, traced: Traced) -> Audit {
+  claim result.curves.get(style) == traced.shape
+  claim (result.marks.get(style) else Fit.exact) == traced.fit
   claim every other: Style {
     other == style or result.marks.get(other) == @marks.get(other)
   }
 
-  var changed = @with_curve(style, pasted.shape)
-  match Mark.of(pasted.fit) {
+  var changed = @with_curve(style, traced.shape)
+  match Mark.of(traced.fit) {
     some(mark) => changed.marks[style] = mark
     none => _ = changed.marks.swap_remove(style)
   }

@@ -1,8 +1,9 @@
 // Keeps a crash from dropping a link.
 //
 // What a crash took comes back a moment after the page opens, over whatever was saved meanwhile.
-// Nothing says whether that's still to come, so a link can't wait for it. Instead, if her work takes
-// a link's place, the link goes back in the address, and is opened again with the usual question.
+// Nothing says whether that's still to come, so a link can't wait for it. Instead, if her work
+// takes a link's place, the link goes back in the address, and is opened again with the usual
+// question.
 import page
 import router
 

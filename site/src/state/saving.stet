@@ -18,6 +18,7 @@ pub helper saved_audit(on.outside_change) {
   live earlier = storage.slot("audit", Example.magazine.audit())
 
   pub live value: Audit = @latest.found else @earlier.value
+
   pub live is_unreadable =
     @latest.is_unreadable or (@latest.found is none and @earlier.is_unreadable)
 

@@ -1,8 +1,10 @@
 // The chosen curve as CSS, and a field that reads a curve from CSS.
 import extra/code_view
 import widgets/toasts
-import ../rules/audit { PasteRefusal, Style, Unit }
-import ../rules/font_size { Fit, Imported }
+import ../rules/audit { Style, Unit }
+import ../rules/curve
+import ../rules/from_css/font_size
+import ../rules/from_css/tracing { Fit, Traced }
 import ../rules/stylesheet
 import ../rules/wording
 import ../state/workspace
@@ -37,7 +39,7 @@ pub view CssPanel() {
       on.change={set_selector(value)}
     />
   </label>
-  <ImportForm key={workspace.style}/>
+  <PasteForm key={workspace.style}/>
 }
 
 fn set_selector(typed: Str) {
@@ -60,10 +62,13 @@ claim every fit: Fit {
   describe(fit).contains("verdict may differ") == (fit is not :exact)
 }
 
-table explain(refusal: PasteRefusal, unit: Unit) -> Str {
-  :rem        | _    => "That has a rem in it, and 1rem may not be 16 px on this site. Use px, or read a stylesheet."
-  :unreadable | :rem => "That couldn't be read. Use px, rem and vw, with calc(), clamp(), min(), max() and + - * /, for a curve of up to 16 handles."
-  :unreadable | :px  => "That couldn't be read. Use px and vw, with calc(), clamp(), min(), max() and + - * /, for a curve of up to 16 handles."
+fn explain(refusal: font_size.Refusal, unit: Unit) -> Text {
+  units = if unit is :rem { "px, rem and vw" } else { "px and vw" }
+  match refusal {
+    :rem =>
+      "That has a rem in it, and 1rem may not be 16 px on this site. Use px, or read a stylesheet."
+    :unreadable => "That couldn't be read. Use {units}, with calc(), clamp(), min(), max() and + - * /, for a curve of up to {curve.max_handles} handles."
+  }
 }
 
 table example_in(unit: Unit) -> Str {
@@ -72,25 +77,25 @@ table example_in(unit: Unit) -> Str {
 }
 
 // An exact paste leaves no mark in the audit, so its note goes by these.
-var latest_pastes = Map<Style, Imported>()
+var latest_pastes = Map<Style, Traced>()
 
-view ImportForm() {
+view PasteForm() {
   var typed = ""
 
   // What was refused under one root may be read under another.
-  var refused: (Text, Unit, PasteRefusal)? = none
+  var refused: (Text, Unit, font_size.Refusal)? = none
 
   live unit = workspace.kept.unit
 
   fn read_typed() {
-    imported = workspace.kept.read_paste(@typed) catch refusal {
+    traced = font_size.read(@typed, @unit) catch refusal {
       @refused = (@typed, @unit, refusal)
       return
     }
 
     @refused = none
-    @latest_pastes[workspace.style] = imported
-    workspace.set_audit(workspace.kept.with_paste(workspace.style, imported))
+    @latest_pastes[workspace.style] = traced
+    workspace.set_audit(workspace.kept.with_traced(workspace.style, traced))
   }
 
   <form class="inline-form" on.submit={read_typed()}>
@@ -104,10 +109,10 @@ view ImportForm() {
         <span class="fails">{explain(refusal, unit)}</span>
       } else if workspace.kept.marks.get(workspace.style) is some(mark) {
         {describe(mark)}
-      } else if @latest_pastes.get(workspace.style) is some(imported)
-          and imported.fit is :exact
-          and imported.shape == workspace.kept_shape {
-        {describe(imported.fit)}
+      } else if @latest_pastes.get(workspace.style) is some(traced)
+          and traced.fit is :exact
+          and traced.shape == workspace.kept_shape {
+        {describe(traced.fit)}
       }
     </p>
   </form>

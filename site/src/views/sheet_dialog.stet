@@ -4,7 +4,7 @@ import extra/code_view
 import widgets/combobox
 import widgets/dialog
 import ../rules/audit { Style }
-import ../rules/survey { Outcome, Refusal, Survey }
+import ../rules/from_css/survey { Outcome, Refusal, Survey }
 import ../rules/wording
 import ../state/discarding
 import ../state/workspace
@@ -173,10 +173,10 @@ view Finding(outcome: Outcome) {
         "Not checked, because {wording.reason(obstacle)}."
       </p>
       :traced(_, []) => <p>"It has no rule, so it inherits 16 px."</p>
-      :traced(imported, deciders) => {
+      :traced(traced, deciders) => {
         <p>
           "Decided by {wording.lines(deciders.map(decider => decider.line))}."
-          if imported.fit is not :exact { " Its curve is {imported.fit.label}." }
+          if traced.fit is not :exact { " Its curve is {traced.fit.label}." }
         </p>
         <div class="deciders">
           for i, decider in deciders[..min(deciders.size, max_deciders)] key i {

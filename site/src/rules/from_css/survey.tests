@@ -1,14 +1,15 @@
 import random
-import ./check
-import ./curve { Handle }
-import ./examples { Example }
-import ./links
-import ./ranges { Range, max_width }
-import ./report
-import ./samples { at, curve_of, heading_and_body, jump, random_curve, random_ramp, through }
-import ./sheets
-import ./stylesheet
-import ./wording
+import ../check
+import ../curve { Handle }
+import ../examples { Example }
+import ../links
+import ../ranges { Range, max_width }
+import ../report
+import ../samples { at, curve_of, heading_and_body, jump, random_curve, random_ramp, through }
+import ../sheets
+import ../stylesheet
+import ../wording
+import ./font_size
 
 fn surveyed(css: Str, heading: Str = "h1") -> Survey {
   var typed = Example.magazine.audit().all_selectors()
@@ -294,7 +295,7 @@ test "a value that's pasted after a sheet is read as it would be in that sheet, 
   root = roots[rng.below(roots.size)]
   site = "html\{font-size:{root}}body\{font-size:16px}"
   for value in values {
-    pasted = accept(site).read_paste(value) catch _ {
+    pasted = font_size.read(value, accept(site).unit) catch _ {
       // Only a size that depends on another root may be refused.
       expect root is not "100%" | "16px"
       expect surveyed("h1\{font-size:{value}}html\{font-size:12pt}").outcome(:h1) is :not_checked(_)
@@ -302,7 +303,7 @@ test "a value that's pasted after a sheet is read as it would be in that sheet, 
     }
 
     in_sheet = surveyed("{site}h1\{font-size:{value}}").outcome(:h1)
-    expect in_sheet is :traced(imported, _) and imported == pasted
+    expect in_sheet is :traced(traced, _) and traced == pasted
   }
 }
 

@@ -1,28 +1,25 @@
-// Reads a CSS font-size, such as clamp(1rem, 0.5rem + 2vw, 3rem), as a curve.
-import json { Json }
-import ./css/arithmetic { Bases }
-import ./css/obstacles { Obstacle }
-import ./css/sweep { Piece, Sweep }
-import ./css/tokens
-import ./curve { Curve }
-import ./tracing
+// Traces a curve from one font-size, such as clamp(1rem, 0.5rem + 2vw, 3rem).
+import ../audit { Unit }
+import ../css/arithmetic { Bases }
+import ../css/obstacles { Obstacle }
+import ../css/sweep { Piece, Sweep }
+import ../css/tokens
+import ./tracing { Traced }
 
-// How closely the handles follow the CSS. They have whole widths, and sizes of 4 to 240 px.
-pub table Fit | label: Str {
-  exact       | "exact"
-  rounded     | "rounded"
-  cut_off     | "cut off"
+pub type Refusal = unreadable | rem
+
+// `unit` is the audit's. That doesn't keep the size of the site's root, so a rem can only be read
+// where it's known to be 16 px.
+pub fn read(css: Str, unit: Unit) -> Traced {
+  if unit is :px and has_rem(css) { fail Refusal.rem }
+  curve_of(css) else fail Refusal.unreadable
 }
 
-Fit is Json
-
-pub data Imported { shape: Curve, fit: Fit }
-
-pub fn has_rem(css: Str) -> Bool {
+fn has_rem(css: Str) -> Bool {
   tokens.split(css).any(token => token.kind is :dimension and token.text == "rem")
 }
 
-pub fn read(css: Str) -> Imported? {
+fn curve_of(css: Str) -> Traced? {
   lowered = css.lower_ascii()
   declaration = lowered.trim().strip_suffix(";") else lowered.trim()
   value = tokens.split(declaration.strip_prefix("font-size:") else declaration)

@@ -1,9 +1,21 @@
-// Puts handles on the sizes that some CSS gives, and says how closely they follow it.
-import ./css/sweep { Line, Piece, Sweep }
-import ./curve { Curve, FontSize, Handle }
-import ./font_size { Fit, Imported }
-import ./grips
-import ./ranges { Width, max_width }
+// Traces a curve from the sizes that some CSS gives, and says how closely it follows them. Both
+// ways in from CSS end here: font_size.stet for one value, and survey.stet for a whole sheet.
+import json { Json }
+import ../css/sweep { Line, Piece, Sweep }
+import ../curve { Curve, FontSize, Handle }
+import ../grips
+import ../ranges { Width, max_width }
+
+// How closely the handles follow the CSS. They have whole widths, and sizes of 4 to 240 px.
+pub table Fit | label: Str {
+  exact       | "exact"
+  rounded     | "rounded"
+  cut_off     | "cut off"
+}
+
+Fit is Json
+
+pub data Traced { shape: Curve, fit: Fit }
 
 // This is far above a float's error, and far below anything that could be seen.
 const tolerance = 1e-6
@@ -12,7 +24,7 @@ const tolerance = 1e-6
 const noise = 1e-8
 
 // The pieces are in order. It's none if they need more handles than a curve can have.
-pub fn curve_of(pieces: [Piece]) -> Imported? {
+pub fn curve_of(pieces: [Piece]) -> Traced? {
   require not pieces.is_empty()
   claim if result is some(found) and found.fit is :exact {
     every piece in pieces { has_sizes_of(found.shape, piece) }
@@ -29,7 +41,7 @@ pub fn curve_of(pieces: [Piece]) -> Imported? {
     :rounded
   }
 
-  Imported { shape, fit }
+  Traced { shape, fit }
 }
 
 fn is_cut_off(piece: Piece) -> Bool {

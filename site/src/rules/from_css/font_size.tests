@@ -1,44 +1,43 @@
 import random
-import ./curve { Handle, Zoom }
-import ./ranges { max_width }
-import ./samples { at, jump, through }
+import ../curve { Curve, Handle, Zoom }
+import ../ranges { max_width }
+import ../samples { at, jump, through }
+import ./tracing { Fit }
 
-fn imported(fit: Fit, handles: List<Handle>) -> Imported {
-  Imported { shape: through(handles), fit }
-}
+fn traced(fit: Fit, handles: List<Handle>) -> Traced { Traced { shape: through(handles), fit } }
 
-expect read("clamp(1rem, 0.5rem + 2vw, 3rem)") == imported(:exact, [at(400, 16), at(2000, 48)])
+expect curve_of("clamp(1rem, 0.5rem + 2vw, 3rem)") == traced(:exact, [at(400, 16), at(2000, 48)])
 
-expect read(" Font-Size: clamp(16px,calc(3rem - 2vi),40px); ")
-  == imported(:exact, [at(400, 40), at(1600, 16)])
+expect curve_of(" Font-Size: clamp(16px,calc(3rem - 2vi),40px); ")
+  == traced(:exact, [at(400, 40), at(1600, 16)])
 
-expect read("max(5vw, 1rem)") == imported(:exact, [at(320, 16), at(3840, 192)])
-expect read(".875rem") == imported(:exact, [at(320, 14)])
-expect read("clamp(2rem, 1vw, 1rem)") == imported(:exact, [at(320, 32)])
-expect read("clamp(1rem, 3vw, 2rem)") == imported(:rounded, [at(533, 16), at(1067, 32)])
-expect read("clamp(10px, 10000vw - 50000px, 20px)") == imported(:rounded, [jump(500, 10, 20)])
-expect read("min(2rem, 4vw)") == imported(:cut_off, [at(100, 4), at(800, 32)])
+expect curve_of("max(5vw, 1rem)") == traced(:exact, [at(320, 16), at(3840, 192)])
+expect curve_of(".875rem") == traced(:exact, [at(320, 14)])
+expect curve_of("clamp(2rem, 1vw, 1rem)") == traced(:exact, [at(320, 32)])
+expect curve_of("clamp(1rem, 3vw, 2rem)") == traced(:rounded, [at(533, 16), at(1067, 32)])
+expect curve_of("clamp(10px, 10000vw - 50000px, 20px)") == traced(:rounded, [jump(500, 10, 20)])
+expect curve_of("min(2rem, 4vw)") == traced(:cut_off, [at(100, 4), at(800, 32)])
 
-expect read("max(1vw, 2vw)") == imported(:cut_off, [at(200, 4), at(3840, 76.8)])
-expect read("calc(1.375rem + 1.5vw)") == imported(:rounded, [at(1, 22.02), at(3840, 79.6)])
+expect curve_of("max(1vw, 2vw)") == traced(:cut_off, [at(200, 4), at(3840, 76.8)])
+expect curve_of("calc(1.375rem + 1.5vw)") == traced(:rounded, [at(1, 22.02), at(3840, 79.6)])
 
-expect read("clamp(24px, 24px + (96 - 24) * (100vw - 320px) / 960, 96px)")
-  == imported(:exact, [at(320, 24), at(1280, 96)])
+expect curve_of("clamp(24px, 24px + (96 - 24) * (100vw - 320px) / 960, 96px)")
+  == traced(:exact, [at(320, 24), at(1280, 96)])
 
-expect read("max(1rem, min(4vw, 2rem), calc(2vw))")
-  == imported(:exact, [at(400, 16), at(800, 32), at(1600, 32), at(3840, 76.8)])
+expect curve_of("max(1rem, min(4vw, 2rem), calc(2vw))")
+  == traced(:exact, [at(400, 16), at(800, 32), at(1600, 32), at(3840, 76.8)])
 
 // Both curves have the CSS's size at every whole width, but the second doesn't between two of them.
-expect read("clamp(10px, 1000vw - 4990px, 20px)") == imported(:exact, [at(500, 10), at(501, 20)])
-expect read("clamp(10px, 4000vw - 20030px, 20px)") == imported(:rounded, [jump(501, 10, 20)])
+expect curve_of("clamp(10px, 1000vw - 4990px, 20px)") == traced(:exact, [at(500, 10), at(501, 20)])
+expect curve_of("clamp(10px, 4000vw - 20030px, 20px)") == traced(:rounded, [jump(501, 10, 20)])
 
 test "a value is refused once its corners need over 16 handles" {
   ramps = List.filled_by(8, i => " + clamp(0px, 1vw - {2 * i + 1}px, 1px)").join("")
-  expect read("16px{ramps}")?.shape.handles.size == 16
-  expect read("16px{ramps} + max(0px, 1vw - 20px)") is none
+  expect curve_of("16px{ramps}")?.shape.handles.size == 16
+  expect curve_of("16px{ramps} + max(0px, 1vw - 20px)") is none
 }
 
-expect read(
+expect curve_of(
   each(
     "",
     "16",
@@ -55,19 +54,19 @@ expect read(
 ) is none
 
 test "any numbers in a clamp() are read or refused, without a panic" (numbers: [F64; 4]) {
-  _ = read("clamp({numbers[0]}px, {numbers[1]}rem + {numbers[2]}vw, {numbers[3]}px)")
+  _ = curve_of("clamp({numbers[0]}px, {numbers[1]}rem + {numbers[2]}vw, {numbers[3]}px)")
 }
 
 // The CSS is still 10 px at 500, and reaches 20 px a ten-millionth of a pixel later.
-expect read("clamp(10px, 10000000000vw - 50000000000px, 20px)")
-  == imported(:rounded, [jump(500, 10, 20)])
+expect curve_of("clamp(10px, 10000000000vw - 50000000000px, 20px)")
+  == traced(:rounded, [jump(500, 10, 20)])
 
 // Generators print thirds like this, and mean whole corners.
-expect read("clamp(1rem, 0.8333333333333334rem + 0.8333333333333334vw, 1.5rem)")
-  == imported(:exact, [at(320, 16), at(1280, 24)])
+expect curve_of("clamp(1rem, 0.8333333333333334rem + 0.8333333333333334vw, 1.5rem)")
+  == traced(:exact, [at(320, 16), at(1280, 24)])
 
-expect read("16.004px") == imported(:rounded, [at(320, 16)])
-expect read("max(1rem, 10vw)") == imported(:cut_off, [at(160, 16), at(2400, 240)])
+expect curve_of("16.004px") == traced(:rounded, [at(320, 16)])
+expect curve_of("max(1rem, 10vw)") == traced(:cut_off, [at(160, 16), at(2400, 240)])
 
 type Form = clamp | clamp_of_calc | max_first | max_last | min_first | min_last | calc | bare
 
@@ -130,7 +129,7 @@ test "a curve is as near to the CSS as its fit says, at every width" (
     high: F64(rng.below(260)),
   }
 
-  found = read(pasted.css()) else panic("{pasted.css()} was refused")
+  found = curve_of(pasted.css()) else panic("{pasted.css()} was refused")
   is_in_limits = [1.0, 3840.0].all(width => 4.0 <= pasted.size(width) <= 240.0)
   expect (found.fit is :cut_off) == not is_in_limits
 
@@ -157,5 +156,5 @@ test "a clamp() through any two handles is exact, and gives them back" (
   }
 
   corners = [at(one.width, one.size), at(other.width, other.size)]
-  expect read(pasted.css()) == imported(:exact, corners.sorted_by(handle => handle.width))
+  expect curve_of(pasted.css()) == traced(:exact, corners.sorted_by(handle => handle.width))
 }

@@ -1,12 +1,11 @@
 // What a site's stylesheet gives each style, and the audit that comes of accepting it.
-import ./audit { Audit, Mark, SelectorRefusal, Style, Unit, read_selector }
-import ./css/cascade
-import ./css/obstacles { Obstacle }
-import ./css/sheet { Declaration, Sheet }
-import ./css/sizing
-import ./curve { Curve }
-import ./font_size { Fit, Imported }
-import ./tracing
+import ../audit { Audit, Mark, SelectorRefusal, Style, Unit, read_selector }
+import ../css/cascade
+import ../css/obstacles { Obstacle }
+import ../css/sheet { Declaration, Sheet }
+import ../css/sizing
+import ../curve { Curve }
+import ./tracing { Fit, Traced }
 
 pub const max_characters = 500_000
 
@@ -15,7 +14,7 @@ pub data Decider { line: Int, text: Text }
 
 // Body is read even with no deciders, since it inherits.
 pub type Outcome =
-  | traced(Imported, deciders: List<Decider>)
+  | traced(Traced, deciders: List<Decider>)
   | no_rule
   | not_checked(Obstacle)
   | refused(SelectorRefusal)
@@ -75,12 +74,12 @@ fn outcome_of(source: Sheet, style: Style, selector: Str) -> Outcome {
   }
 
   sizes = found else return :no_rule
-  imported = tracing.curve_of(sizes.pieces) else {
+  traced = tracing.curve_of(sizes.pieces) else {
     last = sizes.deciders.last() else panic("with no deciders, a size is level")
     return :not_checked(Obstacle { cause: :too_many_handles, line: last.line })
   }
 
-  :traced(imported, sizes.deciders.map(declaration => decider(source, declaration)))
+  :traced(traced, sizes.deciders.map(declaration => decider(source, declaration)))
 }
 
 fn decider(source: Sheet, declaration: Declaration) -> Decider {
@@ -137,9 +136,9 @@ pub fn Survey.accepted(self, kept: Audit) -> Audit {
     }
 
     match @outcome(style) {
-      :traced(imported, _) => {
-        curves[style] = imported.shape
-        if Mark.of(imported.fit) is some(mark) { marks[style] = mark }
+      :traced(traced, _) => {
+        curves[style] = traced.shape
+        if Mark.of(traced.fit) is some(mark) { marks[style] = mark }
       }
       :not_checked(obstacle) => not_checked[style] = obstacle
       :no_rule | :refused(_) => {}
@@ -158,8 +157,8 @@ spec fn has_outcome(
   outcome: Outcome,
 ) -> Bool {
   match outcome {
-    :traced(imported, _) => curves.get(style) == imported.shape
-      and (marks.get(style) else Fit.exact) == imported.fit
+    :traced(traced, _) => curves.get(style) == traced.shape
+      and (marks.get(style) else Fit.exact) == traced.fit
       and not not_checked.has(style)
     :not_checked(obstacle) =>
       not_checked.get(style) == obstacle and not curves.has(style) and not marks.has(style)
