@@ -2,7 +2,6 @@
 import json { Json }
 import ./browsers { Browser }
 import ./css/obstacles { Obstacle }
-import ./css/selectors
 import ./curve { Curve, FontSize, Handle, Zoom }
 import ./from_css/tracing { Fit, Traced }
 import ./ranges { Range }
@@ -40,23 +39,6 @@ pub type Selectors = Map<Style, Text>
 
 fn selector_in(changed: Map<Style, Text>, style: Style) -> Text {
   changed.get(style) else style.first_selector
-}
-
-pub type SelectorRefusal = malformed | root | taken(Style)
-
-// Reads what she typed for a style, given what the others have.
-pub fn read_selector(typed: Str, others: Map<Style, Text>) -> Text {
-  claim if succeeds {
-    every _, taken in others { taken != result }
-  }
-
-  selector = selectors.read(typed) else fail SelectorRefusal.malformed
-  if selectors.is_root(selector) { fail SelectorRefusal.root }
-  for other, taken in others {
-    if taken == selector { fail SelectorRefusal.taken(other) }
-  }
-
-  selector
 }
 
 // What the page writes its CSS in. A size in rem is only right on a site whose root is 16 px.
@@ -106,14 +88,6 @@ pub fn Audit.all_selectors(self) -> Map<Style, Text> {
 pub fn Audit.with_selectors(self, take chosen: Map<Style, Text>) -> Audit {
   chosen.retain((style, selector) => selector != style.first_selector)
   Audit { ..self, selectors: chosen }
-}
-
-pub fn Audit.with_selector(self, style: Style, typed: Str) -> Audit {
-  var chosen = @all_selectors()
-  _ = chosen.swap_remove(style)
-  selector = read_selector(typed, chosen)
-  chosen[style] = selector
-  @with_selectors(chosen)
 }
 
 pub fn Audit.with_curve(self, style: Style, shape: Curve) -> Audit {
@@ -171,53 +145,6 @@ pub fn Audit.is_approximate(self, style: Style) -> Bool {
   claim result == (@marks.has(style) or (@marks.has(:body) and style != :caption))
 
   not @marks_behind(style).is_empty()
-}
-
-// The browser's zooms, and any others that are allowed, so that none counts without being shown.
-pub fn Audit.zoom_choices(self) -> List<Zoom> {
-  offered = @browser.zooms()
-  (offered + @requirement.zooms.filter(zoom => not offered.has(zoom))).sorted()
-}
-
-// No browser has a step above the first of these limits, or as low as the second.
-const no_limit: Zoom = 500
-const no_zoom: Zoom = 100
-
-// The highest zoom that choosing a browser may switch on.
-pub fn Audit.zoom_limit(self) -> Zoom { @hidden_limit else @shown_limit() }
-
-fn Audit.shown_limit(self) -> Zoom {
-  spec on = @requirement.zooms
-  spec has_top_step = any zoom in on {
-    every step in @browser.zooms() { zoom >= step }
-  }
-
-  claim every step in 101..=500 {
-    (step <= result) == (has_top_step or any zoom in on { zoom >= step })
-  }
-
-  highest = @requirement.zooms.max() else no_zoom
-  if @browser.zooms().all(step => step <= highest) { no_limit } else { highest }
-}
-
-pub fn Audit.with_browser(self, browser: Browser) -> Audit {
-  claim result.browser == browser and result.zoom_limit() == @zoom_limit()
-  claim every zoom: Zoom {
-    result.requirement.zooms.has(zoom) == (browser.zooms().has(zoom) and zoom <= @zoom_limit())
-  }
-
-  limit = @zoom_limit()
-  zooms = browser.zooms().filter(zoom => zoom <= limit)
-  var changed = Audit { ..self, browser, requirement: Requirement { ..@requirement, zooms } }
-  changed.hidden_limit = if changed.shown_limit() == limit { none } else { limit }
-  changed
-}
-
-pub fn Audit.with_zoom_toggled(self, toggled: Zoom) -> Audit {
-  claim result.zoom_limit() == result.shown_limit()
-
-  zooms = @zoom_choices().filter(zoom => @requirement.zooms.has(zoom) != (zoom == toggled))
-  Audit { ..self, requirement: Requirement { ..@requirement, zooms }, hidden_limit: none }
 }
 
 // A style is added at a fixed size.

@@ -2,6 +2,7 @@ import random
 import ./browsers { Browser }
 import ./curve { Zoom }
 import ./samples { random_audit }
+import ./zoom_steps
 
 test "whichever of the offered zooms she allows in a link's audit, her own link opens it" (
   seed: u64,
@@ -11,6 +12,6 @@ test "whichever of the offered zooms she allows in a link's audit, her own link 
   sent.requirement.zooms = List.filled_by(rng.below(17), i => Zoom(101 + 7 * i))
   expect decode(encode(sent)) == sent
 
-  sent.requirement.zooms = sent.zoom_choices().filter(_ => rng.below(8) > 0)
+  sent.requirement.zooms = zoom_steps.choices(sent).filter(_ => rng.below(8) > 0)
   expect decode(encode(sent)) == sent
 }

@@ -1,11 +1,12 @@
 // How sizes, ranges and verdicts are written.
-import ./audit { Audit, SelectorRefusal, Style }
+import ./audit { Audit, Style }
 import ./cautions
 import ./check { Findings }
 import ./css/obstacles { Obstacle }
 import ./curve { Curve, Pixels }
 import ./grips
 import ./ranges { Range }
+import ./typed_selectors { SelectorRefusal }
 
 pub fn plain(size: Pixels) -> Text { size.text().without_trailing_zeros() }
 

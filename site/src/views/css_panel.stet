@@ -6,6 +6,7 @@ import ../rules/curve
 import ../rules/from_css/font_size
 import ../rules/from_css/tracing { Fit, Traced }
 import ../rules/stylesheet
+import ../rules/typed_selectors
 import ../rules/wording
 import ../state/workspace
 
@@ -43,7 +44,7 @@ pub view CssPanel() {
 }
 
 fn set_selector(typed: Str) {
-  changed = workspace.kept.with_selector(workspace.style, typed) catch refusal {
+  changed = typed_selectors.with_selector(workspace.kept, workspace.style, typed) catch refusal {
     toasts.show(wording.selector_refusal(refusal), kind: :warning)
     return
   }

@@ -4,6 +4,7 @@ import ../rules/audit { Audit, Requirement }
 import ../rules/browsers { Browser }
 import ../rules/curve { Zoom }
 import ../rules/ranges { Range, Width }
+import ../rules/zoom_steps
 import ../state/workspace
 import ./number_field { NumberField }
 
@@ -46,7 +47,7 @@ pub view RequirementBar() {
       </select>
     </p>
     <div class="zooms" role="group" aria-label="Allowed zooms">
-      for zoom in workspace.kept.zoom_choices() {
+      for zoom in zoom_steps.choices(workspace.kept) {
         <button class="small" aria-pressed={requirement.zooms.has(zoom)} on.click={toggle(zoom)}>
           "{zoom}%"
         </button>
@@ -68,6 +69,10 @@ fn set_widths(from: Width, to: Width) {
   set_requirement(Requirement { ..workspace.requirement, widths: Range { from, to } })
 }
 
-fn set_browser(browser: Browser) { workspace.set_audit(workspace.kept.with_browser(browser)) }
+fn set_browser(browser: Browser) {
+  workspace.set_audit(zoom_steps.with_browser(workspace.kept, browser))
+}
 
-fn toggle(zoom: Zoom) { workspace.set_audit(workspace.kept.with_zoom_toggled(zoom)) }
+fn toggle(zoom: Zoom) {
+  workspace.set_audit(zoom_steps.with_toggled(workspace.kept, zoom))
+}

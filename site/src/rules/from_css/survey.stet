@@ -1,10 +1,12 @@
 // What a site's stylesheet gives each style, and the audit that comes of accepting it.
-import ../audit { Audit, Mark, SelectorRefusal, Style, Unit, read_selector }
+import ../audit { Audit, Mark, Style, Unit }
 import ../css/cascade
 import ../css/obstacles { Obstacle }
 import ../css/sheet { Declaration, Sheet }
 import ../css/sizing
 import ../curve { Curve }
+import ../typed_selectors { SelectorRefusal }
+import ../zoom_steps
 import ./tracing { Fit, Traced }
 
 pub const max_characters = 500_000
@@ -52,7 +54,7 @@ pub fn of(source: Sheet, typed: Map<Style, Text>) -> Survey {
         }
     }
 
-    selector = read_selector(text, selectors) catch refusal {
+    selector = typed_selectors.read(text, selectors) catch refusal {
       outcomes[style] = :refused(refusal)
       continue
     }
@@ -117,7 +119,7 @@ pub fn Survey.refusal(self) -> Refusal? {
 pub fn Survey.accepted(self, kept: Audit) -> Audit {
   require @refusal() is none
   claim result.requirement == kept.requirement
-  claim result.browser == kept.browser and result.zoom_limit() == kept.zoom_limit()
+  claim result.browser == kept.browser and zoom_steps.limit(result) == zoom_steps.limit(kept)
   claim result.unit == @unit
   claim every style: Style {
     has_outcome(result.curves, result.marks, result.not_checked, style, @outcome(style))
