@@ -1,5 +1,5 @@
 import test_tabs { css, open_tab, role }
-import ./helpers { choose, drawn_curve, enter }
+import ./helpers { choose, drawn_curve, enter, failing_ranges, styles, verdicts }
 
 with test_tabs
 
@@ -8,18 +8,18 @@ with test_tabs
 // it reaches the body's 16 px at 480, and its 20 px at 960.
 test "the first screen has a verdict for each style" {
   tab = open_tab("/")
-  expect tab.texts(css(".verdict"))
+  expect verdicts(tab)
     == ["Zoom fails at 1,536 widths", "Below body at 352 widths", "Passes", "Passes"]
 }
 
 test "the chart draws the chosen style's curve, and a band over each of its failures" {
   tab = open_tab("/")
-  expect tab.attribute(css("path.chosen"), "d") == "M0 28 L360 28 L768 40 V54 L1440 96 H3840"
+  expect drawn_curve(tab) == "M0 28 L360 28 L768 40 V54 L1440 96 H3840"
   expect tab.attribute(css(".chart > svg"), "viewBox") == "0 0 2560 120"
   expect tab.count(css(".band.fails")) == 1 and tab.count(css(".band.too-small")) == 0
 
   choose(tab, "Heading 2")
-  expect tab.attribute(css("path.chosen"), "d") == "M0 15 L360 15 L1080 21 L1440 36 H3840"
+  expect drawn_curve(tab) == "M0 15 L360 15 L1080 21 L1440 36 H3840"
   expect tab.attribute(css(".chart > svg"), "viewBox") == "0 0 2560 48"
   expect tab.count(css(".band.fails")) == 0 and tab.count(css(".band.too-small")) == 2
 }
@@ -55,7 +55,7 @@ test "each failing range is listed with its worst width, which a click goes to" 
     == ["Zoom falls short", "1025–2560 px", "At 1440 px, the text reaches 145% at best."]
 
   choose(tab, "Heading 2")
-  expect tab.texts(css(".failure strong")) == ["320–479 px", "768–959 px"]
+  expect failing_ranges(tab) == ["320–479 px", "768–959 px"]
   tab.click(css(".failure .detail", text: "At 768 px, it's 1.6 px smaller than body text."))
   expect tab.is_visible("At 500%, 768 px acts as 153.6 px")
 
@@ -70,7 +70,7 @@ test "a style is added in its place, and removing the chosen one shows body text
   tab.click("Styles")
   tab.click(role(:menuitemcheckbox, "Heading 3"))
   tab.click(role(:menuitemcheckbox, "Heading 1"))
-  expect tab.texts(css(".name")) == ["Heading 2", "Heading 3", "Body", "Caption"]
+  expect styles(tab) == ["Heading 2", "Heading 3", "Body", "Caption"]
   expect drawn_curve(tab) == "M0 24 L320 24 H3840"
   tab.click(role(:menuitemcheckbox, "Heading 3"))
   expect tab.is_visible("Body passes")

@@ -1,7 +1,8 @@
 import random
 import test_tabs { BrowserTab, css, open_tab, role, wait }
 import ./helpers {
-  choose, download_report, drawn_curve, enter, first_curve, paste, point_at, send_link, toasts,
+  choose, download_report, drawn_curve, enter, failing_ranges, first_curve, paste, paste_note,
+  point_at, send_link, toasts,
 }
 
 with test_tabs
@@ -33,14 +34,14 @@ test "a mark outlasts a change of requirement, goes with an exact paste, and fol
   paste(tab, "Caption", "1vw")
   enter(tab, "Widest window", "2560")
   expect tab.is_visible("Caption fails (approximate)")
-  expect tab.texts(css(".failure strong")) == ["1001–2560 px"]
+  expect failing_ranges(tab) == ["1001–2560 px"]
 
   cut_off = drawn_curve(tab)
   paste(tab, "Caption", "max(4px, 1vw)")
   expect drawn_curve(tab) == cut_off and not tab.screen().contains("approximate")
   tab.click("Undo")
   expect tab.is_visible("Caption fails (approximate)")
-  expect tab.has_text(css(".inline-form [role=status]"), "That CSS goes below 4 px")
+  expect paste_note(tab).contains("That CSS goes below 4 px")
   tab.click("Redo")
   expect not tab.screen().contains("approximate")
 }

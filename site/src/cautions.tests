@@ -1,5 +1,7 @@
 import test_tabs { BrowserTab, css, open_tab, wait }
-import ./helpers { choose, download_report, enter, paste, read, toasts, verdicts }
+import ./helpers {
+  accept_sheet, choose, download_report, enter, failing_ranges, paste, toasts, verdicts,
+}
 
 with test_tabs
 
@@ -60,7 +62,7 @@ fn report_cautions(tab: BrowserTab) -> List<Text> {
 test "a correction that shrinks text to under 12 px says where, wherever it's offered" {
   set_time_limit(120s)
   tab = open_tab("/")
-  read(tab, `body { font-size: 1.5vw } h1 { font-size: 4vw } h2 { font-size: 2vw }`)
+  accept_sheet(tab, `body { font-size: 1.5vw } h1 { font-size: 4vw } h2 { font-size: 2vw }`)
   choose(tab, "Body")
   wait(1s)
   expect tab.texts(css(".offer :is(li, .caveat)"))
@@ -95,11 +97,11 @@ test "there's no caution where the size is unchanged, exactly 12 px or larger th
 test "a suggestion with both kinds of caution gives the one about order first" {
   set_time_limit(120s)
   tab = open_tab("/")
-  read(
+  accept_sheet(
     tab,
     `body { font-size: 6px } h1 { font-size: clamp(6px, 1.5vw, 24px) } h2 { font-size: clamp(6px, 1vw, 15px) }`,
   )
-  expect tab.texts(css(".failure strong")) == ["1001–2560 px"]
+  expect failing_ranges(tab) == ["1001–2560 px"]
   wait(1s)
   tab.hover("Apply: Lower sizes")
   expect tab.texts(css(".previewed :is(li, .caveat)")) == [

@@ -1,5 +1,7 @@
 import test_tabs { css, open_tab, wait }
-import ./helpers { choose, drawn_curve, enter, first_curve, read, toasts, verdicts }
+import ./helpers {
+  accept_sheet, choose, download_report, drawn_curve, enter, first_curve, toasts, verdicts,
+}
 
 with test_tabs
 
@@ -81,7 +83,7 @@ test "Correct all doesn't report a success that it didn't have" {
 test "Correct all's one message has what's approximate, what's not checked and then its cautions" {
   set_time_limit(120s)
   tab = open_tab("/")
-  read(
+  accept_sheet(
     tab,
     `body { font-size: 1.5vw } h1 { font-size: 4vw } h2 { font-size: 2vh } figcaption { font-size: 14.004px }`,
   )
@@ -93,8 +95,7 @@ test "Correct all's one message has what's approximate, what's not checked and t
 
 test "the report has the requirement, each verdict and range, and the corrected CSS" {
   tab = open_tab("/")
-  tab.click("Download report")
-  text = tab.downloads()[0].text()
+  text = download_report(tab)
   lines = text.lines()
   expect lines[2] == "Text must reach 200% in every window of 320–2560 px."
   expect lines.filter(line => line.starts_with("## ") or line.starts_with("- ")) == [

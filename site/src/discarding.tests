@@ -1,5 +1,8 @@
 import test_tabs { BrowserTab, css, open_tab, role }
-import ./helpers { choose, drawn_curve, enter, first_curve, read, saved_audit }
+import ./helpers {
+  accept_sheet, choose, choose_example, copy_link, drawn_curve, enter, first_curve, saved_audit,
+  styles,
+}
 import ./rules/audit { Style }
 import ./rules/examples { Example }
 
@@ -7,11 +10,10 @@ with test_tabs
 
 test "the question before a link warns that a change in another tab ends Undo, as it does" {
   first = open_tab("/")
-  first.click("Copy link")
-  link = first.copied() else panic("nothing was copied")
+  link = copy_link(first)
   enter(first, "Size of handle 3", "70")
 
-  second = open_tab("/#{link.cut('#').1 else ""}")
+  second = open_tab(link)
   expect second.has_text(css("dialog"), "in another tab")
   second.click("Replace")
   expect not second.is_disabled("Undo")
@@ -37,7 +39,7 @@ test "a style that two tabs remove at once stays removed" {
     second.click(target)
   }
 
-  expect first.texts(css(".name")) == ["Heading 2", "Body", "Caption"]
+  expect styles(first) == ["Heading 2", "Body", "Caption"]
 }
 
 fn expect_to_be_asked(tab: BrowserTab, menu: Str, item: Str, accept: Str) {
@@ -74,15 +76,15 @@ test "a sheet only asks if it would change her curves, and the same one twice is
   set_time_limit(120s)
   tab = open_tab("/")
   for _ in 0..2 {
-    read(tab, `h1 { font-size: 2rem }`)
+    accept_sheet(tab, `h1 { font-size: 2rem }`)
     expect tab.count(css("dialog")) == 0 and drawn_curve(tab) == "M0 32 L320 32 H3840"
   }
 
   tab.click("Undo")
-  expect tab.texts(css(".name")) == ["Heading 1", "Heading 2", "Body", "Caption"]
+  expect styles(tab) == ["Heading 1", "Heading 2", "Body", "Caption"]
   expect drawn_curve(tab) == first_curve and tab.is_disabled("Undo")
   tab.click("Redo")
-  read(tab, `h1 { font-size: 3rem }`)
+  accept_sheet(tab, `h1 { font-size: 3rem }`)
   expect tab.is_visible("Replace the curves that you have?")
 }
 
@@ -92,8 +94,9 @@ test "a requirement of her own is work that an example would take, but unticking
   tab.click("Styles")
   tab.click(role(:menuitemcheckbox, "Caption"))
   expect tab.count(css("dialog")) == 0
-  expect tab.texts(css(".name")) == ["Heading 1", "Heading 2", "Body"]
+  expect styles(tab) == ["Heading 1", "Heading 2", "Body"]
   tab.press("escape")
-  for target in ["Undo", "Examples", "A careful scale that passes"] { tab.click(target) }
+  tab.click("Undo")
+  choose_example(tab, "A careful scale that passes")
   expect tab.is_visible("Replace your audit?")
 }

@@ -1,7 +1,6 @@
 import test_tabs { BrowserTab, css, open_tab, wait }
-import ./helpers { choose, drawn_curve, enter, saved_audit }
+import ./helpers { choose, drawn_curve, enter, link_to, saved_audit }
 import ./rules/examples { Example }
-import ./rules/links
 
 with test_tabs
 
@@ -35,7 +34,7 @@ test "on any button that a click uses up, a double click does no more than one c
   // A zoom that the browser lacks loses its button when it's switched off.
   var shared = Example.magazine.audit()
   shared.requirement.zooms = [201, 250, 500]
-  tab = open_tab("/#audit={links.encode(shared)}")
+  tab = open_tab(link_to(shared))
   for button in [css(".zooms button", text: "201%"), "Apply: Lower sizes", "Correct all"] {
     expect_same_as_one_click(tab, button)
   }

@@ -1,5 +1,7 @@
 import test_tabs { css, open_tab }
-import ./helpers { choose, drawn_curve, enter, first_curve }
+import ./helpers {
+  choose, drawn_curve, enter, failing_ranges, first_curve, panel_css, paste, paste_note,
+}
 
 with test_tabs
 
@@ -54,27 +56,25 @@ test "the CSS follows the chosen style's handles" {
   tab = open_tab("/")
   choose(tab, "Caption")
   enter(tab, "Size of handle 2", "15")
-  expect tab.has_text(
-    css(".pair"),
-    `figcaption { font-size: clamp(0.75rem, 0.6875rem + 5vw / 18, 0.9375rem); }`,
-  )
+  expect panel_css(tab)
+    == `figcaption { font-size: clamp(0.75rem, 0.6875rem + 5vw / 18, 0.9375rem); }`
 }
 
 test "a pasted font-size replaces the curve, unless it can't be read" {
   tab = open_tab("/")
-  enter(tab, "Paste a site's font-size", "clamp(1em, 2vw)")
+  paste(tab, "Heading 1", "clamp(1em, 2vw)")
   expect drawn_curve(tab) == first_curve and tab.screen().contains("That couldn't be read.")
 
-  enter(tab, "Paste a site's font-size", "clamp(20px, 5vw, 60px)")
-  expect tab.texts(css(".failure strong")) == ["1001–2399 px"]
+  paste(tab, "Heading 1", "clamp(20px, 5vw, 60px)")
+  expect failing_ranges(tab) == ["1001–2399 px"]
   expect tab.is_visible("The curve now follows that CSS.")
   tab.click("Undo")
   expect not tab.is_visible("The curve now follows that CSS.")
 
-  enter(tab, "Paste a site's font-size", "clamp(1rem, 3vw, 2rem)")
+  paste(tab, "Heading 1", "clamp(1rem, 3vw, 2rem)")
   expect tab.screen().contains("with its corners rounded to whole widths")
 
-  enter(tab, "Paste a site's font-size", "4vw")
+  paste(tab, "Heading 1", "4vw")
   expect tab.screen().contains("That CSS goes below 4 px")
 }
 
@@ -88,17 +88,16 @@ test "a curve stops at 16 handles" {
 test "a paste that passes only once it's rounded warns about its verdict" {
   // 500% of 1.1111rem is short of twice 2.7778rem, but 500% of 17.78 px is over twice 44.44 px.
   tab = open_tab("/")
-  enter(tab, "Paste a site's font-size", "clamp(1.1111rem, 0.5rem + 3vw, 2.7778rem)")
+  paste(tab, "Heading 1", "clamp(1.1111rem, 0.5rem + 3vw, 2.7778rem)")
   expect tab.is_visible("Heading 1 passes (approximate)")
-  expect tab.has_text(css(".inline-form [role=status]"), "verdict may differ")
+  expect paste_note(tab).contains("verdict may differ")
 }
 
 test "a paste's warning is still there after a look at another style" {
   // Zoom never enlarges 1vw, but the curve stops at 4 px.
   tab = open_tab("/")
   enter(tab, "Widest window", "1000")
-  choose(tab, "Caption")
-  enter(tab, "Paste a site's font-size", "1vw")
+  paste(tab, "Caption", "1vw")
   choose(tab, "Body")
   choose(tab, "Caption")
   expect tab.is_visible("Caption passes (approximate)")
@@ -107,20 +106,18 @@ test "a paste's warning is still there after a look at another style" {
 
 test "each style has its own paste's note, for just as long as it has that curve" {
   tab = open_tab("/")
-  note = css(".inline-form [role=status]")
-  var notes = Map<Text, List<Text>>()
+  var notes = Map<Text, Text>()
   for (style, pasted) in [("Heading 1", "4vw"), ("Heading 2", "20.004px"), ("Body", "20px")] {
-    choose(tab, style)
-    enter(tab, "Paste a site's font-size", pasted)
-    notes[style] = tab.texts(note)
+    paste(tab, style, pasted)
+    notes[style] = paste_note(tab)
   }
 
   for style, said in notes {
     choose(tab, style)
-    expect tab.texts(note) == said
+    expect paste_note(tab) == said
     enter(tab, "Size of handle 1", "30")
-    expect tab.texts(note) != said
+    expect paste_note(tab) != said
     tab.click("Undo")
-    expect tab.texts(note) == said
+    expect paste_note(tab) == said
   }
 }

@@ -1,15 +1,14 @@
 import test_tabs { BrowserTab, open_tab, role }
-import ./helpers { download_report, enter, toasts, toggle_zoom }
+import ./helpers { download_report, enter, link_to, toasts, toggle_zoom }
 import ./rules/css/obstacles { Obstacle }
 import ./rules/examples { Example }
-import ./rules/links
 
 with test_tabs
 
 fn open_with_unit(name: Str) -> BrowserTab {
   var shared = Example.magazine.audit()
   shared.not_checked[:h3] = Obstacle { cause: :unit, line: 7, name }
-  open_tab("/#audit={links.encode(shared)}")
+  open_tab(link_to(shared))
 }
 
 const why = "Heading 3 is not checked, because the unit vh on line 7 isn't read."

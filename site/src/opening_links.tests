@@ -1,9 +1,8 @@
 import json
 import test_tabs { BrowserTab, open_tab, wait }
-import ./helpers { enter, saved_audit }
+import ./helpers { enter, link_to, saved_audit }
 import ./rules/audit { Audit }
 import ./rules/examples { Example }
-import ./rules/links
 
 with test_tabs
 
@@ -16,7 +15,7 @@ fn requiring(enlargement: Int, example: Example = :magazine) -> Audit {
 }
 
 const theirs = requiring(150, example: :careful)
-const link = "/#audit={links.encode(theirs)}"
+const link = link_to(theirs)
 
 fn is_open(tab: BrowserTab, subject: Audit) -> Bool {
   json.try_decode<Audit>(saved_audit(tab)) == subject

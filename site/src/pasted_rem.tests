@@ -1,10 +1,11 @@
-import test_tabs { BrowserTab, css, open_tab }
-import ./helpers { drawn_curve, paste, read, saved_audit, send_link }
+import test_tabs { open_tab }
+import ./helpers {
+  accept_sheet, choose_example, drawn_curve, failing_ranges, panel_css, paste, paste_note,
+  saved_audit, send_link,
+}
 import ./rules/sheets
 
 with test_tabs
-
-fn note(tab: BrowserTab) -> Text { tab.texts(css(".inline-form [role=status]")).join("") }
 
 const refusal =
   "That has a rem in it, and 1rem may not be 16 px on this site. Use px, or read a stylesheet."
@@ -12,7 +13,7 @@ const refusal =
 test "under a site's own root a rem is refused, after a reload and from a link too" {
   set_time_limit(120s)
   tab = open_tab("/")
-  read(tab, sheets.small_heading)
+  accept_sheet(tab, sheets.small_heading)
   work = saved_audit(tab)
   for visit in 0..3 {
     if visit == 1 { tab.reload() }
@@ -20,22 +21,22 @@ test "under a site's own root a rem is refused, after a reload and from a link t
     for value in ["1.4rem", "clamp(20px, 1REM + 2vw, 40px)"] {
       paste(open, "Heading 1", value)
       expect drawn_curve(open) == "M0 14 L320 14 H3840" and saved_audit(open) == work
-      expect open.texts(css(".failure strong")) == ["320–2560 px"] and note(open) == refusal
+      expect failing_ranges(open) == ["320–2560 px"] and paste_note(open) == refusal
     }
   }
 
   paste(tab, "Heading 1", "clamp(24px, 6vw, 96px)")
-  expect tab.texts(css(".failure strong")) == ["1001–2560 px"]
+  expect failing_ranges(tab) == ["1001–2560 px"]
 }
 
 test "1rem is 16 px once that sheet is undone, and under a sheet with the usual root" {
   set_time_limit(120s)
   tab = open_tab("/")
   if each(true, false) {
-    read(tab, sheets.small_heading)
+    accept_sheet(tab, sheets.small_heading)
     tab.click("Undo")
   } else {
-    read(tab, `body { font-size: 1rem } h1 { font-size: 2rem }`)
+    accept_sheet(tab, `body { font-size: 1rem } h1 { font-size: 2rem }`)
   }
 
   paste(tab, "Heading 1", "1.4rem")
@@ -45,28 +46,29 @@ test "1rem is 16 px once that sheet is undone, and under a sheet with the usual 
 test "the refusal goes with the sheet, and no hint offers rem while it's refused" {
   set_time_limit(120s)
   tab = open_tab("/")
-  read(tab, sheets.small_heading)
+  accept_sheet(tab, sheets.small_heading)
   paste(tab, "Heading 1", "2em")
-  expect note(tab).starts_with("That couldn't be read. Use px and vw,")
+  expect paste_note(tab).starts_with("That couldn't be read. Use px and vw,")
   expect tab.attribute("Paste a site's font-size", "placeholder") == "clamp(24px, 8px + 4vw, 80px)"
   paste(tab, "Heading 1", "calc(2em + 0rem)")
-  expect note(tab) == refusal
+  expect paste_note(tab) == refusal
 
   paste(tab, "Heading 1", "1.4rem")
   tab.click("Undo")
-  expect note(tab) == ""
+  expect paste_note(tab) == ""
   tab.click("Replace the curve")
-  expect note(tab) == "The curve now follows that CSS."
+  expect paste_note(tab) == "The curve now follows that CSS."
 }
 
 test "1rem is 16 px again once an example has replaced the audit" {
   set_time_limit(120s)
   tab = open_tab("/")
-  read(tab, `html { font-size: 62.5% } body { font-size: 1.6rem } h1 { font-size: 2.4rem }`)
+  accept_sheet(tab, `html { font-size: 62.5% } body { font-size: 1.6rem } h1 { font-size: 2.4rem }`)
   paste(tab, "Heading 1", "1.5rem")
-  expect note(tab) == refusal
-  for target in ["Examples", "A careful scale that passes", "Replace"] { tab.click(target) }
+  expect paste_note(tab) == refusal
+  choose_example(tab, "A careful scale that passes")
+  tab.click("Replace")
   paste(tab, "Heading 1", "1.5rem")
   expect drawn_curve(tab) == "M0 24 L320 24 H3840"
-  expect tab.texts(css(".pair pre")) == [`h1 { font-size: 1.5rem; }`]
+  expect panel_css(tab) == `h1 { font-size: 1.5rem; }`
 }

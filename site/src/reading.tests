@@ -1,7 +1,7 @@
 import test_tabs { BrowserTab, css, open_tab, role }
 import ./helpers {
-  choose, download_report, drawn_curve, enter, first_curve, offer, paste, read, saved_audit,
-  send_link, toggle_zoom, verdicts,
+  accept_sheet, choose, download_report, drawn_curve, enter, failing_ranges, first_curve, panel_css,
+  paste, paste_sheet, reported_css, saved_audit, send_link, styles, toggle_zoom, verdicts,
 }
 import ./rules/sheets
 
@@ -9,16 +9,12 @@ with test_tabs
 
 fn findings(tab: BrowserTab) -> List<Text> { tab.texts(css(".finding p")) }
 
-fn styles(tab: BrowserTab) -> List<Text> { tab.texts(css(".name")) }
-
-fn failing(tab: BrowserTab) -> List<Text> { tab.texts(css(".failure strong")) }
-
 const no_rule = "It has no rule, so it's left out."
 
 test "she sees what decides each style, and then accepts it in one step of Undo" {
   set_time_limit(120s)
   tab = open_tab("/")
-  offer(tab, sheets.framework)
+  paste_sheet(tab, sheets.framework)
   expect findings(tab) == [
     "Decided by lines 4 and 5. Its curve is rounded.",
     no_rule,
@@ -44,7 +40,7 @@ test "she sees what decides each style, and then accepts it in one step of Undo"
 test "a selector that she picks is written in px, and its correction mends the sheet" {
   set_time_limit(120s)
   tab = open_tab("/")
-  offer(tab, sheets.small_root)
+  paste_sheet(tab, sheets.small_root)
   tab.press_in("Selector of Heading 1", "down")
   expect tab.texts(role(:option)).filter(text => text is "body" | ".title" | "figcaption" | "html")
     == ["body", ".title", "figcaption"]
@@ -58,17 +54,17 @@ test "a selector that she picks is written in px, and its correction mends the s
   tab.type("Selector of Heading 2", "h2")
   tab.press("tab")
   tab.click("Accept")
-  expect drawn_curve(tab) == "M0 24 L768 24 V72 H3840" and failing(tab) == ["768–1535 px"]
+  expect drawn_curve(tab) == "M0 24 L768 24 V72 H3840" and failing_ranges(tab) == ["768–1535 px"]
 
   tab.reload()
   for each in [tab, send_link(tab)] {
-    panel = each.texts(css(".pair pre")).join("")
+    panel = panel_css(each)
     expect panel.contains(`.title { font-size: 24px; }`) and not panel.contains("rem")
     expect not download_report(each).contains("rem")
   }
 
-  correction = download_report(tab).split_text("```css\n")[2].cut_text("```").0
-  read(tab, "{sheets.small_root}\n{correction}")
+  correction = reported_css(tab)[1]
+  accept_sheet(tab, "{sheets.small_root}\n{correction}")
   tab.click("Replace")
   expect verdicts(tab) == ["Passes", "Passes", "Passes"]
 }
@@ -77,11 +73,11 @@ test "a clamp() under a small root is written in px, for her selector" {
   set_time_limit(120s)
   rule = `.title { font-size: clamp(20px, 10px + 2.5vw, 40px); }`
   tab = open_tab("/")
-  offer(tab, sheets.small_root_with_clamp)
+  paste_sheet(tab, sheets.small_root_with_clamp)
   tab.type("Selector of Heading 1", ".title")
   tab.press("tab")
   tab.click("Accept")
-  expect tab.texts(css(".pair pre")) == [rule] and download_report(tab).lines().has(rule)
+  expect panel_css(tab) == rule and download_report(tab).lines().has(rule)
 }
 
 test "the requirement is left alone, and isn't work that she could lose" {
@@ -93,21 +89,21 @@ test "the requirement is left alone, and isn't work that she could lose" {
     ("(width < 768px)", "Heading 1 fails"),
   )
 
-  read(tab, sheets.with_max_width.replace("(max-width:767px)", query))
+  accept_sheet(tab, sheets.with_max_width.replace("(max-width:767px)", query))
   expect tab.count(css(".zooms [aria-pressed=true]")) == 5 and tab.is_visible(outcome)
-  expect drawn_curve(tab) == "M0 30 L768 30 V40 H3840" and failing(tab) == ["768–1535 px"]
+  expect drawn_curve(tab) == "M0 30 L768 30 V40 H3840" and failing_ranges(tab) == ["768–1535 px"]
 }
 
 test "a framework's list for the root is read, unless it has body in it" {
   set_time_limit(120s)
   tab = open_tab("/")
-  offer(tab, sheets.themed + "\n" + `html, body { --text: 2rem; }`)
+  paste_sheet(tab, sheets.themed + "\n" + `html, body { --text: 2rem; }`)
   expect findings(tab)[4]
     == "Not checked, because the variable --text is set outside the root on line 6."
   expect tab.is_disabled("Accept")
   tab.click("Close")
 
-  read(tab, sheets.themed)
+  accept_sheet(tab, sheets.themed)
   expect verdicts(tab) == ["Passes", "Passes"] and not tab.screen().contains("approximate")
   expect drawn_curve(tab) == "M0 36 L320 36 H3840"
   choose(tab, "Body")
@@ -119,7 +115,7 @@ fn named(text: Str) -> Int { text.count(" is not checked, because ") }
 test "the styles that aren't checked are named after a reload and from a link" {
   set_time_limit(120s)
   tab = open_tab("/")
-  offer(tab, sheets.partly_readable)
+  paste_sheet(tab, sheets.partly_readable)
   expect findings(tab) == [
     "Decided by line 2.",
     "Not checked, because the @container on line 5 could decide its size.",
@@ -152,14 +148,15 @@ test "a sheet that can't be accepted says why, and changes nothing" {
   ]
 
   for (sheet, why) in refused {
-    offer(tab, sheet)
+    paste_sheet(tab, sheet)
     expect tab.has_text(css("dialog footer"), why) and tab.is_disabled("Accept")
     tab.click("Close")
     expect tab.is_disabled("Undo")
   }
 
-  read(tab, sheets.of_length(500_000))
-  expect styles(tab) == ["Heading 1", "Heading 3", "Body"] and failing(tab) == ["1600–2533 px"]
+  accept_sheet(tab, sheets.of_length(500_000))
+  expect styles(tab) == ["Heading 1", "Heading 3", "Body"]
+    and failing_ranges(tab) == ["1600–2533 px"]
 }
 
 const fluid_rem = `html { font-size: clamp(8px, 2vw, 32px) } h1 { font-size: 3rem }`
@@ -175,23 +172,23 @@ test "a sheet can't be accepted until its style tags are taken out" {
   ]
 
   for (sheet, line) in tagged {
-    offer(tab, sheet)
+    paste_sheet(tab, sheet)
     expect tab.is_disabled("Accept")
     expect tab.texts(css("dialog footer p"))
       == ["This can't be accepted, since it has a style tag on line {line}. Take the tags out."]
     tab.click("Close")
   }
 
-  read(tab, fluid_rem)
+  accept_sheet(tab, fluid_rem)
   for style in ["Heading 1", "Body"] {
     choose(tab, style)
-    expect failing(tab) == ["1001–2560 px"]
+    expect failing_ranges(tab) == ["1001–2560 px"]
   }
 }
 
 test "a style tag does no harm in a comment, a string or a url()" {
   tab = open_tab("/")
-  read(tab, sheets.with_hidden_tags)
+  accept_sheet(tab, sheets.with_hidden_tags)
   expect drawn_curve(tab) == "M0 48 L320 48 H3840"
 }
 
@@ -200,7 +197,7 @@ test "she's asked before her own curve is replaced, and keeps another tab's requ
   choose(tab, "Caption")
   enter(tab, "Size of handle 1", "13")
   work = saved_audit(tab)
-  read(tab, sheets.fluid_root)
+  accept_sheet(tab, sheets.fluid_root)
   tab.click("Cancel")
   expect saved_audit(tab) == work
   tab.click("Accept")
@@ -212,7 +209,7 @@ test "she's asked before her own curve is replaced, and keeps another tab's requ
 
 test "closing keeps the sheet, but drops the selectors that she didn't accept" {
   tab = open_tab("/")
-  offer(tab, "@import 'a.css';")
+  paste_sheet(tab, "@import 'a.css';")
   expect tab.has_text(css("dialog"), "The @import on line 1 isn't followed.")
   tab.type("Selector of Body", "p")
   tab.click("Close")
@@ -222,7 +219,7 @@ test "closing keeps the sheet, but drops the selectors that she didn't accept" {
 
 test "a paste with too many lines to show is still read, with what was there" {
   tab = open_tab("/")
-  offer(tab, `/* é */ h1{font-size:2rem}`)
+  paste_sheet(tab, `/* é */ h1{font-size:2rem}`)
   tab.paste("Stylesheet", "\n".repeat(60_000) + `h2{font-size:1rem}`)
   expect findings(tab)[..2] == ["Decided by line 1.", "Decided by line 60001."]
   expect tab.count(css("textarea")) == 0
@@ -232,7 +229,7 @@ test "a paste with too many lines to show is still read, with what was there" {
 
 test "Tab leads from the sheet to the selectors" {
   tab = open_tab("/")
-  offer(tab, "a")
+  paste_sheet(tab, "a")
   tab.press("tab")
   expect tab.is_focused("Selector of Heading 1") and tab.value("Stylesheet") == "a"
 }
@@ -241,7 +238,7 @@ test "Undo's keys in the dialog don't reach the audit behind it" {
   tab = open_tab("/")
   enter(tab, "Size of handle 3", "70")
   work = saved_audit(tab)
-  offer(tab, "a")
+  paste_sheet(tab, "a")
   for target in ["Stylesheet", "Close"] { tab.press_in(target, "ctrl+z") }
 
   expect saved_audit(tab) == work
@@ -250,5 +247,6 @@ test "Undo's keys in the dialog don't reach the audit behind it" {
 test "the field for one value takes arithmetic" {
   tab = open_tab("/")
   paste(tab, "Heading 1", "clamp(24px, 24px + (96 - 24) * (100vw - 320px) / 960, 96px)")
-  expect drawn_curve(tab) == "M0 24 L320 24 L1280 96 H3840" and failing(tab) == ["801–2559 px"]
+  expect drawn_curve(tab) == "M0 24 L320 24 L1280 96 H3840"
+    and failing_ranges(tab) == ["801–2559 px"]
 }

@@ -1,5 +1,5 @@
 import test_tabs { css, open_blank_tab, open_tab }
-import ./helpers { drawn_curve, enter, toasts }
+import ./helpers { drawn_curve, enter, paste, toasts }
 
 with test_tabs
 
@@ -24,7 +24,7 @@ test "a refused enlargement, width and size each say what's allowed" {
 test "every field for a number says what it takes, whatever is wrong with an entry" {
   set_time_limit(120s)
   tab = open_tab("/")
-  enter(tab, "Paste a site's font-size", "40px")  // This leaves one row of handles.
+  paste(tab, "Heading 1", "40px")  // This leaves one row of handles.
   fields = [
     ("Required enlargement", enlargements, ["109", "501", "200.5", "200%"]),
     ("Narrowest window", widths, ["0", "3841", "400.5", "400px"]),

@@ -1,5 +1,5 @@
 import test_tabs { css, open_tab }
-import ./helpers { enter, toggle_zoom, verdicts }
+import ./helpers { enter, paste, toggle_zoom, verdicts }
 
 with test_tabs
 
@@ -51,7 +51,7 @@ test "a browser brings its own zooms, and with none allowed nothing passes" {
 test "a tie is still exact where the products are too large for JavaScript's numbers" {
   // This is 156 px plus one in each 64. At 3328 that's 208 px, and 500% gives 832 px, or just 400%.
   tab = open_tab("/")
-  enter(tab, "Paste a site's font-size", "clamp(157px, 156px + 1.5625vw, 216px)")
+  paste(tab, "Heading 1", "clamp(157px, 156px + 1.5625vw, 216px)")
   enter(tab, "Widest window", "3840")
   enter(tab, "Required enlargement", "400")
   expect tab.texts(css(".failure > *"))

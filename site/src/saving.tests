@@ -1,6 +1,8 @@
 import codec
 import test_tabs { css, open_tab }
-import ./helpers { drawn_curve, enter, first_curve, toggle_zoom, verdicts }
+import ./helpers {
+  choose_example, drawn_curve, enter, failing_ranges, first_curve, send_link, toggle_zoom, verdicts,
+}
 
 with test_tabs
 
@@ -32,10 +34,7 @@ test "the page goes on working when nothing can be saved" {
 test "a link opens the same audit in another browser, and only once" {
   tab = open_tab("/")
   enter(tab, "Size of handle 3", "70")
-  tab.click("Copy link")
-  link = tab.copied() else panic("nothing was copied")
-
-  other = open_tab("/#{link.cut('#').1 else ""}", browser: "colleague")
+  other = send_link(tab)
   expect drawn_curve(other) == edited
   enter(other, "Size of handle 3", "96")
   other.reload()
@@ -53,17 +52,15 @@ test "an example replaces another at once, but asks before it replaces someone's
   enter(tab, "Size of handle 3", "70")
   for answer in ["Cancel", "Replace"] {
     expect drawn_curve(tab) == edited
-    tab.click("Examples")
-    tab.click("A careful scale that passes")
+    choose_example(tab, "A careful scale that passes")
     tab.click(answer)
   }
 
   expect verdicts(tab) == ["Passes", "Passes", "Passes", "Passes"]
-  tab.click("Examples")
-  tab.click("A headline sized only in vw")
+  choose_example(tab, "A headline sized only in vw")
 
   // 5vw never grows with zoom, and is under 18 px until 360.
-  expect tab.texts(css(".failure strong")) == ["320–2560 px", "320–359 px"]
+  expect failing_ranges(tab) == ["320–2560 px", "320–359 px"]
 }
 
 fn audit_with_handles(count: Int) -> Text {
@@ -102,7 +99,8 @@ test "it also gives way to the first example, which is what the page has with no
   tab = open_tab("/")
   tab.store(:local, "audit", audit_with_handles(1))
   tab.reload()
-  for target in ["Examples", "A magazine with big headlines", "Replace"] { tab.click(target) }
+  choose_example(tab, "A magazine with big headlines")
+  tab.click("Replace")
   tab.reload()
   expect drawn_curve(tab) == first_curve
 }
@@ -146,9 +144,6 @@ test "an audit from a link with 16 zooms can be sent on, once she has allowed an
   zooms = List.filled_by(16, i => "{201 + i}").join(",")
   tab = open_tab("/#audit={codec.base64(audit_with_handles(1).replace("[200]", "[{zooms}]"))}")
   toggle_zoom(tab, 500)
-  tab.click("Copy link")
-  link = tab.copied() else panic("nothing was copied")
-
-  other = open_tab("/#{link.cut('#').1 else ""}", browser: "colleague")
+  other = send_link(tab)
   expect other.count(css(".zooms [aria-pressed=true]")) == 17
 }

@@ -1,6 +1,6 @@
 import codec
-import test_tabs { css, open_tab }
-import ./helpers { choose, download_report, enter, saved_audit, send_link, toasts }
+import test_tabs { open_tab }
+import ./helpers { choose, download_report, enter, panel_css, saved_audit, send_link, toasts }
 
 with test_tabs
 
@@ -11,7 +11,7 @@ test "her selector is in the panel and the report, after a reload and from a lin
   enter(tab, "Selector", " MAIN>.Title")
   tab.reload()
   for each in [tab, send_link(tab)] {
-    expect each.value("Selector") == "main > .Title" and each.has_text(css(".pair"), rule)
+    expect each.value("Selector") == "main > .Title" and panel_css(each).contains(rule)
     report = download_report(each)
     expect report.contains(rule) and not report.contains("h1 \{")
   }
