@@ -1,10 +1,10 @@
 <!doctype html>
 <meta charset="utf-8">
 <title>Has the page and Chromium read the same drawn sheets, for sheets_in_chromium.py</title>
-<iframe id="app" src="/" width="1280" height="900"></iframe>
+<iframe id="app" width="1280" height="900"></iframe>
 <iframe id="site" style="border: 0" srcdoc="<h1></h1><h2></h2><h3></h3><h4></h4><figcaption></figcaption>"></iframe>
 <script type="module">
-  import { openReader, sleep } from "./reader.js";
+  import { openPage, post, sleep } from "./page.js";
 
   let [seed, count] = location.hash.slice(1).split(",").map(Number);
   const below = limit => (seed = seed * 48271 % 2147483647) % limit;
@@ -71,7 +71,7 @@
   }
 
   const [app, site] = document.querySelectorAll("iframe");
-  const reader = await openReader(app);
+  const page = await openPage(app);
   const style = site.contentDocument.head.appendChild(document.createElement("style"));
   const tags = { h1: "h1", h2: "h2", h3: "h3", h4: "h4", body: "body", caption: "figcaption" };
 
@@ -86,10 +86,10 @@
   }
 
   async function accept() {
-    if (reader.button("Accept").disabled) return null;
-    reader.button("Accept").click();
-    while (reader.all("dialog").length) {
-      reader.button("Replace")?.click();
+    if (page.button("Accept").disabled) return null;
+    page.press("Accept");
+    while (page.all("dialog").length) {
+      page.press("Replace");
       await sleep(5);
     }
 
@@ -101,12 +101,12 @@
     isOdd = i % 2 == 1;
     const start = "@keyframes grow { to { font-size: 77px } } h1, h2, h3, h4, figcaption { font-size: 2em }\n";
     const css = start + some(12, () => rule(2)).join("\n");
-    await reader.offer(css);
+    await page.pasteSheet(css);
     style.textContent = css;
     const near = [400, 600, 768, 1200].flatMap(width => [width - 0.5, width, width + 0.5]);
     const widths = [1, 3840, ...near, ...Array.from({ length: 20 }, () => 1 + below(7678) / 2)];
     sheets.push({ css, isOdd, audit: await accept(), sizes: widths.map(width => [width, measure(width)]) });
   }
 
-  fetch("/", { method: "POST", body: JSON.stringify({ sheets, zoom: devicePixelRatio * 100 }) });
+  post({ sheets, zoom: devicePixelRatio * 100 });
 </script>

@@ -1,9 +1,9 @@
 <!doctype html>
 <meta charset="utf-8">
 <title>Times the longest and worst stylesheets, for hostile_sheets_in_chromium.py</title>
-<iframe src="/" width="1280" height="900"></iframe>
+<iframe width="1280" height="900"></iframe>
 <script type="module">
-  import { openReader } from "./reader.js";
+  import { openPage, post } from "./page.js";
 
   const every = "html,body,h1,h2,h3,h4,figcaption";
 
@@ -46,15 +46,15 @@
     "too long": "h1{font-size:2rem}\n".repeat(1_000_000),
   };
 
-  const reader = await openReader(document.querySelector("iframe"));
+  const page = await openPage(document.querySelector("iframe"));
   const results = {};
   for (const [name, css] of Object.entries(sheets)) {
-    await reader.offer("");
+    await page.pasteSheet("");
     const start = performance.now();
-    const [heading] = await reader.offer(css);
-    const said = heading ?? reader.all("dialog footer p")[0]?.textContent;
+    const [heading] = await page.pasteSheet(css);
+    const said = heading ?? page.all("dialog footer p")[0]?.textContent;
     results[name] = { said, seconds: (performance.now() - start) / 1000 };
   }
 
-  fetch("/", { method: "POST", body: JSON.stringify(results) });
+  post(results);
 </script>

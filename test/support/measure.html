@@ -4,14 +4,16 @@
 <iframe id="app" width="1280" height="4000"></iframe>
 <iframe id="site" style="border: 0"></iframe>
 <script type="module">
+  import { openPage, post, sleep } from "./page.js";
+
   const [app, site] = document.querySelectorAll("iframe");
-  app.src = "/" + location.hash;
+  const page = await openPage(app, "/" + location.hash);
 
   // The first screen has a heading's CSS, until the link has been opened.
   let css;
   while (!css) {
-    await new Promise(resume => setTimeout(resume, 50));
-    css = app.contentDocument.querySelector(".pair")?.innerText.match(/body \{.*\}/s)?.[0];
+    await sleep(50);
+    css = page.all(".pair")[0].innerText.match(/body \{.*\}/s)?.[0];
   }
   app.remove();
 
@@ -25,5 +27,5 @@
     sizes.push(parseFloat(site.contentWindow.getComputedStyle(body).fontSize));
   }
 
-  fetch("/", { method: "POST", body: JSON.stringify({ css, sizes, zoom: devicePixelRatio * 100 }) });
+  post({ css, sizes, zoom: devicePixelRatio * 100 });
 </script>
