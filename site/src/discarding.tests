@@ -1,24 +1,29 @@
+// The question before an example, a stylesheet or the Styles menu takes her work.
 import test_tabs { BrowserTab, css, open_tab, role }
 import ./helpers {
-  accept_sheet, choose, choose_example, copy_link, drawn_curve, enter, first_curve, saved_audit,
-  styles,
+  accept_sheet, choose, choose_example, drawn_curve, edited_curve, enter, failing_ranges,
+  first_curve, saved_audit, styles, verdicts,
 }
 import ./rules/audit { Style }
 import ./rules/examples { Example }
+import ./rules/sheets
 
 with test_tabs
 
-test "the question before a link warns that a change in another tab ends Undo, as it does" {
-  first = open_tab("/")
-  link = copy_link(first)
-  enter(first, "Size of handle 3", "70")
+test "an example replaces another at once, but asks before it replaces someone's work" {
+  tab = open_tab("/")
+  enter(tab, "Size of handle 3", "70")
+  for answer in ["Cancel", "Replace"] {
+    expect drawn_curve(tab) == edited_curve
+    choose_example(tab, "A careful scale that passes")
+    tab.click(answer)
+  }
 
-  second = open_tab(link)
-  expect second.has_text(css("dialog"), "in another tab")
-  second.click("Replace")
-  expect not second.is_disabled("Undo")
-  enter(first, "Required enlargement", "150")
-  expect second.is_disabled("Undo")
+  expect verdicts(tab) == ["Passes", "Passes", "Passes", "Passes"]
+  choose_example(tab, "A headline sized only in vw")
+
+  // 5vw never grows with zoom, and is under 18 px until 360.
+  expect failing_ranges(tab) == ["320–2560 px", "320–359 px"]
 }
 
 test "unticking a style asks before it throws away a curve that she made" {
@@ -28,7 +33,7 @@ test "unticking a style asks before it throws away a curve that she made" {
   tab.click(role(:menuitemcheckbox, "Heading 1"))
   expect tab.is_visible("Remove Heading 1 and its curve?")
   tab.click("Cancel")
-  expect drawn_curve(tab) == "M0 28 L360 28 L768 40 V54 L1440 70 H3840"
+  expect drawn_curve(tab) == edited_curve
 }
 
 test "a style that two tabs remove at once stays removed" {
@@ -70,6 +75,21 @@ test "no item of either menu takes her work until she agrees, and Undo brings it
   for example in Example.all {
     expect_to_be_asked(tab, "Examples", example.label, "Replace")
   }
+}
+
+test "she's asked before her own curve is replaced, and keeps another tab's requirement" {
+  (tab, other) = (open_tab("/"), open_tab("/"))
+  choose(tab, "Caption")
+  enter(tab, "Size of handle 1", "13")
+  work = saved_audit(tab)
+  accept_sheet(tab, sheets.fluid_root)
+  tab.click("Cancel")
+  expect saved_audit(tab) == work
+  tab.click("Accept")
+  enter(other, "Required enlargement", "150")
+  tab.click("Replace")
+  expect styles(other) == ["Heading 1", "Heading 3", "Body"]
+  expect tab.value("Required enlargement") == "150" and tab.count(css("dialog")) == 0
 }
 
 test "a sheet only asks if it would change her curves, and the same one twice is one step of Undo" {

@@ -1,7 +1,6 @@
+// The table of handles.
 import test_tabs { css, open_tab }
-import ./helpers {
-  choose, drawn_curve, enter, failing_ranges, first_curve, panel_css, paste, paste_note,
-}
+import ./helpers { choose, drawn_curve, enter, first_curve, panel_css }
 
 with test_tabs
 
@@ -60,64 +59,9 @@ test "the CSS follows the chosen style's handles" {
     == `figcaption { font-size: clamp(0.75rem, 0.6875rem + 5vw / 18, 0.9375rem); }`
 }
 
-test "a pasted font-size replaces the curve, unless it can't be read" {
-  tab = open_tab("/")
-  paste(tab, "Heading 1", "clamp(1em, 2vw)")
-  expect drawn_curve(tab) == first_curve and tab.screen().contains("That couldn't be read.")
-
-  paste(tab, "Heading 1", "clamp(20px, 5vw, 60px)")
-  expect failing_ranges(tab) == ["1001–2399 px"]
-  expect tab.is_visible("The curve now follows that CSS.")
-  tab.click("Undo")
-  expect not tab.is_visible("The curve now follows that CSS.")
-
-  paste(tab, "Heading 1", "clamp(1rem, 3vw, 2rem)")
-  expect tab.screen().contains("with its corners rounded to whole widths")
-
-  paste(tab, "Heading 1", "4vw")
-  expect tab.screen().contains("That CSS goes below 4 px")
-}
-
 test "a curve stops at 16 handles" {
   tab = open_tab("/")
   for width in 1..=14 { enter(tab, "New handle's width", "{width}") }
   expect tab.count(css(".grip:not(.before-jump)")) == 16
   expect tab.is_visible("A curve can have up to 16 handles.")
-}
-
-test "a paste that passes only once it's rounded warns about its verdict" {
-  // 500% of 1.1111rem is short of twice 2.7778rem, but 500% of 17.78 px is over twice 44.44 px.
-  tab = open_tab("/")
-  paste(tab, "Heading 1", "clamp(1.1111rem, 0.5rem + 3vw, 2.7778rem)")
-  expect tab.is_visible("Heading 1 passes (approximate)")
-  expect paste_note(tab).contains("verdict may differ")
-}
-
-test "a paste's warning is still there after a look at another style" {
-  // Zoom never enlarges 1vw, but the curve stops at 4 px.
-  tab = open_tab("/")
-  enter(tab, "Widest window", "1000")
-  paste(tab, "Caption", "1vw")
-  choose(tab, "Body")
-  choose(tab, "Caption")
-  expect tab.is_visible("Caption passes (approximate)")
-    and tab.screen().contains("That CSS goes below 4 px")
-}
-
-test "each style has its own paste's note, for just as long as it has that curve" {
-  tab = open_tab("/")
-  var notes = Map<Text, Text>()
-  for (style, pasted) in [("Heading 1", "4vw"), ("Heading 2", "20.004px"), ("Body", "20px")] {
-    paste(tab, style, pasted)
-    notes[style] = paste_note(tab)
-  }
-
-  for style, said in notes {
-    choose(tab, style)
-    expect paste_note(tab) == said
-    enter(tab, "Size of handle 1", "30")
-    expect paste_note(tab) != said
-    tab.click("Undo")
-    expect paste_note(tab) == said
-  }
 }

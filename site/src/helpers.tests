@@ -5,6 +5,9 @@ import ./rules/links
 
 pub const first_curve = "M0 28 L360 28 L768 40 V54 L1440 96 H3840"
 
+// That curve, once handle 3 has a size of 70.
+pub const edited_curve = "M0 28 L360 28 L768 40 V54 L1440 70 H3840"
+
 pub fn drawn_curve(tab: BrowserTab) -> Text? { tab.attribute(css("path.chosen"), "d") }
 
 pub fn verdicts(tab: BrowserTab) -> List<Text> { tab.texts(css(".verdict")) }
@@ -94,4 +97,11 @@ pub fn toasts(tab: BrowserTab) -> List<Text> {
 
 pub fn saved_audit(tab: BrowserTab) -> Text {
   tab.stored(:unsent, "audit") else panic("nothing is saved")
+}
+
+// This is written by hand, with only the fields that the first version had.
+pub fn audit_with_handles(count: Int) -> Text {
+  handles = List.filled_by(count, i => `{"size":16,"width":` + "{i + 1}}").join(",")
+  requirement = `{"enlargement":200,"zooms":[200],"widths":{"from":320,"to":640}}`
+  `{"curves":[["body",{"handles":[` + handles + `]}]],"requirement":` + requirement + "}"
 }

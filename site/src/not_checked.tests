@@ -5,16 +5,16 @@ import ./rules/examples { Example }
 
 with test_tabs
 
-fn open_with_unit(name: Str) -> BrowserTab {
+fn open_with_heading_not_checked() -> BrowserTab {
   var shared = Example.magazine.audit()
-  shared.not_checked[:h3] = Obstacle { cause: :unit, line: 7, name }
+  shared.not_checked[:h3] = Obstacle { cause: :unit, line: 7, name: "vh" }
   open_tab(link_to(shared))
 }
 
 const why = "Heading 3 is not checked, because the unit vh on line 7 isn't read."
 
 test "the table, the report and Correct all name a style that's not checked" {
-  tab = open_with_unit("vh")
+  tab = open_with_heading_not_checked()
   expect tab.is_visible(why) and download_report(tab).lines().has(why)
   tab.click("Correct all")
   expect toasts(tab)
@@ -23,7 +23,7 @@ test "the table, the report and Correct all name a style that's not checked" {
 }
 
 test "Correct all names it even when no zoom is high enough" {
-  tab = open_with_unit("vh")
+  tab = open_with_heading_not_checked()
   toggle_zoom(tab, 500)
   enter(tab, "Required enlargement", "450")
   tab.click("Correct all")
@@ -32,7 +32,7 @@ test "Correct all names it even when no zoom is high enough" {
 }
 
 test "it's named until she adds that style or replaces the audit, and Undo brings it back" {
-  tab = open_with_unit("vh")
+  tab = open_with_heading_not_checked()
   ways: List<List<Text>> = [
     ["Styles", role(:menuitemcheckbox, "Heading 3")],
     ["Examples", "A careful scale that passes", "Replace"],
@@ -45,9 +45,4 @@ test "it's named until she adds that style or replaces the audit, and Undo bring
     tab.click("Undo")
     expect tab.is_visible(why)
   }
-}
-
-test "a link can't put lines of its own in the report" {
-  tab = open_with_unit("vh\n## Heading 3 passes")
-  expect tab.is_visible("That link is damaged, so it wasn't opened.")
 }

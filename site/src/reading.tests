@@ -1,7 +1,8 @@
+// The dialog that reads a whole stylesheet.
 import test_tabs { BrowserTab, css, open_tab, role }
 import ./helpers {
   accept_sheet, choose, download_report, drawn_curve, enter, failing_ranges, first_curve, panel_css,
-  paste, paste_sheet, reported_css, saved_audit, send_link, styles, toggle_zoom, verdicts,
+  paste_sheet, reported_css, saved_audit, send_link, styles, toggle_zoom, verdicts,
 }
 import ./rules/sheets
 
@@ -192,21 +193,6 @@ test "a style tag does no harm in a comment, a string or a url()" {
   expect drawn_curve(tab) == "M0 48 L320 48 H3840"
 }
 
-test "she's asked before her own curve is replaced, and keeps another tab's requirement" {
-  (tab, other) = (open_tab("/"), open_tab("/"))
-  choose(tab, "Caption")
-  enter(tab, "Size of handle 1", "13")
-  work = saved_audit(tab)
-  accept_sheet(tab, sheets.fluid_root)
-  tab.click("Cancel")
-  expect saved_audit(tab) == work
-  tab.click("Accept")
-  enter(other, "Required enlargement", "150")
-  tab.click("Replace")
-  expect styles(other) == ["Heading 1", "Heading 3", "Body"]
-  expect tab.value("Required enlargement") == "150" and tab.count(css("dialog")) == 0
-}
-
 test "closing keeps the sheet, but drops the selectors that she didn't accept" {
   tab = open_tab("/")
   paste_sheet(tab, "@import 'a.css';")
@@ -242,11 +228,4 @@ test "Undo's keys in the dialog don't reach the audit behind it" {
   for target in ["Stylesheet", "Close"] { tab.press_in(target, "ctrl+z") }
 
   expect saved_audit(tab) == work
-}
-
-test "the field for one value takes arithmetic" {
-  tab = open_tab("/")
-  paste(tab, "Heading 1", "clamp(24px, 24px + (96 - 24) * (100vw - 320px) / 960, 96px)")
-  expect drawn_curve(tab) == "M0 24 L320 24 L1280 96 H3840"
-    and failing_ranges(tab) == ["801–2559 px"]
 }

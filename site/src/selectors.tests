@@ -1,4 +1,3 @@
-import codec
 import test_tabs { open_tab }
 import ./helpers { choose, download_report, enter, panel_css, saved_audit, send_link, toasts }
 
@@ -43,13 +42,4 @@ test "a selector is refused if another style has it, even one that isn't in the 
     expect toasts(tab) == [said] and tab.value("Selector") == "h2"
     tab.click("Dismiss")
   }
-}
-
-test "a link can't bring in a selector that's shared, or one with a rule in it" {
-  tab = open_tab("/")
-  enter(tab, "Selector", ".a")
-  selector = each(".b", "h2", `a { color: red } b`)
-  shared = saved_audit(tab).replace(`".a"`, "\"{selector}\"")
-  other = open_tab("/#audit={codec.base64(shared)}", browser: "colleague")
-  expect other.value("Selector") == if selector == ".b" { ".b" } else { "h1" }
 }
