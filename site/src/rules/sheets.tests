@@ -1,4 +1,19 @@
-// The ticket's stylesheets.
+// Stylesheets that several tests use, and short ways to read one.
+import ./audit { Audit }
+import ./examples { Example }
+import ./from_css/survey { Survey }
+
+pub fn surveyed(css: Str, heading: Str = "h1") -> Survey {
+  var typed = Example.magazine.audit().all_selectors()
+  typed[:h1] = heading
+  survey.of(survey.parse(css) else panic("it's too long"), typed)
+}
+
+pub fn accept(css: Str, heading: Str = "h1") -> Audit {
+  found = surveyed(css, heading: heading)
+  expect found.refusal() is none
+  found.accepted(Example.magazine.audit())
+}
 
 fn joined(lines: [Str]) -> Text { lines.join("\n") }
 

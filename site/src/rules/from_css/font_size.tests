@@ -2,6 +2,7 @@ import random
 import ../curve { Curve, Handle, Zoom }
 import ../ranges { max_width }
 import ../samples { at, jump, through }
+import ../sheets { accept, surveyed }
 import ./tracing { Fit }
 
 fn traced(fit: Fit, handles: List<Handle>) -> Traced { Traced { shape: through(handles), fit } }
@@ -157,4 +158,32 @@ test "a clamp() through any two handles is exact, and gives them back" (
 
   corners = [at(one.width, one.size), at(other.width, other.size)]
   expect curve_of(pasted.css()) == traced(:exact, corners.sorted_by(handle => handle.width))
+}
+
+test "a value that's pasted after a sheet is read as it would be in that sheet, or refused" (
+  seed: u64,
+) {
+  var rng = random.new(seed)
+  roots = ["100%", "16px", "62.5%", "20px", "clamp(8px, 2vw, 32px)", "12pt"]
+  units = ["px", "PX", "vw", "vi", "rem", "REM", `r\65m`]
+  lengths = List.filled_by(3, _ => "{1 + rng.below(9)}{units[rng.below(units.size)]}")
+  values: List<Text> = [
+    lengths[0],
+    "calc({lengths[0]} + 2 * {lengths[1]}) /* 1rem */",
+    "clamp({lengths.join(", ")})",
+  ]
+
+  root = roots[rng.below(roots.size)]
+  site = "html\{font-size:{root}}body\{font-size:16px}"
+  for value in values {
+    pasted = read(value, accept(site).unit) catch _ {
+      // Only a size that depends on another root may be refused.
+      expect root is not "100%" | "16px"
+      expect surveyed("h1\{font-size:{value}}html\{font-size:12pt}").outcome(:h1) is :not_checked(_)
+      continue
+    }
+
+    in_sheet = surveyed("{site}h1\{font-size:{value}}").outcome(:h1)
+    expect in_sheet is :traced(found, _) and found == pasted
+  }
 }

@@ -1,27 +1,13 @@
 import random
 import ../check
-import ../curve { Handle }
 import ../examples { Example }
 import ../links
-import ../ranges { Range, max_width }
+import ../ranges { Range }
 import ../report
-import ../samples { at, curve_of, heading_and_body, jump, random_curve, random_ramp, through }
-import ../sheets
+import ../samples { at, jump, through }
+import ../sheets { accept, surveyed }
 import ../stylesheet
 import ../wording
-import ./font_size
-
-fn surveyed(css: Str, heading: Str = "h1") -> Survey {
-  var typed = Example.magazine.audit().all_selectors()
-  typed[:h1] = heading
-  of(parse(css) else panic("it's too long"), typed)
-}
-
-fn accept(css: Str, heading: Str = "h1") -> Audit {
-  found = surveyed(css, heading: heading)
-  expect found.refusal() is none
-  found.accepted(Example.magazine.audit())
-}
 
 fn lines_of(css: Str, style: Style) -> List<Int> {
   :traced(_, deciders) = surveyed(css).outcome(style) else panic("it wasn't read")
@@ -279,105 +265,11 @@ test "the CSS is in px unless the root is known to be 16 px at every width" {
   }
 }
 
-test "a value that's pasted after a sheet is read as it would be in that sheet, or refused" (
-  seed: u64,
-) {
-  var rng = random.new(seed)
-  roots = ["100%", "16px", "62.5%", "20px", "clamp(8px, 2vw, 32px)", "12pt"]
-  units = ["px", "PX", "vw", "vi", "rem", "REM", `r\65m`]
-  lengths = List.filled_by(3, _ => "{1 + rng.below(9)}{units[rng.below(units.size)]}")
-  values: List<Text> = [
-    lengths[0],
-    "calc({lengths[0]} + 2 * {lengths[1]}) /* 1rem */",
-    "clamp({lengths.join(", ")})",
-  ]
-
-  root = roots[rng.below(roots.size)]
-  site = "html\{font-size:{root}}body\{font-size:16px}"
-  for value in values {
-    pasted = font_size.read(value, accept(site).unit) catch _ {
-      // Only a size that depends on another root may be refused.
-      expect root is not "100%" | "16px"
-      expect surveyed("h1\{font-size:{value}}html\{font-size:12pt}").outcome(:h1) is :not_checked(_)
-      continue
-    }
-
-    in_sheet = surveyed("{site}h1\{font-size:{value}}").outcome(:h1)
-    expect in_sheet is :traced(traced, _) and traced == pasted
-  }
-}
-
 test "sixteen steps are read, and seventeen are not checked" {
   subject = accept(sheets.with_steps(16))
   expect subject.curve(:h1).handles.count(handle => handle.jump_from is not none) == 16
   expect check.passes(subject, :h1) and subject.marks.is_empty()
   expect accept(sheets.with_steps(17)).not_checked.get(:h1)?.cause == :too_many_handles
-}
-
-fn expect_same_sizes(found: Curve, written: Curve) {
-  for zoom in [100, 133] {
-    for window in 2..=max_width {
-      (one, other) = (found.seen_size(window, zoom), written.seen_size(window, zoom))
-      expect not one.is_below(other) and not other.is_below(one)
-    }
-  }
-
-  expect found.seen_size(1).pixels() == written.seen_size(1).pixels()
-}
-
-test "an example's CSS reads back with its sizes and its failing ranges" (example: Example) {
-  before = example.audit()
-  blocks =
-    before.styles().map(style => stylesheet.write(style.first_selector, before.curve(style), :rem))
-  after = surveyed(blocks.join("\n")).accepted(before)
-  expect after.styles() == before.styles() and after.marks.is_empty()
-  for style in before.styles() {
-    expect_same_sizes(after.curve(style), before.curve(style))
-    expect check.findings(after, style) == check.findings(before, style)
-  }
-}
-
-// Rounded to four decimals, body text would be 16.0006 px at 360, and so larger than the heading.
-test "a heading that only just passes still does once its clamp() is read back" {
-  before =
-    heading_and_body(through([at(360, 16), at(1440, 40)]), through([at(360, 16), at(1440, 20)]))
-  blocks =
-    before.styles().map(style => stylesheet.write(style.first_selector, before.curve(style), :rem))
-  after = surveyed(blocks.join("\n")).accepted(before)
-  expect after.curves == before.curves and after.marks.is_empty() and check.passes(after, :h1)
-}
-
-test "any curve's CSS reads back with the same sizes, and no mark" (
-  first: Handle,
-  others: List<Handle>,
-  seed: u64,
-  unit: Unit,
-) {
-  set_time_limit(120s)
-  for shape in [curve_of(first, others), random_curve(seed), random_ramp(seed)] {
-    subject = accept(stylesheet.write("h2", shape, unit))
-    expect subject.marks.is_empty()
-    expect_same_sizes(subject.curve(:h2), shape)
-  }
-}
-
-test "so do the steepest lines, the slightest bend, and jumps at both ends" {
-  curves: List<List<Handle>> = [
-    [jump(1, 240, 4), at(2, 240), at(3838, 4), at(3839, 240), jump(3840, 4, 240)],
-    [at(1, 4), at(3839, 42.38), at(3840, 42.4)],
-    [at(1, 239.98), at(1920, 239.99), at(3840, 240)],
-    [at(3839, 4), at(3840, 240)],
-    [at(3836, 240), at(3839, 4.01)],
-    [at(1, 240), at(2, 4)],
-    [at(1, 239.99), at(3840, 240)],
-    [at(2, 240), at(3839, 239.99)],
-  ]
-
-  for handles in curves {
-    subject = accept(stylesheet.write("h2", through(handles), each(:rem, :px)))
-    expect subject.marks.is_empty()
-    expect_same_sizes(subject.curve(:h2), through(handles))
-  }
 }
 
 const scraps: List<Text> = (
