@@ -233,15 +233,15 @@ fn tier_of(declaration: Declaration) -> Tier {
   }
 }
 
-fn ranked(found: [Entrant]) -> List<Candidate> {
-  claim result.size == found.size
+fn ranked(take found: List<Entrant>) -> List<Candidate> {
+  claim result.size == (old found).size
   claim every candidate in result {
-    any entrant in found { entrant.candidate == candidate }
+    any entrant in old found { entrant.candidate == candidate }
   }
 
-  weakest_first =
-    found.sorted_by(entrant => (Int(entrant.tier), Int(entrant.specificity), entrant.place))
-  weakest_first.reversed().map(entrant => entrant.candidate)
+  found.sort_by(entrant => (Int(entrant.tier), Int(entrant.specificity), entrant.place))
+  found.reverse()
+  found.map(entrant => entrant.candidate)
 }
 
 // It fails if the strongest candidate that may apply is one that isn't read.
