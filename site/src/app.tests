@@ -1,5 +1,5 @@
-import test_tabs { css, open_tab, role }
-import ./helpers { choose, drawn_curve, enter, failing_ranges, styles, verdicts }
+import test_tabs { css, open_tab, role, wait }
+import ./helpers { accept_sheet, choose, drawn_curve, enter, failing_ranges, styles, verdicts }
 
 with test_tabs
 
@@ -22,6 +22,29 @@ test "the chart draws the chosen style's curve, and a band over each of its fail
   expect drawn_curve(tab) == "M0 15 L360 15 L1080 21 L1440 36 H3840"
   expect tab.attribute(css(".chart > svg"), "viewBox") == "0 0 2560 48"
   expect tab.count(css(".band.fails")) == 0 and tab.count(css(".band.too-small")) == 2
+}
+
+test "the README's first audit goes as it says" {
+  set_time_limit(120s)
+  tab = open_tab("/")
+  accept_sheet(
+    tab,
+    `body { font-size: 1rem; }` + "\n" + `h1 { font-size: clamp(1.5rem, 6vw, 6rem); }`,
+  )
+  expect drawn_curve(tab) == "M0 24 L400 24 L1600 96 H3840"
+  expect failing_ranges(tab) == ["1001–2560 px"] and verdicts(tab)[1] == "Passes"
+
+  tab.click(css(".failure"))
+  expect tab.is_visible("At 500%, 1600 px acts as 320 px")
+  expect tab.texts(css(".working :is(h3, b)"))
+    == ["How 500% zoom gives 125%", "96 px", "24 px", "120 px"]
+
+  wait(1s)
+  expect tab.count(css(".offer")) == 3
+  tab.click("Apply: Meet in the middle")
+  expect drawn_curve(tab) == "M0 32 L400 32 L1600 80 H3840" and tab.is_visible("Heading 1 passes")
+  tab.click("Copy code")
+  expect tab.copied() == `h1 { font-size: clamp(2rem, 1rem + 4vw, 5rem); }`
 }
 
 // A style's declarations can come in any order.
