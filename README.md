@@ -144,7 +144,8 @@ does any other change to that curve, which for a drag is when you let go.
 
 ### Writing CSS
 
-The CSS has exactly the sizes that were checked, for your selectors. It's in rem, unless the audit came from a sheet whose root isn't known to be always 16 px, and then it's in px.
+The CSS has exactly the sizes that were checked, for your selectors. It's in rem, unless the audit
+came from a sheet whose root isn't known to be always 16 px, and then it's in px.
 
 A curve of just two handles, with different sizes and no jump, is one rule with one `clamp()`. A
 jump between equal sizes counts as none. Any other curve has a media query wherever its line
@@ -170,7 +171,8 @@ removes a style whose curve you made. For an example or a link, your work is any
 one of the examples. For a stylesheet, it's only the curves that you made and that would change.
 
 An earlier version's audit or link opens with no marks, and with the limit that its zooms show. A
-link can list up to 16 zooms besides its browser's own. A link or a saved audit that's damaged, or that breaks one of the limits above, isn't opened, and the page says so.
+link can list up to 16 zooms besides its browser's own. A link or a saved audit that's damaged, or
+that breaks one of the limits above, isn't opened, and the page says so.
 
 After a crash, your latest work comes back a moment after the page opens. A link may show first, and
 is then opened again over that work, with the usual question.
